@@ -1,0 +1,21 @@
+# Notes
+
+## Open questions
+- **Is a surge measured against the past?** SPEC.md only compares a group with everyone else, so
+  that's what is done, over the last few minutes. A group that has always been bad is listed too,
+  and an outage that hits everyone alike is blamed on no group.
+- **Who may report, and who may ask?** SPEC.md has no sign-in, so there is none. Reports can be
+  forged, and staff get an address of their own, which should be kept off the students' network.
+- **Is there more than one lecture?** Reports don't name one, so a collector treats all of its
+  viewers as one audience.
+
+## Rules that must always hold
+1. Each stalled second is credited to at most one explanation, and none goes missing: the
+   explanations and the rest add up to the total.
+2. A group below the minimum audience is never blamed. An audience is different viewers, however
+   many reports each of them sends.
+3. Time spent deliberately paused counts as neither watching nor stalling.
+4. Nobody is blamed who isn't doing worse than everyone else.
+5. A report that the network delivers twice counts once, and a stall that's over drops out of the
+   answer.
+6. No datagram, however broken, stops the collector or puts control characters on a staff screen.
