@@ -1,0 +1,33 @@
+// Collects video players' reports over UDP, and answers the support desk over TCP.
+
+import cli
+import net
+import tasks
+import server/listener
+import ./desk
+import ./intake
+import ./state { Shared }
+
+// Finds the groups of viewers that account for a surge in video stalls.
+data Options is cli.Cli {
+  reports: net.Address,  // where players send their reports, over UDP
+  staff: net.Address,    // where staff connect, over TCP
+}
+
+// The exit code is 2 for a bad option, and 1 for any other failure.
+fn main() {
+  Options { reports, staff } = cli.read<Options>("buffering")
+  socket = net.listen_udp(reports.host, reports.port)
+  with Shared = state.new() {
+    has_listened = listener.serve(
+      staff.host,
+      staff.port,
+      desk.options,
+      port => Console.line("reports on {reports}, staff on {staff.line_with_port(port)}"),
+      connection => desk.handle_connection(edit connection),
+      desk.send_goodbye,
+      background: () => intake.collect(socket),
+    )
+    if not has_listened { tasks.quit(1) }
+  }
+}

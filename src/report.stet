@@ -1,0 +1,58 @@
+// What a player tells the collector, and how that's written in a datagram:
+//
+//     report VIEWER SEQUENCE NETWORK SERVER DEVICE QUALITY WATCHED STALLED PAUSED
+
+const max_name_size = 64
+const max_report_ms = 600_000
+
+// Names are shown on the staff's terminals, so they have only visible ASCII.
+pub type Name = Text where 1 <= it.size <= max_name_size and it.bytes.all(b => b is '!'..='~')
+
+pub data Attributes { network: Name, server: Name, device: Name, quality: Name }
+
+// Paused time has no field here, so nothing can count it.
+pub data Playtime { watched_ms: Size = 0, stalled_ms: Size = 0 }
+
+pub fn Playtime.total_ms(self) -> Int { @watched_ms + @stalled_ms }
+
+pub fn Playtime.plus(self, other: Playtime) -> Playtime {
+  Playtime {
+    watched_ms: @watched_ms + other.watched_ms,
+    stalled_ms: @stalled_ms + other.stalled_ms,
+  }
+}
+
+pub data Report { viewer: Name, sequence: u64, attributes: Attributes, time: Playtime }
+
+// Reads seconds, such as "8" or "1.25", and drops any part of a millisecond.
+fn parse_ms(text: Str) -> Size? {
+  (whole, fraction) = text.cut('.')
+  digits = fraction else "0"
+  if digits.is_empty() or not digits.bytes.all(b => b.is_digit()) { return none }
+  seconds = try u32.of(try whole.to_u64())
+  ms = try u16.of(try "{digits}00".first_bytes(3).to_u64())
+  Int(seconds) * 1000 + Int(ms)
+}
+
+fn parse_playtime(watched: Str, stalled: Str, paused: Str) -> Playtime? {
+  // A pause only has to be a number, since a player may have slept for any length of time.
+  _ = try parse_ms(paused)
+  time = Playtime { watched_ms: try parse_ms(watched), stalled_ms: try parse_ms(stalled) }
+  if time.total_ms() <= max_report_ms { time } else { none }
+}
+
+pub fn parse(datagram: [u8]) -> Report? {
+  ["report", viewer, sequence, network, server, device, quality, watched, stalled, paused] =
+    (try datagram.utf8()).words().list()[..] else return none
+  Report {
+    viewer: try Name.of(viewer),
+    sequence: try sequence.to_u64(),
+    attributes: Attributes {
+      network: try Name.of(network),
+      server: try Name.of(server),
+      device: try Name.of(device),
+      quality: try Name.of(quality),
+    },
+    time: try parse_playtime(watched, stalled, paused),
+  }
+}
