@@ -2,16 +2,24 @@
 import net
 import shared_state
 import tasks
+import server/config
 import ./report
-import ./state { Shared }
+import ./state { Outcome, Shared }
 
 // The most that UDP can carry, so that an oversized report is counted and doesn't just vanish.
 const max_datagram_size = 65_535
+const sweep_interval = 5s
 
 fn handle_datagram(datagram: [u8]) {
   parsed = report.parse(datagram)
+  has_memory = config.has_memory_for_growth()
+  now = Clock.monotonic()
   shared_state.change(Shared, (state, _) => {
-    outcome = if parsed is some(report) { state.record(report) } else { :malformed }
+    outcome: Outcome = match parsed {
+      none => :malformed
+      some(report) => if has_memory { state.record(report, now) } else { :no_room }
+    }
+
     state.note(outcome)
   })
 }
@@ -25,8 +33,7 @@ fn next_datagram(socket: net.Socket) -> tasks.Next<List<u8>> {
   }
 }
 
-// Runs until it's canceled, and ends the program if the socket fails.
-pub fn collect(socket: net.Socket) {
+fn receive_reports(socket: net.Socket) {
   tasks.workers<List<u8>>(
     max_tasks: 1,
     limits: tasks.request_limits,
@@ -38,3 +45,13 @@ pub fn collect(socket: net.Socket) {
     tasks.quit(1)
   }
 }
+
+fn sweep() {
+  while tasks.sleep(sweep_interval) is :woke {
+    now = Clock.monotonic()
+    shared_state.change(Shared, (state, _) => state.forget_ended(now))
+  }
+}
+
+// Runs until it's canceled, and ends the program if the socket fails.
+pub fn collect(socket: net.Socket) { tasks.cancel_when(() => receive_reports(socket), sweep) }

@@ -8,17 +8,20 @@ import ./desk
 import ./intake
 import ./state { Shared }
 
+type Window = Duration where 1s <= it <= 1h, "has to be from 1s to 1h"
+
 // Finds the groups of viewers that account for a surge in video stalls.
 data Options is cli.Cli {
   reports: net.Address,  // where players send their reports, over UDP
   staff: net.Address,    // where staff connect, over TCP
+  window: Window = 5m,   // how long a report counts
 }
 
 // The exit code is 2 for a bad option, and 1 for any other failure.
 fn main() {
-  Options { reports, staff } = cli.read<Options>("buffering")
+  Options { reports, staff, window } = cli.read<Options>("buffering")
   socket = net.listen_udp(reports.host, reports.port)
-  with Shared = state.new() {
+  with Shared = state.new(window) {
     has_listened = listener.serve(
       staff.host,
       staff.port,

@@ -1,5 +1,5 @@
 // These tests run the real main on a simulated network and clock.
-import server/scenarios { checkpoint, send_sigterm, udp_connect_to, write_bytes }
+import server/scenarios { checkpoint, send_sigterm, udp_connect_to, wait, write_bytes }
 
 with scenarios
 
@@ -27,7 +27,18 @@ test "reports are counted, and broken datagrams do no harm" {
     send("report {"x".repeat(5000)} 1 north edge-1 tv 720p 10 0 0")
     send("report ann 2 north edge-1 tv 720p 9 1 0")
     send("report ann 3 north edge-1 tv 480p 9 1 0")
-    expect ask("status") == "streams=2 accepted=3 malformed=2 no_room=0\n"
+    send("report ann 3 north edge-1 tv 480p 9 1 0")
+    expect ask("status") == "streams=2 accepted=3 duplicate=1 malformed=2 no_room=0\n"
+  })
+}
+
+test "a stream is forgotten once its last report has left the window" {
+  with_server(() => {
+    send("report ann 1 north edge-1 tv 720p 10 0 0")
+    wait(290s)
+    expect ask("status").starts_with("streams=1 ")
+    wait(20s)
+    expect ask("status").starts_with("streams=0 ")
   })
 }
 

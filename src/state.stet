@@ -1,30 +1,68 @@
-// The state that the collector and the staff's connections share.
+// The recent reports, which the collector and the staff's connections share.
 import shared_state { SharedState, Table, Visitor }
 import ./report { Attributes, Name, Playtime, Report }
+import ./viewers { Stream, Viewer }
 
 const max_streams = 200_000
+const max_reports_per_stream = 4000  // more than one a second, for the longest window
 
 pub shared port Shared = SharedState<State>
 
-// A stream is one viewer's playback with one set of attributes. So a viewer whose picture quality
-// changes has two.
 data StreamKey { viewer: Name, attributes: Attributes }
+data Entry { arrived: MonotonicTime, sequence: u64, time: Playtime }
 
 // What became of a datagram.
-pub type Outcome = accepted | malformed | no_room
+pub type Outcome = accepted | duplicate | malformed | no_room
 
-pub type State { streams: Table<StreamKey, Playtime> = Table(), outcomes: [Int; 3] = [0; 3] }
+pub type State {
+  pub readonly window: Duration,
+  streams: Table<StreamKey, List<Entry>> = Table(),  // Each list is in order of arrival.
+  outcomes: [Int; 4] = [0; 4],
+}
 
 fn State.visit_tables(edit self, edit visitor: Visitor) { @streams.visit(edit visitor) }
 
-pub fn new() -> SharedState<State> { shared_state.new(State {}, State.visit_tables) }
+pub fn new(window: Duration) -> SharedState<State> {
+  shared_state.new(State { window }, State.visit_tables)
+}
 
-pub fn State.record(edit self, report: Report) -> Outcome {
+fn Entry.is_recent(self, now: MonotonicTime, window: Duration) -> Bool { now - @arrived < window }
+
+pub fn State.record(edit self, report: Report, now: MonotonicTime) -> Outcome {
   key = StreamKey { viewer: report.viewer, attributes: report.attributes }
   if @streams.size() >= max_streams and not @streams.has(key) { return :no_room }
-  edit time = @streams.get_or_insert(key, Playtime {})
-  time = time.plus(report.time)
+
+  window = @window
+  edit entries = @streams.get_or_insert(key, [])
+  entries.retain(entry => entry.is_recent(now, window))
+  if entries.any(entry => entry.sequence == report.sequence) { return :duplicate }
+  if entries.size >= max_reports_per_stream { return :no_room }
+  entries.push(Entry { arrived: now, sequence: report.sequence, time: report.time })
   :accepted
+}
+
+// Frees the room of streams that have ended. No answer depends on when this is called.
+pub fn State.forget_ended(edit self, now: MonotonicTime) {
+  window = @window
+  @streams.retain((_, entries) => entries.last() is some(last) and last.is_recent(now, window))
+}
+
+// Everyone who has watched or stalled within the window, in no particular order.
+pub fn State.viewers(self, now: MonotonicTime) -> List<Viewer> {
+  var viewers = Map<Name, Viewer>()
+  @streams.each((key, entries) => {
+    var time = Playtime {}
+    for entry in entries {
+      if entry.is_recent(now, @window) { time = time.plus(entry.time) }
+    }
+
+    if time.total_ms() > 0 {
+      edit viewer = viewers.get_or_insert(key.viewer, Viewer {})
+      viewer.streams.push(Stream { attributes: key.attributes, time })
+    }
+  })
+
+  viewers.values()
 }
 
 pub fn State.note(edit self, outcome: Outcome) { @outcomes[Int(outcome)] += 1 }
