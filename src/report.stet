@@ -22,6 +22,10 @@ pub fn Playtime.plus(self, other: Playtime) -> Playtime {
   }
 }
 
+pub fn Playtime.minus(self, part: Playtime) -> Playtime {
+  Playtime { watched_ms: @watched_ms - part.watched_ms, stalled_ms: @stalled_ms - part.stalled_ms }
+}
+
 pub data Report { viewer: Name, sequence: u64, attributes: Attributes, time: Playtime }
 
 // Reads seconds, such as "8" or "1.25", and drops any part of a millisecond.

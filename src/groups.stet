@@ -1,0 +1,52 @@
+// The descriptions that can be blamed: one attribute's value, or the values of two.
+import ./report { Attributes, Name }
+
+pub type Kind = network | server | device | quality
+
+pub data Trait { kind: Kind, name: Name }
+
+// The order of a pair is fixed, so that no group has two spellings.
+pub data Group { first: Trait, second: Trait? = none }
+  where if second is some(other) { Int(first.kind) < Int(other.kind) } else { true }
+
+fn name_of(attributes: Attributes, kind: Kind) -> Str {
+  match kind {
+    :network => attributes.network
+    :server => attributes.server
+    :device => attributes.device
+    :quality => attributes.quality
+  }
+}
+
+fn Trait.matches(self, attributes: Attributes) -> Bool { name_of(attributes, @kind) == @name }
+
+pub fn Group.matches(self, attributes: Attributes) -> Bool {
+  @first.matches(attributes)
+    and if @second is some(other) { other.matches(attributes) } else { true }
+}
+
+// Lists each group that these attributes belong to, once.
+pub fn groups_of(attributes: Attributes) -> [Group; 10] {
+  network = Trait { kind: :network, name: attributes.network }
+  server = Trait { kind: :server, name: attributes.server }
+  device = Trait { kind: :device, name: attributes.device }
+  quality = Trait { kind: :quality, name: attributes.quality }
+  [
+    Group { first: network },
+    Group { first: server },
+    Group { first: device },
+    Group { first: quality },
+    Group { first: network, second: server },
+    Group { first: network, second: device },
+    Group { first: network, second: quality },
+    Group { first: server, second: device },
+    Group { first: server, second: quality },
+    Group { first: device, second: quality },
+  ]
+}
+
+fn Trait.label(self) -> Text { "{@kind.name}={@name}" }
+
+pub fn Group.label(self) -> Text {
+  if @second is some(other) { "{@first.label()} {other.label()}" } else { @first.label() }
+}
