@@ -28,6 +28,10 @@ pub fn Viewer.time_by_group(self) -> Map<Group, Playtime> {
   times
 }
 
+pub fn Viewer.without(self, group: Group) -> Viewer {
+  Viewer { streams: @streams.filter(stream => not group.matches(stream.attributes)) }
+}
+
 pub fn total_time(viewers: [Viewer]) -> Playtime {
   Playtime {
     watched_ms: viewers.sum(viewer => viewer.time().watched_ms),

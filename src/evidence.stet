@@ -1,0 +1,66 @@
+// When a group may be blamed, and how strong an explanation it is.
+import ./groups { Group }
+import ./report { Playtime }
+import ./survey { Comparison, Tally, is_noticeable }
+
+// A group's share of stalled time has to be at least this much of everyone else's. It's kept
+// low because everyone else may be in trouble too, as when three servers of four fail.
+const min_excess_percent = 125
+
+// Among all the groups that are compared, luck should put one forward less than once in this many.
+const luck_odds = 100.0
+
+// A pair has to be this much stronger than a single attribute to be chosen over it.
+const pair_handicap = 1.1
+
+pub type Audience = Int where it >= 1, "has to be at least 1"
+
+fn stalls_more(inside: Playtime, others: Playtime) -> Bool {
+  is_noticeable(inside)
+    and others.total_ms() > 0
+    and i128(inside.stalled_ms) * others.total_ms() * 100
+      >= i128(others.stalled_ms) * inside.total_ms() * min_excess_percent
+}
+
+// Without this, a handful of viewers who are too few to be blamed themselves would get their whole
+// server or device type blamed.
+fn is_shared(inside: Tally, min_audience: Audience) -> Bool {
+  inside.affected >= min_audience or inside.affected * 2 >= inside.viewers
+}
+
+// The log of how likely it is that just these viewers are affected, if each has the same chance.
+fn log_likelihood(affected: Int, viewers: Int) -> F64 {
+  [affected, viewers - affected].sum(count => {
+    if count == 0 { 0.0 } else { F64(count) * (F64(count) / F64(viewers)).ln() }
+  })
+}
+
+// A likelihood-ratio test. It counts viewers and not seconds, since one viewer's bad Wi-Fi makes
+// many stalled seconds and is still one piece of evidence. More groups give luck more tries.
+fn is_beyond_luck(comparison: Comparison, group_count: Size) -> Bool {
+  Comparison { inside, others } = comparison
+  apart = log_likelihood(inside.affected, inside.viewers)
+    + log_likelihood(others.affected, others.viewers)
+  alike = log_likelihood(inside.affected + others.affected, inside.viewers + others.viewers)
+  inside.affected * others.viewers > others.affected * inside.viewers
+    and apart - alike >= (luck_odds * F64(group_count)).ln()
+}
+
+pub fn may_blame(comparison: Comparison, min_audience: Audience, group_count: Size) -> Bool {
+  comparison.inside.viewers >= min_audience
+    and stalls_more(comparison.inside.time, comparison.others.time)
+    and is_shared(comparison.inside, min_audience)
+    and is_beyond_luck(comparison, group_count)
+}
+
+// How much of the variation in stalling is accounted for by setting this group apart (the sum of
+// squares between the two sides). It falls if a group takes in healthy viewers, and also if it
+// leaves out stalling ones. Both sides need some time.
+pub fn strength(group: Group, comparison: Comparison) -> F64 {
+  inside = F64(comparison.inside.time.total_ms())
+  others = F64(comparison.others.time.total_ms())
+  gap = F64(comparison.inside.time.stalled_ms) / inside
+    - F64(comparison.others.time.stalled_ms) / others
+  squares = gap * gap * inside * others / (inside + others)
+  if group.second is none { squares } else { squares / pair_handicap }
+}

@@ -1,0 +1,137 @@
+import random
+import ./report { Attributes }
+import ./samples { Drawn, stream, viewers_from }
+
+// Viewers who each stalled for `stalled` of 100 seconds.
+fn crowd(size: Int, words: Str, stalled: Int) -> List<Viewer> {
+  List.filled(size, Viewer { streams: [stream(words, 100 - stalled, stalled)] })
+}
+
+fn blamed(viewers: [Viewer], min_audience: Audience = 10) -> Text {
+  explain(viewers, min_audience).findings.map(finding => finding.group.label()).join(", ")
+}
+
+// 1,000 viewers, of whom one in 20 has bad Wi-Fi. `fault` gives the seconds in 100 that a fault
+// typically stalls someone for.
+fn lecture(seed: u64, fault: fn(Attributes) -> Int) -> List<Viewer> {
+  var rng = random.new(seed), viewers = List<Viewer>()
+  for _ in 0..1000 {
+    words = "n{rng.below(8)} s{rng.below(4)} d{rng.below(3)} q{rng.below(3)}"
+    wifi = if rng.below(20) == 0 { rng.below(30) } else { 0 }
+    stalled = wifi + fault(stream(words, 0, 0).attributes) * (50 + rng.below(100)) / 100
+    viewers.append(crowd(1, words, stalled))
+  }
+
+  viewers
+}
+
+fn when(is_hit: Bool, stalled: Int = 30) -> Int {
+  if is_hit { stalled } else { 0 }
+}
+
+test "one failing server is named alone" {
+  expect blamed(lecture(each(1, 2, 3), on => when(on.server == "s2"))) == "server=s2"
+}
+
+test "a fault between one campus and one server is named as the pair" {
+  viewers = lecture(each(1, 2, 3), on => when(on.network == "n5" and on.server == "s2"))
+  expect blamed(viewers) == "network=n5 server=s2"
+}
+
+test "overlapping faults are listed strongest first" {
+  viewers = lecture(each(1, 2, 3), on => {
+    max(when(on.server == "s0", 40), when(on.device == "d1" and on.quality == "q2", 15))
+  })
+
+  expect blamed(viewers) == "server=s0, device=d1 quality=q2"
+}
+
+test "most of the servers can fail together" {
+  found = blamed(lecture(each(1, 2, 3), on => when(on.server != "s3")))
+  expect found.split_text(", ").list().sorted() == ["server=s0", "server=s1", "server=s2"]
+}
+
+test "scattered bad Wi-Fi is nobody's fault" {
+  expect blamed(lecture(u64(each(0..20)), _ => 0)) == ""
+}
+
+test "an outage that hits everyone is no group's fault" {
+  expect blamed(lecture(each(1, 2, 3), _ => 30)) == ""
+}
+
+expect blamed([]) == ""
+expect blamed(crowd(50, "north e1 tv 720p", 100)) == ""
+
+test "the minimum audience is exact, and a smaller group's stalls aren't put on its server" {
+  others = crowd(100, "north e1 tv 720p", 0) + crowd(900, "north e2 tv 720p", 0)
+  expect blamed(others + crowd(9, "annex e1 tv 720p", 90)) == ""
+  expect blamed(others + crowd(10, "annex e1 tv 720p", 90)) == "network=annex"
+  expect blamed(others + crowd(10, "annex e1 tv 720p", 90), min_audience: 11) == ""
+}
+
+test "viewers whom an earlier finding took don't make up a later audience" {
+  viewers = crowd(500, "north e1 tv 720p", 0)
+    + crowd(100, "north e2 tv 720p", 50)
+    + crowd(20, "annex e2 tv 720p", 50)
+  expect blamed(viewers + crowd(9, "annex e1 tv 720p", 50)) == "server=e2"
+  expect blamed(viewers + crowd(10, "annex e1 tv 720p", 50)) == "server=e2, network=annex"
+}
+
+test "one viewer with many streams isn't an audience" {
+  restless = Viewer { streams: List.filled_by(50, i => stream("annex e1 tv q{i}", 0, 100)) }
+  expect blamed(crowd(500, "north e1 tv 720p", 0) + [restless]) == ""
+}
+
+test "a quality is blamed even if every viewer has since dropped to a lower one" {
+  viewer = Viewer {
+    streams: [stream("north e1 tv 1080p", 10, 10), stream("north e1 tv 480p", 80, 0)],
+  }
+
+  expect blamed(List.filled(30, viewer)) == "quality=1080p"
+}
+
+test "a single attribute is preferred to a pair that's barely stronger" {
+  viewers = crowd(500, "north e1 tv 720p", 0)
+    + crowd(500, "south e1 pc 720p", 0)
+    + crowd(100, "north e2 tv 720p", 30)
+  expect blamed(viewers + crowd(2, "south e2 pc 720p", 0)) == "server=e2"
+}
+
+test "stalls too rare to notice aren't a surge" {
+  rare = Viewer { streams: [stream("north e2 tv 720p", 200, 1)] }
+  expect blamed(crowd(500, "north e1 tv 720p", 0) + List.filled(500, rare)) == ""
+}
+
+test "the list is short, and what it leaves out stays in the rest" {
+  var viewers = crowd(500, "north e1 tv 720p", 0)
+  for i in 0..7 { viewers.append(crowd(20, "n{i} e1 tv 720p", 50)) }
+  expect blamed(viewers) == "network=n0, network=n1, network=n2, network=n3, network=n4"
+  expect explain(viewers, 10).rest.time.stalled_ms == 2 * 20 * 50_000
+}
+
+test "each stream is credited to the first finding that describes it" (drawn: List<List<Drawn>>) {
+  // Each drawn viewer stands for several, so that there's enough evidence to blame someone.
+  viewers = viewers_from(drawn.first_items(8)).flat_map(viewer => List.filled(12, viewer))
+  explanation = explain(viewers, 20)
+  labels = explanation.findings.map(finding => finding.group.label())
+  var stalled = List.filled(labels.size + 1, 0)
+  var audiences = List.filled(labels.size + 1, Set<Int>())
+  for id, viewer in viewers {
+    for one in viewer.streams {
+      Attributes { network, server, device, quality } = one.attributes
+      own = "network={network} server={server} device={device} quality={quality}"
+      at = labels.find_where(label => label.words().all(word => own.contains(word)))
+        else labels.size
+      stalled[at] += one.time.stalled_ms
+      if one.time.watched_ms + one.time.stalled_ms > 0 { audiences[at].add(id) }
+    }
+  }
+
+  for at, tally in explanation.findings.map(finding => finding.comparison.inside)
+      + [explanation.rest] {
+    expect tally.time.stalled_ms == stalled[at] and tally.viewers == audiences[at].size
+    expect at == labels.size or audiences[at].size >= 20
+  }
+
+  expect explain(viewers.reversed(), 20) == explanation
+}
