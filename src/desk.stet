@@ -1,25 +1,45 @@
 // Handles a connection from the support desk, which sends one command on each line.
+import cores
 import net
 import shared_state
 import server/listener
+import server/slots
+import ./answer
+import ./evidence { Audience }
+import ./explain { explain }
 import ./state { Outcome, Shared }
 
 const max_line_size = 256
+const max_wait_for_turn = 20s
 
 pub const options: listener.Options = listener.Options {
   shutdown_timeout: 4s,
   files_per_connection: 0,
 }
 
-pub fn handle_connection(edit connection: listener.Connection) {
+pub fn handle_connection(edit connection: listener.Connection, min_audience: Audience) {
   loop {
     connection.mark_idle()
     match connection.read_line(max_line_size).utf8_lossy().trim() {
+      "why" => {
+        connection.flush()
+        connection.send(why(min_audience) else "error: busy, try again\n")
+      }
       "status" => connection.send(status())
       // Anything else closes the connection, since the client may speak some other protocol.
-      else => return connection.send("error: the only command is status\n")
+      else => return connection.send("error: the commands are why and status\n")
     }
   }
+}
+
+// Each answer works on its own copy of the audience, so they take turns to bound the memory. The
+// search runs on another thread, so that reports keep coming in. Returns none if it got no turn.
+fn why(min_audience: Audience) -> Text? {
+  try slots.run_when_free("why", () => 1, max_wait_for_turn, () => {
+    now = Clock.monotonic()
+    (viewers, window) = shared_state.read(Shared, state => (state.viewers(now), state.window))
+    cores.compute(() => answer.write(explain(viewers, min_audience), window))
+  })
 }
 
 fn status() -> Text {

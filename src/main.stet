@@ -5,6 +5,7 @@ import net
 import tasks
 import server/listener
 import ./desk
+import ./evidence { Audience }
 import ./intake
 import ./state { Shared }
 
@@ -12,14 +13,15 @@ type Window = Duration where 1s <= it <= 1h, "has to be from 1s to 1h"
 
 // Finds the groups of viewers that account for a surge in video stalls.
 data Options is cli.Cli {
-  reports: net.Address,  // where players send their reports, over UDP
-  staff: net.Address,    // where staff connect, over TCP
-  window: Window = 5m,   // how long a report counts
+  reports: net.Address,         // where players send their reports, over UDP
+  staff: net.Address,           // where staff connect, over TCP
+  window: Window = 5m,          // how long a report counts
+  min_audience: Audience = 10,  // the fewest viewers that a blamed group may have
 }
 
 // The exit code is 2 for a bad option, and 1 for any other failure.
 fn main() {
-  Options { reports, staff, window } = cli.read<Options>("buffering")
+  Options { reports, staff, window, min_audience } = cli.read<Options>("buffering")
   socket = net.listen_udp(reports.host, reports.port)
   with Shared = state.new(window) {
     has_listened = listener.serve(
@@ -27,7 +29,7 @@ fn main() {
       staff.port,
       desk.options,
       port => Console.line("reports on {reports}, staff on {staff.line_with_port(port)}"),
-      connection => desk.handle_connection(edit connection),
+      connection => desk.handle_connection(edit connection, min_audience),
       desk.send_goodbye,
       background: () => intake.collect(socket),
     )

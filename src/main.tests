@@ -1,11 +1,14 @@
 // These tests run the real main on a simulated network and clock.
-import server/scenarios { checkpoint, send_sigterm, udp_connect_to, wait, write_bytes }
+import tasks
+import server/scenarios { checkpoint, run_command, send_sigterm, udp_connect_to, wait, write_bytes }
 
 with scenarios
 
-fn with_server(scenario: fn()) {
-  settings = ["--reports", "127.0.0.1:9000", "--staff", "127.0.0.1:8090"]
-  scenarios.run(main, settings: settings, () => {
+const addresses = "--reports 127.0.0.1:9000 --staff 127.0.0.1:8090"
+
+fn with_server(options: Str = "", scenario: fn()) {
+  words = "{addresses} {options}"
+  scenarios.run(main, settings: words.words().list(), () => {
     udp_connect_to("player", 9000)
     scenario()
   })
@@ -39,6 +42,90 @@ test "a stream is forgotten once its last report has left the window" {
     expect ask("status").starts_with("streams=1 ")
     wait(20s)
     expect ask("status").starts_with("streams=0 ")
+  })
+}
+
+// 40 viewers on two campuses and two servers. The ten on north and edge-2 are stalling.
+fn send_lecture() {
+  for i in 0..40 {
+    network = if i % 2 == 0 { "north" } else { "south" }
+    times = if i % 4 == 2 { "6.5 3.5 0" } else { "10 0 0" }
+    send("report v{i} 1 {network} edge-{i % 4 / 2 + 1} laptop 720p {times}")
+  }
+}
+
+const lecture_answer = """
+  last 300s: 40 viewers, 10 affected, stalled 35 of 400 s (8.8%)
+  1. network=north server=edge-2: 10 viewers, 10 affected, stalled 35 of 100 s (35.0%)
+     compared with: 30 viewers, 0 affected, stalled 0 of 300 s (0.0%)
+  rest: 30 viewers, 0 affected, stalled 0 of 300 s (0.0%)
+  end
+
+  """
+
+test "staff are told who shares the stalls, until those leave the window" {
+  with_server(() => {
+    send_lecture()
+    expect ask("why") == lecture_answer
+    wait(5m)
+    expect ask("why", desk: "later") == "last 300s: no viewers\nrest: no viewers\nend\n"
+  })
+}
+
+test "pauses and repeated datagrams change nothing in the answer" {
+  with_server(() => {
+    send_lecture()
+    send_lecture()
+    send("report v2 2 north edge-2 laptop 720p 0 0 120")
+    send("report idle 1 north edge-2 laptop 720p 0 0 10")
+    expect ask("why") == lecture_answer
+  })
+}
+
+test "neither a paused viewer nor more reports make up the minimum audience" {
+  with_server("--min-audience 11 --window 1m", () => {
+    send_lecture()
+    send("report v2 2 north edge-2 laptop 720p 0 10 0")
+    send("report idle 1 north edge-2 laptop 720p 0 0 10")
+
+    // The pair is one viewer short. Its campus is large enough, and half of it is affected.
+    expect ask("why") == """
+      last 60s: 40 viewers, 10 affected, stalled 45 of 410 s (11.0%)
+      1. network=north: 20 viewers, 10 affected, stalled 45 of 210 s (21.4%)
+         compared with: 20 viewers, 0 affected, stalled 0 of 200 s (0.0%)
+      rest: 20 viewers, 0 affected, stalled 0 of 200 s (0.0%)
+      end
+
+      """
+  })
+}
+
+test "players and staff can act at once, and a report that's sent twice counts once" {
+  with_server(() => {
+    for i in 0..3 { udp_connect_to("player-{i}", 9000) }
+    before = "last 300s: no viewers\nrest: no viewers\nend\n"
+    counts = "1 viewer, 1 affected, stalled 4 of 10 s (40.0%)"
+    after = "last 300s: {counts}\nrest: {counts}\nnote: no group that's large enough stands out in the rest\nend\n"
+    simulate(only: [], () => {
+      _ = tasks.map_index(6, i => {
+        if i < 3 {
+          send("report ann 1 north edge-1 tv 720p 6 4 0", player: "player-{i}")
+        } else {
+          reply = ask("why", desk: "desk-{i}")
+          expect reply == before or reply == after
+        }
+      })
+    })
+
+    expect ask("why") == after
+    expect ask("status") == "streams=1 accepted=1 duplicate=2 malformed=0 no_room=0\n"
+  })
+}
+
+test "an option that's out of range is refused" {
+  scenarios.run(main, autostart: false, () => {
+    option = each("--min-audience 0", "--window 0s", "--window 2h")
+    expect run_command("{addresses} {option}").exit_code == 2
   })
 }
 
