@@ -1,0 +1,87 @@
+// Fills the built server to its limit of streams over real sockets, and checks its answer.
+import exec
+import net
+import settings
+import streams
+
+const viewer_count = 100_000  // Each has two streams.
+const batch_size = 100        // few enough datagrams for the system to buffer
+
+type Desk { connection: net.Conn, lines: streams.LineReader = streams.LineReader.new(1024) }
+
+fn Desk.read_line(edit self) -> Text {
+  if not @connection.next_line(edit @lines) { panic("the server hung up") }
+  @lines.line().utf8_lossy()
+}
+
+fn Desk.status(edit self) -> Text {
+  @connection.add("status\n")
+  @read_line()
+}
+
+fn Desk.wait_for_status(edit self, part: Str) {
+  deadline = Clock.monotonic() + 30s
+  while not @status().contains(part) {
+    if Clock.monotonic() > deadline { panic("the status never had {part}") }
+  }
+}
+
+fn send(socket: net.Socket, datagram: Str) {
+  if Udp.write(socket, datagram) is not :sent { panic("a report wasn't sent") }
+}
+
+// Five campuses have trouble with one server, each to its own degree.
+fn report(viewer: Int, quality: Str) -> Text {
+  network = viewer % 50
+  server = viewer / 50 % 10
+  stalled = if server == 3 and network < 5 { 9 - network } else { 0 }
+  "report v{viewer} 1 n{network} s{server} d{viewer % 7} {quality} {10 - stalled} {stalled} 0"
+}
+
+fn expected_answer() -> List<Text> {
+  [
+    "last 3600s: 100000 viewers, 1000 affected, stalled 14000 of 2000000 s (0.7%)",
+    "1. network=n0 server=s3: 200 viewers, 200 affected, stalled 3600 of 4000 s (90.0%)",
+    "2. network=n1 server=s3: 200 viewers, 200 affected, stalled 3200 of 4000 s (80.0%)",
+    "3. network=n2 server=s3: 200 viewers, 200 affected, stalled 2800 of 4000 s (70.0%)",
+    "4. network=n3 server=s3: 200 viewers, 200 affected, stalled 2400 of 4000 s (60.0%)",
+    "5. network=n4 server=s3: 200 viewers, 200 affected, stalled 2000 of 4000 s (50.0%)",
+    "rest: 99000 viewers, 0 affected, stalled 0 of 1980000 s (0.0%)",
+  ]
+}
+
+fn main() {
+  program = Env.get("PROGRAM") else panic("PROGRAM isn't set")
+  port = settings.port("PORT") else panic("PORT isn't set")
+  address = "127.0.0.1:{port}"
+  command = exec.any_program(program, ["--reports", address, "--staff", address, "--window", "1h"])
+  :started(server) = exec.start(command, exec.Start { output: :pipe, error: :inherit })
+    else panic("the server didn't start")
+  if Exec.stream(server, :output)?.next() is none { panic("the server didn't start") }
+
+  :ok(players) = Udp.connect("127.0.0.1", port) else panic("there's no socket for the players")
+  var desk = Desk { connection: net.connect("127.0.0.1", port) }
+  for at in 0..viewer_count * 2 {
+    send(players, report(at / 2, if at % 2 == 0 { "720p" } else { "480p" }))
+    if (at + 1) % batch_size == 0 { desk.wait_for_status(" accepted={at + 1} ") }
+  }
+
+  send(players, report(viewer_count, "720p"))
+  send(players, "x".repeat(9000))
+  desk.wait_for_status("streams=200000 accepted=200000 duplicate=0 malformed=1 no_room=1")
+
+  desk.connection.add("why\n")
+  var answer = List<Text>()
+  loop {
+    line = desk.read_line()
+    if line == "end" or line.starts_with("error") { break }
+    if not line.starts_with(" ") { answer.push(line) }
+  }
+
+  if answer != expected_answer() { panic("a wrong answer: {answer}") }
+
+  // A viewer who is already known is still heard when the server is full.
+  send(players, "report v0 2 n0 s0 d0 720p 10 0 0")
+  desk.wait_for_status(" accepted=200001 ")
+  if exec.stop(server, :term, 10s) is not :exited(0) { panic("the server didn't stop cleanly") }
+}
