@@ -26,7 +26,7 @@ fn finding_lines(rank: Int, finding: Finding) -> List<Text> {
   [
     "{rank}. {finding.group.label()}: {counts(finding.comparison.inside)}",
     "   compared with: {counts(finding.comparison.others)}",
-  ]
+  ] + finding.lookalikes.map(group => "   can't be told apart from: {group.label()}")
 }
 
 fn remark(explanation: Explanation) -> Text? {

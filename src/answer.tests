@@ -25,3 +25,17 @@ test "staff are told when the list is full, even if the rest is large and mostly
   expect answer_for(viewers)
     .ends_with("the list is full, so other groups may be affected too\nend\n")
 }
+
+test "a campus that has a server to itself isn't blamed without naming the server too" {
+  viewers = List.filled(20, Viewer { streams: [stream("annex e2 tv 720p", 5, 5)] })
+    + List.filled(80, Viewer { streams: [stream("north e1 tv 720p", 10, 0)] })
+  expect answer_for(viewers) == """
+    last 300s: 100 viewers, 20 affected, stalled 100 of 1000 s (10.0%)
+    1. network=annex: 20 viewers, 20 affected, stalled 100 of 200 s (50.0%)
+       compared with: 80 viewers, 0 affected, stalled 0 of 800 s (0.0%)
+       can't be told apart from: server=e2
+    rest: 80 viewers, 0 affected, stalled 0 of 800 s (0.0%)
+    end
+
+    """
+}

@@ -45,6 +45,10 @@ pub fn groups_of(attributes: Attributes) -> [Group; 10] {
   ]
 }
 
+pub fn Group.trait_count(self) -> Int {
+  if @second is none { 1 } else { 2 }
+}
+
 fn Trait.label(self) -> Text { "{@kind.name}={@name}" }
 
 pub fn Group.label(self) -> Text {
