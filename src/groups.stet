@@ -27,6 +27,10 @@ pub fn Group.matches(self, attributes: Attributes) -> Bool {
 
 // Lists each group that these attributes belong to, once.
 pub fn groups_of(attributes: Attributes) -> [Group; 10] {
+  claim every group: Group {
+    result.count(listed => listed == group) == Int(group.matches(attributes))
+  }
+
   network = Trait { kind: :network, name: attributes.network }
   server = Trait { kind: :server, name: attributes.server }
   device = Trait { kind: :device, name: attributes.device }

@@ -15,11 +15,41 @@ pub fn Viewer.time(self) -> Playtime {
   }
 }
 
+pub spec fn watched_in(streams: [Stream], group: Group) -> Int {
+  streams.sum(stream => if group.matches(stream.attributes) { stream.time.watched_ms } else { 0 })
+}
+
+pub spec fn stalled_in(streams: [Stream], group: Group) -> Int {
+  streams.sum(stream => if group.matches(stream.attributes) { stream.time.stalled_ms } else { 0 })
+}
+
 // The viewer's time in each group that they've been in.
 pub fn Viewer.time_by_group(self) -> Map<Group, Playtime> {
+  claim every group: Group {
+    time = result.get(group) else Playtime {}
+    time.watched_ms == watched_in(@streams, group)
+      and time.stalled_ms == stalled_in(@streams, group)
+  }
+
   var times = Map<Group, Playtime>()
-  for stream in @streams {
-    for group in groups_of(stream.attributes) {
+  for at, stream in @streams {
+    invariant every any_group: Group {
+      so_far = times.get(any_group) else Playtime {}
+      so_far.watched_ms == watched_in(@streams[..at], any_group)
+        and so_far.stalled_ms == stalled_in(@streams[..at], any_group)
+    }
+
+    groups = groups_of(stream.attributes)
+    for done, group in groups {
+      invariant every any_group: Group {
+        so_far = times.get(any_group) else Playtime {}
+        repeats = groups[..done].count(listed => listed == any_group)
+        so_far.watched_ms
+            == watched_in(@streams[..at], any_group) + repeats * stream.time.watched_ms
+          and so_far.stalled_ms
+            == stalled_in(@streams[..at], any_group) + repeats * stream.time.stalled_ms
+      }
+
       edit time = times.get_or_insert(group, Playtime {})
       time = time.plus(stream.time)
     }
@@ -30,6 +60,14 @@ pub fn Viewer.time_by_group(self) -> Map<Group, Playtime> {
 
 pub fn Viewer.without(self, group: Group) -> Viewer {
   Viewer { streams: @streams.filter(stream => not group.matches(stream.attributes)) }
+}
+
+pub spec fn all_watched(viewers: [Viewer]) -> Int {
+  viewers.sum(viewer => viewer.streams.sum(stream => stream.time.watched_ms))
+}
+
+pub spec fn all_stalled(viewers: [Viewer]) -> Int {
+  viewers.sum(viewer => viewer.streams.sum(stream => stream.time.stalled_ms))
 }
 
 pub fn total_time(viewers: [Viewer]) -> Playtime {
