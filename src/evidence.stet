@@ -15,6 +15,11 @@ const pair_handicap = 1.1
 
 pub type Audience = Int where it >= 1, "has to be at least 1"
 
+// Whether `a` is stalled for a larger share of its time than `b` is.
+pub spec fn is_worse(a: Playtime, b: Playtime) -> Bool {
+  a.stalled_ms * (b.watched_ms + b.stalled_ms) > b.stalled_ms * (a.watched_ms + a.stalled_ms)
+}
+
 fn stalls_more(inside: Playtime, others: Playtime) -> Bool {
   is_noticeable(inside)
     and others.total_ms() > 0
@@ -47,6 +52,9 @@ fn is_beyond_luck(comparison: Comparison, group_count: Size) -> Bool {
 }
 
 pub fn may_blame(comparison: Comparison, min_audience: Audience, group_count: Size) -> Bool {
+  claim if result { comparison.inside.viewers >= min_audience }
+  claim if result { is_worse(comparison.inside.time, comparison.others.time) }
+
   comparison.inside.viewers >= min_audience
     and stalls_more(comparison.inside.time, comparison.others.time)
     and is_shared(comparison.inside, min_audience)

@@ -1,8 +1,10 @@
 // Picks the strongest explanation of the stalls, and repeats on what it leaves.
-import ./evidence { Audience, may_blame, strength }
+part proofs/explain
+
+import ./evidence { Audience, is_worse, may_blame, strength }
 import ./groups { Group, groups_of }
-import ./survey { Comparison, Tally, compare_groups, tally_all }
-import ./viewers { Viewer }
+import ./survey { Comparison, Tally, compare_groups, is_tally_of, tally_all }
+import ./viewers { Stream, Viewer, all_stalled, all_watched, without }
 
 pub const max_findings = 5
 
@@ -32,10 +34,27 @@ fn are_alike(viewers: [Viewer], a: Group, b: Group) -> Bool {
   })
 }
 
+// Whether the finding may be made against these viewers: its counts are true, it has the minimum
+// audience, and it's stalled for more of its time than everyone else is.
+spec fn is_fair(finding: Finding, viewers: [Viewer], min_audience: Int) -> Bool {
+  is_tally_of(finding.comparison.inside, viewers, finding.group)
+    and finding.comparison.adds_up_to(all_watched(viewers), all_stalled(viewers))
+    and finding.comparison.inside.viewers >= min_audience
+    and is_worse(finding.comparison.inside.time, finding.comparison.others.time)
+}
+
 fn strongest(viewers: [Viewer], min_audience: Audience) -> Finding? {
+  claim if result is some(finding) { is_fair(finding, viewers, min_audience) }
+
   comparisons = compare_groups(viewers)
   var candidates = List<Group>()
   for group, comparison in comparisons {
+    invariant every candidate in candidates {
+      comparisons.get(candidate) is some(sides)
+        and sides.inside.viewers >= min_audience
+        and is_worse(sides.inside.time, sides.others.time)
+    }
+
     if may_blame(comparison, min_audience, comparisons.size) { candidates.push(group) }
   }
 
@@ -44,11 +63,46 @@ fn strongest(viewers: [Viewer], min_audience: Audience) -> Finding? {
   Finding { group: best, comparison: comparisons[best], lookalikes: lookalikes(viewers, best) }
 }
 
+spec fn is_left(stream: Stream, findings: [Finding]) -> Bool {
+  every finding in findings { not finding.group.matches(stream.attributes) }
+}
+
+// The viewers, with only the streams that none of these findings describes.
+spec fn left_by(findings: [Finding], viewers: [Viewer]) -> [Viewer] {
+  viewers.map(viewer => Viewer {
+    streams: viewer.streams.filter(stream => is_left(stream, findings)),
+  })
+}
+
 pub fn explain(viewers: [Viewer], min_audience: Audience) -> Explanation {
+  // A finding counts only what the earlier ones left, so no second is credited twice.
+  claim every at, finding in result.findings {
+    is_fair(finding, left_by(result.findings[..at], viewers), min_audience)
+  }
+
+  claim result.rest.time.stalled_ms == all_stalled(left_by(result.findings, viewers))
+
+  // No stalled second is invented or lost.
+  claim result.everyone.time.stalled_ms == all_stalled(viewers)
+  claim result.findings.sum(finding => finding.comparison.inside.time.stalled_ms)
+      + result.rest.time.stalled_ms
+    == all_stalled(viewers)
+
   var remainder = copy viewers, findings = List<Finding>()
   while findings.size < max_findings {
+    invariant remainder == left_by(findings, viewers)
+    invariant every at, earlier in findings {
+      is_fair(earlier, left_by(findings[..at], viewers), min_audience)
+    }
+
+    invariant findings.sum(earlier => earlier.comparison.inside.time.stalled_ms)
+        + all_stalled(remainder)
+      == all_stalled(viewers)
+
     finding = strongest(remainder, min_audience) else break
-    remainder = remainder.map(viewer => viewer.without(finding.group))
+    spec before = remainder
+    remainder = without(remainder, finding.group)
+    proof one_more_finding(findings, finding, viewers, before, remainder)
     findings.push(finding)
   }
 

@@ -58,10 +58,6 @@ pub fn Viewer.time_by_group(self) -> Map<Group, Playtime> {
   times
 }
 
-pub fn Viewer.without(self, group: Group) -> Viewer {
-  Viewer { streams: @streams.filter(stream => not group.matches(stream.attributes)) }
-}
-
 pub spec fn all_watched(viewers: [Viewer]) -> Int {
   viewers.sum(viewer => viewer.streams.sum(stream => stream.time.watched_ms))
 }
@@ -75,4 +71,14 @@ pub fn total_time(viewers: [Viewer]) -> Playtime {
     watched_ms: viewers.sum(viewer => viewer.time().watched_ms),
     stalled_ms: viewers.sum(viewer => viewer.time().stalled_ms),
   }
+}
+
+// Takes the group's streams away. A viewer keeps any time that they spent outside it.
+pub fn without(viewers: [Viewer], group: Group) -> List<Viewer> {
+  claim all_stalled(result)
+    == all_stalled(viewers) - viewers.sum(viewer => stalled_in(viewer.streams, group))
+
+  viewers.map(viewer => Viewer {
+    streams: viewer.streams.filter(stream => not group.matches(stream.attributes)),
+  })
 }
