@@ -39,6 +39,11 @@ fn parse_ms(text: Str) -> Size? {
 }
 
 fn parse_playtime(watched: Str, stalled: Str, paused: Str) -> Playtime? {
+  // Each time is just what the player gave for it, however long the pause was.
+  claim if result is some(read_time) {
+    parse_ms(watched) == read_time.watched_ms and parse_ms(stalled) == read_time.stalled_ms
+  }
+
   // A pause only has to be a number, since a player may have slept for any length of time.
   _ = try parse_ms(paused)
   time = Playtime { watched_ms: try parse_ms(watched), stalled_ms: try parse_ms(stalled) }
