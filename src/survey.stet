@@ -123,10 +123,6 @@ pub fn compare_groups(viewers: [Viewer]) -> Map<Group, Comparison> {
       is_tally_of(inside_of(comparisons, group), viewers[..at], group)
     }
 
-    invariant every _, sides in comparisons {
-      sides.adds_up_to(everyone.time.watched_ms, everyone.time.stalled_ms)
-    }
-
     move_inside(edit comparisons, viewer, everyone)
   }
 

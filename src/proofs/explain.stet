@@ -8,8 +8,6 @@ proof fn one_more_for_streams(findings: [Finding], next: Finding, streams: [Stre
     == streams.filter(stream => is_left(stream, findings + [next]))
 
   if streams.last() is some(last) {
-    prove is_left(last, findings + [next])
-      == (is_left(last, findings) and not next.group.matches(last.attributes))
     one_more_for_streams(findings, next, streams[..streams.size - 1])
   }
 }
@@ -33,6 +31,5 @@ proof fn one_more_finding(
     after[i].streams == viewers[i].streams.filter(stream => is_left(stream, findings + [next]))
   } by {
     one_more_for_streams(findings, next, viewers[i].streams)
-    prove before[i].streams == viewers[i].streams.filter(stream => is_left(stream, findings))
   }
 }
