@@ -19,3 +19,18 @@
 5. A report that the network delivers twice counts once, and a stall that's over drops out of the
    answer.
 6. No datagram, however broken, stops the collector or puts control characters on a staff screen.
+
+## Other rules that a user would notice
+- A report counts whole, for one window from when it arrives. Parts of a millisecond are dropped.
+- A viewer who only paused isn't in any audience.
+- A viewer who changed an attribute is in several groups, with the time spent in each. So the
+  answer's seconds add up, but its viewers may not.
+- When a group is too small to blame, a wider one that contains it can still be blamed on its own
+  counts, such as a campus where half of the viewers are affected.
+- Groups of equal strength are listed in alphabetical order.
+- The answer ends with a note if the list is full while others are still affected, or if the rest
+  stalls for 1% of its time and no group accounts for that.
+- A new stream is dropped while there are 200,000, and a report is dropped if its stream has 4,000
+  in the window or memory is short. `status` counts those as `no_room`, since the server started.
+- Staff take turns at `why`, and one who has waited 20 s is told to try again.
+- A staff connection is closed after a line that isn't a command, or a minute of silence.

@@ -1,2 +1,81 @@
 # Who Shares the Buffering
-Collects video players' reports over UDP, and answers the support desk over TCP.
+A live lecture keeps freezing, and the support desk needs to know whose problem it is. This server
+collects video players' reports over UDP, and tells staff the smallest descriptions, such as one
+campus and one delivery server, that account for the stalls.
+
+## Running it
+    stet build
+    tmp/main --reports 127.0.0.1:9000 --staff 127.0.0.1:9001
+
+`--window` is how long a report counts (5m, from 1s to 1h), and `--min-audience` is the fewest
+viewers that a blamed group may have (10). Nothing is saved. There's no sign-in, so keep the staff
+address off the students' network.
+
+To try it, play 40 viewers from bash, and then ask why they stall:
+
+    for i in {1..10}; do
+      echo "report a$i 1 north edge-1 laptop 720p 10 0 0" >/dev/udp/127.0.0.1/9000
+      echo "report b$i 1 north edge-2 laptop 720p 6.5 3.5 0" >/dev/udp/127.0.0.1/9000
+      echo "report c$i 1 south edge-1 laptop 720p 4 0 6" >/dev/udp/127.0.0.1/9000
+      echo "report d$i 1 south edge-2 laptop 720p 10 0 0" >/dev/udp/127.0.0.1/9000
+    done
+    exec 3<>/dev/tcp/127.0.0.1/9001; echo why >&3; sed '/^end$/q' <&3
+
+The answer is:
+
+    last 300s: 40 viewers, 10 affected, stalled 35 of 340 s (10.3%)
+    1. network=north server=edge-2: 10 viewers, 10 affected, stalled 35 of 100 s (35.0%)
+       compared with: 30 viewers, 0 affected, stalled 0 of 240 s (0.0%)
+    rest: 30 viewers, 0 affected, stalled 0 of 240 s (0.0%)
+    end
+
+## For players
+Send one datagram every ten seconds or so. There's no reply.
+
+    report VIEWER SEQUENCE NETWORK SERVER DEVICE QUALITY WATCHED STALLED PAUSED
+
+- The five names are 1 to 64 visible ASCII characters, and case matters. Keep VIEWER the same when
+  the page is reloaded, or one person becomes several.
+- SEQUENCE is a number that the viewer hasn't used lately, such as the time in milliseconds. A
+  report with the same viewer, sequence and attributes as one in the window is ignored.
+- The times are seconds since the previous report, such as `8` or `1.25`, and don't overlap.
+  WATCHED and STALLED may add up to 600. If an attribute changed meanwhile, send a report for each
+  part.
+
+## For staff
+Connect over TCP, and send a command on each line. `status` counts the datagrams that were accepted,
+repeated, malformed or dropped for lack of room. `why` lists up to five groups, strongest first.
+
+Each network, server, device and quality, and each pair of them, is compared with everyone else.
+The strongest group is listed, its time is set aside, and the search repeats on the remainder. A
+viewer is *affected* if they stalled for at least 1% of their time, and at least the average share
+among those being compared. A group is blamed only if all of these hold:
+
+- It has the minimum audience, among what earlier groups left.
+- It stalled for at least 1% of its time, and at least 1.25 times everyone else's share.
+- Half of its viewers are affected, or as many as the minimum audience.
+- It has too many affected viewers for that to be luck, given how many groups were compared.
+
+A pair is listed only if it's a tenth stronger than every single attribute that could be blamed. If
+another description is as short and covers exactly the same playback, it's named too.
+
+## What's proved, and what's tested
+These are proved of the search, for any audience that it's given:
+
+- A group is credited with exactly the stalled time that fits it and no earlier group. The groups
+  and the rest add up to the total.
+- A blamed group has at least the minimum audience, counting only viewers who watched or stalled in
+  it. Its viewer count and times are exact.
+- A blamed group stalled for a larger share of its time than everyone else in the remainder.
+
+It's also proved that a pause adds nothing to the watched and stalled times read from a report.
+
+The rest is only tested: reading datagrams, the window, ignoring repeats, gathering each viewer's
+reports, the counts of affected viewers, writing the answer, and that the search finds the right
+group and isn't fooled by luck. The window and the counts are compared with plain models, and the
+search is tried on made-up lectures with known faults.
+
+test/run.stet fills the built server to its limit of 200,000 streams, where a stream is one viewer
+with one set of attributes. Measured by hand at that size, with 30 reports in each stream, `why` took
+about a second and the server peaked at 380 MB. If every name is different, as in a flood of
+forgeries, it took up to 4 s and 1.2 GB.
