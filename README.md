@@ -54,10 +54,16 @@ among those being compared. A group is blamed only if all of these hold:
 - It has the minimum audience, among what earlier groups left.
 - It stalled for at least 1% of its time, and at least 1.25 times everyone else's share.
 - Half of its viewers are affected, or as many as the minimum audience.
-- It has too many affected viewers for that to be luck, given how many groups were compared.
+- It has too many affected viewers for that to be *luck*. A larger share of its viewers are affected
+  than of everyone else's, and those counts are far likelier if each side has its own chance of
+  being affected than if they have the same one. That likelihood ratio has to be at least 100 times
+  the number of groups in the remainder, whatever their size.
 
-A pair is listed only if it's a tenth stronger than every single attribute that could be blamed. If
-another description is as short and covers exactly the same playback, it's named too.
+A group's *strength* is `gap² × a × b / (a + b)`, where `gap` is its share of stalled time less
+everyone else's, and `a` and `b` are the two sides' watched and stalled time. So it falls if a group
+takes in healthy viewers, or leaves out stalling ones. A pair's strength is divided by 1.1, so it's
+listed only if it's a tenth stronger than every single attribute that could be blamed. If another
+description is as short and covers exactly the same playback, it's named too.
 
 ## What's proved, and what's tested
 These are proved of the search, for any audience that it's given:
