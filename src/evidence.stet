@@ -1,4 +1,5 @@
 // When a group may be blamed, and how strong an explanation it is.
+import big { Integer }
 import ./groups { Group }
 import ./report { Playtime }
 import ./survey { Comparison, Tally, is_noticeable }
@@ -11,7 +12,7 @@ const min_excess_percent = 125
 const luck_odds = 100.0
 
 // A pair has to be this much stronger than a single attribute to be chosen over it.
-const pair_handicap = 1.1
+const pair_handicap_percent = 110
 
 pub type Audience = Int where it >= 1, "has to be at least 1"
 
@@ -64,11 +65,18 @@ pub fn may_blame(comparison: Comparison, min_audience: Audience, group_count: Si
 // How much of the variation in stalling is accounted for by setting this group apart (the sum of
 // squares between the two sides). It falls if a group takes in healthy viewers, and also if it
 // leaves out stalling ones. Both sides need some time.
+//
+// It's worked out exactly and rounded once, so that rounding can't tell equal strengths apart.
 pub fn strength(group: Group, comparison: Comparison) -> F64 {
-  inside = F64(comparison.inside.time.total_ms())
-  others = F64(comparison.others.time.total_ms())
-  gap = F64(comparison.inside.time.stalled_ms) / inside
-    - F64(comparison.others.time.stalled_ms) / others
-  squares = gap * gap * inside * others / (inside + others)
-  if group.second is none { squares } else { squares / pair_handicap }
+  inside = i128(comparison.inside.time.total_ms())
+  others = i128(comparison.others.time.total_ms())
+  handicap_percent = if group.second is none { 100 } else { pair_handicap_percent }
+
+  // The gap between the two sides' shares, times `inside * others`.
+  gap = Integer.from_i128(
+    comparison.inside.time.stalled_ms * others - comparison.others.time.stalled_ms * inside
+  )
+  divisor =
+    Integer.from_i128(inside * others).mul(Integer.from_i128((inside + others) * handicap_percent))
+  gap.mul(gap).mul_int(100).divide_to_float(divisor) else panic("both sides have some time")
 }

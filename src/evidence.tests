@@ -52,6 +52,6 @@ test "strength is the squared gap between the shares, weighted by both sides' ti
   }
 
   // (0.6 - 0.1)^2 * 1000 * 4000 / 5000
-  expect (strength(Group { first: north }, comparison) - 200.0).abs() < 1e-9
-  expect (strength(pair, comparison) * 1.1 - 200.0).abs() < 1e-9
+  expect strength(Group { first: north }, comparison) == 200.0
+  expect strength(pair, comparison) == 2000.0 / 11.0
 }

@@ -97,6 +97,14 @@ test "a single attribute is preferred to a pair that's barely stronger" {
   expect blamed(viewers + crowd(2, "south e2 pc 720p", 0)) == "server=e2"
 }
 
+test "groups of equal strength are listed alphabetically, however their shares would round" {
+  (small, large) = each(("annex", "south"), ("south", "annex"))
+  viewers = crowd(10, "{small} e1 tv 720p", 40)
+    + crowd(20, "{large} e1 tv 720p", 30)
+    + crowd(70, "north e1 tv 720p", 0)
+  expect blamed(viewers) == "network=annex, network=south"
+}
+
 test "stalls too rare to notice aren't a surge" {
   rare = Viewer { streams: [stream("north e2 tv 720p", 200, 1)] }
   expect blamed(crowd(500, "north e1 tv 720p", 0) + List.filled(500, rare)) == ""
