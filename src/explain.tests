@@ -1,5 +1,6 @@
 import random
-import ./report { Attributes }
+import ./plain
+import ./report { Attributes, Playtime }
 import ./samples { Drawn, stream, viewers_from }
 
 // Viewers who each stalled for `stalled` of 100 seconds.
@@ -97,6 +98,24 @@ test "a single attribute is preferred to a pair that's barely stronger" {
   expect blamed(viewers + crowd(2, "south e2 pc 720p", 0)) == "server=e2"
 }
 
+test "a pair is preferred once it's a tenth stronger" {
+  // The pair is 1.0998 times as strong as its server with 9 viewers outside it, and 1.111 with 10.
+  viewers = crowd(100, "north e2 tv 720p", 30)
+    + crowd(500, "north e1 tv 720p", 0)
+    + crowd(500, "south e1 tv 720p", 0)
+  expect blamed(viewers + crowd(9, "south e2 tv 720p", 0)) == "server=e2"
+  expect blamed(viewers + crowd(10, "south e2 tv 720p", 0)) == "network=north server=e2"
+}
+
+test "a pair is named with the other pairs that cover the same playback" {
+  viewers = crowd(50, "north e2 tv 720p", 30)
+    + crowd(200, "north e1 pc 720p", 0)
+    + crowd(200, "south e2 tv 720p", 0)
+  [finding] = explain(viewers, 10).findings[..] else panic("one finding")
+  expect finding.group.label() == "network=north device=tv"
+  expect finding.lookalikes.map(group => group.label()) == ["network=north server=e2"]
+}
+
 test "groups of equal strength are listed alphabetically, however their shares would round" {
   (small, large) = each(("annex", "south"), ("south", "annex"))
   viewers = crowd(10, "{small} e1 tv 720p", 40)
@@ -142,4 +161,87 @@ test "each stream is credited to the first finding that describes it" (drawn: Li
   }
 
   expect explain(viewers.reversed(), 20) == explanation
+}
+
+fn plain_counts(tally: Tally) -> plain.Counts {
+  plain.Counts {
+    viewers: tally.viewers,
+    affected: tally.affected,
+    time: tally.time.watched_ms + tally.time.stalled_ms,
+    stalled: tally.time.stalled_ms,
+  }
+}
+
+fn real_answer(cohorts: [plain.Cohort], min_audience: Audience) -> plain.Answer {
+  viewers = cohorts.flat_map(cohort => {
+    streams = cohort.plays.map(play => {
+      [network, server, device, quality] =
+        play.traits.map(word => Text(word.cut('=').1 else ""))[..] else panic("four traits")
+      Stream {
+        attributes: Attributes { network, server, device, quality },
+        time: Playtime { watched_ms: play.watched, stalled_ms: play.stalled },
+      }
+    })
+
+    List.filled(cohort.size, Viewer { streams })
+  })
+
+  Explanation { everyone, findings, rest } = explain(viewers, min_audience)
+  blames = findings.map(finding => plain.Blame {
+    label: finding.group.label(),
+    inside: plain_counts(finding.comparison.inside),
+    others: plain_counts(finding.comparison.others),
+    lookalikes: finding.lookalikes.map(group => group.label()).sorted(),
+  })
+
+  plain.Answer { everyone: plain_counts(everyone), blames, rest: plain_counts(rest) }
+}
+
+// Few names, so that groups overlap and look alike, and round times, so that some of them tie.
+fn draw_cohorts(edit rng: random.Rng) -> List<plain.Cohort> {
+  name_counts = List.filled_by(4, _ => 1 + rng.below(5))
+  stalls = [0, 0, 0, 0, 1, 2, 10, 20, 25, 50, 100]
+  List.filled_by(2 + rng.below(11), _ => plain.Cohort {
+    size: 1 + rng.below(40),
+    plays: List.filled_by(1 + rng.below(2), _ => {
+      names = name_counts.map(count => rng.below(count))
+      stalled = stalls[rng.below(stalls.size)]
+      plain.Play {
+        traits: [
+          "network={names[0]}",
+          "server={names[1]}",
+          "device={names[2]}",
+          "quality={names[3]}",
+        ],
+        watched: 100 * (1 + rng.below(2)) - stalled,
+        stalled,
+      }
+    }),
+  })
+}
+
+// Returns the answer that both gave.
+fn compare_with_plain_search(seed: u64) -> plain.Answer {
+  var rng = random.new(seed)
+  cohorts = draw_cohorts(edit rng)
+  min_audience = 1 + rng.below(40)
+  answer = plain.search(cohorts, min_audience)
+  expect real_answer(cohorts, min_audience) == answer
+  answer
+}
+
+test "a drawn audience gets the same answer as from a plain search" (seed: u64) {
+  _ = compare_with_plain_search(seed)
+}
+
+test "the audiences that are compared with the plain search reach every kind of answer" {
+  set_time_limit(120s)
+  answers = List.filled_by(200, seed => compare_with_plain_search(u64(seed)))
+  for size in 0..=5 { expect answers.any(answer => answer.blames.size == size) }
+  blames = answers.flat_map(answer => copy answer.blames)
+  for is_pair in [false, true] {
+    expect blames.any(blame => {
+      blame.label.has(' ') == is_pair and blame.lookalikes.any(other => other.has(' ') == is_pair)
+    })
+  }
 }

@@ -1,0 +1,113 @@
+// A slow and obvious version of the search, written from README.md and NOTES.md. It calls none of
+// the real code and has its own copy of each threshold, so that a slip there can't change it too.
+
+// `traits` is like ["network=north", "server=e1", "device=tv", "quality=720p"].
+pub data Play { traits: List<Text>, watched: Int, stalled: Int }
+
+// `size` viewers who all played the same.
+pub data Cohort { size: Int, plays: List<Play> }
+
+pub data Counts { viewers: Int = 0, affected: Int = 0, time: Int = 0, stalled: Int = 0 }
+
+pub data Blame { label: Text, inside: Counts, others: Counts, lookalikes: List<Text> = [] }
+
+pub data Answer { everyone: Counts, blames: List<Blame>, rest: Counts }
+
+fn labels_of(play: Play) -> List<Text> {
+  var labels = copy play.traits
+  for at, first in play.traits {
+    for second in play.traits[at + 1..] { labels.push("{first} {second}") }
+  }
+
+  labels
+}
+
+fn fits(play: Play, label: Str) -> Bool { label.words().all(word => play.traits.has(word)) }
+
+fn count(cohorts: [Cohort], is_chosen: fn(Play) -> Bool) -> Counts {
+  all_stalled = cohorts.sum(cohort => cohort.size * cohort.plays.sum(play => play.stalled))
+  all_watched = cohorts.sum(cohort => cohort.size * cohort.plays.sum(play => play.watched))
+  var counts = Counts {}
+  for cohort in cohorts {
+    stalled = cohort.plays.sum(play => Int(is_chosen(play)) * play.stalled)
+    time = stalled + cohort.plays.sum(play => Int(is_chosen(play)) * play.watched)
+    if time == 0 { continue }
+    counts.viewers += cohort.size
+    counts.time += cohort.size * time
+    counts.stalled += cohort.size * stalled
+    if stalled * 100 >= time and stalled * (all_watched + all_stalled) >= all_stalled * time {
+      counts.affected += cohort.size
+    }
+  }
+
+  counts
+}
+
+// The log of how much likelier this side's counts are by its own chance than by `shared_chance`.
+fn surprise(side: Counts, shared_chance: F64) -> F64 {
+  own_chance = F64(side.affected) / F64(side.viewers)
+  spared = side.viewers - side.affected
+  var total = 0.0
+  if side.affected > 0 {
+    total += F64(side.affected) * (own_chance / shared_chance).ln()
+  }
+
+  if spared > 0 {
+    total += F64(spared) * ((1.0 - own_chance) / (1.0 - shared_chance)).ln()
+  }
+
+  total
+}
+
+fn is_allowed(blame: Blame, min_audience: Int, group_count: Int) -> Bool {
+  Blame { inside, others, .. } = blame
+  if inside.viewers < min_audience or others.viewers == 0 { return false }
+  if inside.stalled * 100 < inside.time { return false }
+  if 4 * inside.stalled * others.time < 5 * others.stalled * inside.time { return false }
+  if 2 * inside.affected < inside.viewers and inside.affected < min_audience { return false }
+  if inside.affected * others.viewers <= others.affected * inside.viewers { return false }
+  chance = F64(inside.affected + others.affected) / F64(inside.viewers + others.viewers)
+  (surprise(inside, chance) + surprise(others, chance)).exp() >= 100.0 * F64(group_count)
+}
+
+// A fraction, which leaves out the factor that every group has: one over the total time.
+fn strength(blame: Blame) -> (i128, i128) {
+  Blame { label, inside, others, .. } = blame
+  gap = i128(inside.stalled * others.time - others.stalled * inside.time)
+  (gap * gap, i128(inside.time * others.time * if label.has(' ') { 11 } else { 10 }))
+}
+
+fn is_stronger(a: Blame, b: Blame) -> Bool {
+  strength(a).0 * strength(b).1 > strength(b).0 * strength(a).1
+}
+
+fn next_blame(cohorts: [Cohort], min_audience: Int) -> Blame? {
+  plays = cohorts.flat_map(cohort => copy cohort.plays)
+  labels = Set.of(plays.flat_map(play => labels_of(play))).keys().sorted()
+  allowed = labels
+    .map(label => Blame {
+      label,
+      inside: count(cohorts, play => fits(play, label)),
+      others: count(cohorts, play => not fits(play, label)),
+    })
+    .filter(blame => is_allowed(blame, min_audience, labels.size))
+  best = try allowed.first_where(blame => not allowed.any(other => is_stronger(other, blame)))
+  lookalikes = labels.filter(label => {
+    label != best.label
+      and label.words().count() <= best.label.words().count()
+      and plays.all(play => fits(play, label) == fits(play, best.label))
+  })
+
+  Blame { ..best, lookalikes }
+}
+
+pub fn search(cohorts: [Cohort], min_audience: Int) -> Answer {
+  var left = copy cohorts, blames = List<Blame>()
+  while blames.size < 5 {
+    blame = next_blame(left, min_audience) else break
+    for edit cohort in left { cohort.plays.retain(play => not fits(play, blame.label)) }
+    blames.push(blame)
+  }
+
+  Answer { everyone: count(cohorts, _ => true), blames, rest: count(left, _ => true) }
+}
