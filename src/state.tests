@@ -1,3 +1,4 @@
+import random
 import ./report
 
 fn at(seconds: Int) -> MonotonicTime {
@@ -42,7 +43,7 @@ test "a viewer who changes quality is one viewer, and one who only paused is non
 
 test "a player that floods is held to its quota, until its reports age" {
   var state = State { window: 60s }
-  for sequence in 0..max_reports_per_stream {
+  for sequence in 0..4000 {
     expect state.hear(0, "ann {sequence} north edge-1 tv 720p 1 0 0") == :accepted
   }
 
@@ -52,34 +53,99 @@ test "a player that floods is held to its quota, until its reports age" {
 }
 
 type Few = Int where 0 <= it <= 2
-data Sent { viewer: Few, quality: Few, sequence: Few, watched: Few, stalled: Few, paused: Few }
+
+// Each differs from the first in one attribute, so that leaving any out would merge two streams.
+table Setup     | words: Str {
+  usual         | "north edge-1 tv 720p"
+  other_network | "south edge-1 tv 720p"
+  other_server  | "north edge-2 tv 720p"
+  other_device  | "north edge-1 pc 720p"
+  other_quality | "north edge-1 tv 480p"
+}
+
+data Sent { viewer: Few, setup: Setup, sequence: Few, watched: Few, stalled: Few, paused: Few }
 type Step = send(Sent) | wait(Few) | forget
 
-test "the window agrees with a plain log of reports" (steps: List<Step>) {
+// A stream's attributes, and its watched and stalled milliseconds.
+type Played = (Text, Int, Int)
+
+fn State.played(self, second: Int) -> List<List<Played>> {
+  @viewers(at(second))
+    .map(viewer => {
+      viewer.streams
+        .map(stream => {
+          Attributes { network, server, device, quality } = stream.attributes
+          words = "{network} {server} {device} {quality}"
+          (words, Int(stream.time.watched_ms), Int(stream.time.stalled_ms))
+        })
+        .sorted()
+    })
+    .sorted()
+}
+
+fn played_in_log(log: [(Int, Sent)]) -> List<List<Played>> {
+  var viewers = List<List<Played>>()
+  for viewer in 0..=2 {
+    var streams = List<Played>()
+    for setup in Setup.all {
+      own = log
+        .map(((_, sent)) => sent)
+        .filter(sent => sent.viewer == viewer and sent.setup == setup)
+      watched = own.sum(sent => sent.watched * 1000)
+      stalled = own.sum(sent => sent.stalled * 1000)
+      if watched + stalled > 0 { streams.push((setup.words, watched, stalled)) }
+    }
+
+    if not streams.is_empty() { viewers.push(streams.sorted()) }
+  }
+
+  viewers.sorted()
+}
+
+fn compare_with_plain_log(steps: [Step]) {
   var state = State { window: 3s }, log = List<(Int, Sent)>(), now = 0
   for step in steps {
     match step {
       :send(sent) => {
-        Sent { viewer, quality, sequence, watched, stalled, paused } = sent
+        Sent { viewer, setup, sequence, watched, stalled, paused } = sent
         is_new = not log.any(((_, earlier)) => {
-          (earlier.viewer, earlier.quality, earlier.sequence) == (viewer, quality, sequence)
+          (earlier.viewer, earlier.setup, earlier.sequence) == (viewer, setup, sequence)
         })
 
-        words = "{viewer} {sequence} north edge-1 tv {quality} {watched} {stalled} {paused}"
+        words = "{viewer} {sequence} {setup.words} {watched} {stalled} {paused}"
         expect state.hear(now, words) == if is_new { Outcome.accepted } else { Outcome.duplicate }
         if is_new { log.push((now, sent)) }
       }
       :wait(seconds) => now += seconds
-      :forget => state.forget_ended(at(now))
+      :forget => {
+        state.forget_ended(at(now))
+        expect state.stream_count()
+          == Set.of(log.map(((_, sent)) => (sent.viewer, sent.setup))).size
+      }
     }
 
     log.retain(((arrived, _)) => arrived > now - 3)
-    var totals = List.filled(3, (0, 0))
-    for (_, sent) in log {
-      totals[sent.viewer].0 += sent.watched * 1000
-      totals[sent.viewer].1 += sent.stalled * 1000
-    }
-
-    expect state.times(now) == totals.filter(total => total != (0, 0)).sorted()
+    expect state.played(now) == played_in_log(log)
   }
+}
+
+test "the window agrees with a plain log of reports" (steps: List<Step>) {
+  compare_with_plain_log(steps)
+}
+
+// Generated lists are mostly too short and too quiet to repeat a report as it leaves the window.
+test "the window agrees with a plain log through a long and busy lecture" {
+  var rng = random.new(1)
+  compare_with_plain_log(List.filled_by(2000, _ => match rng.below(12) {
+    0 => Step.wait(rng.below(3))
+    1 => Step.forget
+    else => Step.send(Sent {
+      viewer: rng.below(3),
+      setup: Setup.all[rng.below(5)],
+      sequence: rng.below(3),
+      watched: rng.below(3),
+      stalled: rng.below(3),
+      paused: rng.below(3),
+    })
+  }))
 }
