@@ -137,6 +137,17 @@ test "a line that isn't a command closes the connection" {
   })
 }
 
+test "a staff connection is closed after a minute of silence, counted from its last command" {
+  with_server(() => {
+    _ = ask("status")
+    expect not write_bytes("desk", "", 59s).is_closed()
+    expect ask(each("status", "why")) != ""
+    expect not write_bytes("desk", "", 59s).is_closed()
+    goodbye = write_bytes("desk", "", 2s)
+    expect goodbye.is_closed() and goodbye.bytes().is_empty()
+  })
+}
+
 test "a shutdown doesn't wait for idle staff" {
   with_server(() => {
     _ = ask("status")

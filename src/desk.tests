@@ -1,0 +1,66 @@
+// An answer takes no simulated time, so these tests stand in for a slow one by holding the turn at
+// `why`. They serve the desk themselves, since main's slots are out of a test's reach.
+import tasks
+import server/scenarios { wait, write_bytes }
+import ./state
+
+with scenarios
+
+const empty_answer = "last 300s: no viewers\nrest: no viewers\nend\n"
+
+fn serve_with_turn_taken(time: Duration) -> u8 {
+  with Shared = state.new(5m) {
+    _ = listener.serve(
+      "127.0.0.1",
+      scenarios.port,
+      options,
+      _ => {},
+      connection => handle_connection(edit connection, 10),
+      send_goodbye,
+      background: () => {
+        _ = slots.run_when_free("why", () => 1, 1s, () => tasks.sleep(time))
+        _ = tasks.sleep(forever)
+      },
+    )
+  }
+
+  0
+}
+
+// Returns what the server replies within `time`.
+fn say(text: Str, time: Duration, desk: Str = "desk") -> Text {
+  write_bytes(desk, text, time).bytes().utf8_lossy()
+}
+
+test "staff wait for their turn at why, and status doesn't" {
+  scenarios.run(
+    () => serve_with_turn_taken(19s),
+    () => {
+      expect say("why\n", 17s) == ""
+      expect say("status\n", 1s, desk: "other").starts_with("streams=0 ")
+      expect say("", 3s) == empty_answer
+    },
+  )
+}
+
+test "one who has waited 20 s for a turn is told to try again, and can" {
+  scenarios.run(
+    () => serve_with_turn_taken(30s),
+    () => {
+      expect say("why\n", 19.9s) == ""
+      expect say("", 200ms) == "error: busy, try again\n"
+      wait(10s)
+      expect say("why\n", 1s) == empty_answer
+    },
+  )
+}
+
+test "an earlier reply isn't held back while why waits" {
+  scenarios.run(
+    () => serve_with_turn_taken(10s),
+    () => {
+      expect say("status\nwhy\n", 1s) == "streams=0 accepted=0 duplicate=0 malformed=0 no_room=0\n"
+      expect say("", 10s) == empty_answer
+    },
+  )
+}
