@@ -33,4 +33,5 @@
 - A new stream is dropped while there are 200,000, and a report is dropped if its stream has 4,000
   in the window or memory is short. `status` counts those as `no_room`, since the server started.
 - Staff take turns at `why`, and one who has waited 20 s is told to try again.
+- `why` answers with one line of error if there's no memory for the search, or if the search fails.
 - A staff connection is closed after a line that isn't a command, or a minute of silence.

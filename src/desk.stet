@@ -2,6 +2,7 @@
 import cores
 import net
 import shared_state
+import tasks
 import server/listener
 import server/slots
 import ./answer
@@ -32,14 +33,27 @@ pub fn handle_connection(edit connection: listener.Connection, min_audience: Aud
   }
 }
 
-// Each answer works on its own copy of the audience, so they take turns to bound the memory. The
-// search runs on another thread, so that reports keep coming in. Returns none if it got no turn.
+// Each answer works on its own copy of the audience, so they take turns to bound the memory.
+// Returns none if it got no turn.
 fn why(min_audience: Audience) -> Text? {
   try slots.run_when_free("why", () => 1, max_wait_for_turn, () => {
-    now = Clock.monotonic()
-    (viewers, window) = shared_state.read(Shared, state => (state.viewers(now), state.window))
-    cores.compute(() => answer.write(explain(viewers, min_audience), window))
+    // If the copy doesn't fit, this ends only the answer, and not the connection.
+    tasks.isolated(() => search(min_audience)) catch stop {
+      Log.line("an answer was stopped: {stop}")
+      match stop.reason {
+        :memory => "error: not enough memory, try again later\n"
+        :panic | :cpu => "error: the search failed\n"
+        :canceled | :shutdown => none
+      }
+    }
   })
+}
+
+// The search runs on another thread, so that reports keep coming in.
+fn search(min_audience: Audience) -> Text? {
+  now = Clock.monotonic()
+  (viewers, window) = shared_state.read(Shared, state => (state.viewers(now), state.window))
+  cores.compute(() => answer.write(explain(viewers, min_audience), window))
 }
 
 fn status() -> Text {
