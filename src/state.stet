@@ -47,21 +47,82 @@ pub fn State.forget_ended(edit self, now: MonotonicTime) {
   @streams.retain((_, entries) => entries.last() is some(last) and last.is_recent(now, window))
 }
 
+// The stream's reports that count at `now`.
+spec fn State.in_window(self, key: StreamKey, now: MonotonicTime) -> [Entry] {
+  entries = @streams.get(key) else return []
+  entries.filter(entry => now - entry.arrived < @window)
+}
+
+spec fn is_total_of(time: Playtime, entries: [Entry]) -> Bool {
+  time.watched_ms == entries.sum(entry => entry.time.watched_ms)
+    and time.stalled_ms == entries.sum(entry => entry.time.stalled_ms)
+}
+
+fn recent_time(entries: [Entry], now: MonotonicTime, window: Duration) -> Playtime {
+  claim is_total_of(result, entries.filter(entry => now - entry.arrived < window))
+
+  var time = Playtime {}
+  for entry in entries {
+    if entry.is_recent(now, window) { time = time.plus(entry.time) }
+  }
+
+  time
+}
+
+// Whether `stream` has some time, and exactly the time of this person's reports in the window.
+spec fn State.is_stream_of(self, name: Name, stream: Stream, now: MonotonicTime) -> Bool {
+  stream.time.watched_ms + stream.time.stalled_ms > 0
+    and is_total_of(
+      stream.time,
+      @in_window(StreamKey { viewer: name, attributes: stream.attributes }, now),
+    )
+}
+
+// Whether `viewers` are the people in `names`, each listed once, and with all of their streams.
+spec fn State.is_audience(self, viewers: [Viewer], names: [Name], now: MonotonicTime) -> Bool {
+  viewers.size == names.size
+    and (every name in names { names.count_of(name) == 1 })
+    and (every at, viewer in viewers {
+      viewer.streams.size > 0
+        and every stream in viewer.streams { @is_stream_of(names[at], stream, now) }
+    })
+    and every key: StreamKey {
+      if @in_window(key, now).any(entry => entry.time.watched_ms + entry.time.stalled_ms > 0) {
+        any at, viewer in viewers {
+          names[at] == key.viewer
+            and viewer.streams.any(stream => stream.attributes == key.attributes)
+        }
+      }
+    }
+}
+
 // Everyone who has watched or stalled within the window, in no particular order.
 pub fn State.viewers(self, now: MonotonicTime) -> List<Viewer> {
+  // This doesn't say that a stream is listed only once. That's so because `each` visits a row once,
+  // which Table makes no claim of, so it's left to the tests.
+  claim any names: List<Name> { @is_audience(result, names, now) }
+
   var viewers = Map<Name, Viewer>()
   @streams.each((key, entries) => {
-    var time = Playtime {}
-    for entry in entries {
-      if entry.is_recent(now, @window) { time = time.plus(entry.time) }
-    }
-
+    time = recent_time(entries, now, @window)
     if time.total_ms() > 0 {
       edit viewer = viewers.get_or_insert(key.viewer, Viewer {})
       viewer.streams.push(Stream { attributes: key.attributes, time })
     }
   })
 
+  prove every name, viewer in viewers {
+    viewer.streams.size > 0 and every stream in viewer.streams { @is_stream_of(name, stream, now) }
+  }
+
+  prove every key: StreamKey {
+    if @in_window(key, now).any(entry => entry.time.watched_ms + entry.time.stalled_ms > 0) {
+      viewers.get(key.viewer) is some(viewer)
+        and viewer.streams.any(stream => stream.attributes == key.attributes)
+    }
+  }
+
+  prove @is_audience(viewers.values(), viewers.keys(), now)
   viewers.values()
 }
 
