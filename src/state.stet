@@ -28,7 +28,37 @@ pub fn new(window: Duration) -> SharedState<State> {
 
 fn Entry.is_recent(self, now: MonotonicTime, window: Duration) -> Bool { now - @arrived < window }
 
+// The stream's reports that count at `now`.
+spec fn State.in_window(self, key: StreamKey, now: MonotonicTime) -> [Entry] {
+  entries = @streams.get(key) else return []
+  entries.filter(entry => now - entry.arrived < @window)
+}
+
 pub fn State.record(edit self, report: Report, now: MonotonicTime) -> Outcome {
+  spec own = StreamKey { viewer: report.viewer, attributes: report.attributes }
+  spec earlier = (old self).in_window(own, now)
+
+  // A repeat is always recognized, and any other report is accepted unless a limit was reached.
+  claim (result == :duplicate) == earlier.any(entry => entry.sequence == report.sequence)
+  claim result == :accepted
+    or result == :duplicate
+    or result == :no_room
+      and (earlier.size >= 4000 or (old @streams).size() >= 200_000 and not (old @streams).has(own))
+
+  // An accepted report is added once, with its own times, and nothing else that counts is changed.
+  claim if result == :accepted {
+    @streams.get(own) is some(kept)
+      and kept == earlier + [Entry { arrived: now, sequence: report.sequence, time: report.time }]
+  } else {
+    @in_window(own, now) == earlier
+  }
+
+  claim every other: StreamKey {
+    other == own or @streams.get(other) == (old @streams).get(other)
+  }
+
+  claim @window == old @window
+
   key = StreamKey { viewer: report.viewer, attributes: report.attributes }
   if @streams.size() >= max_streams and not @streams.has(key) { return :no_room }
 
@@ -45,12 +75,6 @@ pub fn State.record(edit self, report: Report, now: MonotonicTime) -> Outcome {
 pub fn State.forget_ended(edit self, now: MonotonicTime) {
   window = @window
   @streams.retain((_, entries) => entries.last() is some(last) and last.is_recent(now, window))
-}
-
-// The stream's reports that count at `now`.
-spec fn State.in_window(self, key: StreamKey, now: MonotonicTime) -> [Entry] {
-  entries = @streams.get(key) else return []
-  entries.filter(entry => now - entry.arrived < @window)
 }
 
 spec fn is_total_of(time: Playtime, entries: [Entry]) -> Bool {
