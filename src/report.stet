@@ -28,8 +28,33 @@ pub fn Playtime.minus(self, part: Playtime) -> Playtime {
 
 pub data Report { viewer: Name, sequence: u64, attributes: Attributes, time: Playtime }
 
+spec fn is_number(word: [u8]) -> Bool {
+  word.size > 0 and every b in word { '0' <= b <= '9' }
+}
+
+spec fn is_seconds(word: [u8]) -> Bool {
+  (whole, fraction) = word.cut('.')
+  is_number(whole)
+    and value_of_digits(whole, 10) < 1 << 32
+    and if fraction is some(digits) { is_number(digits) } else { true }
+}
+
+spec fn digit_at(digits: [u8], at: Int) -> Int { Int(digits.get(at) else '0') - '0' }
+
+spec fn ms_in(word: [u8]) -> Int {
+  (whole, fraction) = word.cut('.')
+  digits = fraction else []
+  1000 * value_of_digits(whole, 10)
+    + 100 * digit_at(digits, 0)
+    + 10 * digit_at(digits, 1)
+    + digit_at(digits, 2)
+}
+
 // Reads seconds, such as "8" or "1.25", and drops any part of a millisecond.
 fn parse_ms(text: Str) -> Size? {
+  claim (result is not none) == is_seconds(text)
+  claim if result is some(read_ms) { read_ms == ms_in(text) }
+
   (whole, fraction) = text.cut('.')
   digits = fraction else "0"
   if digits.is_empty() or not digits.bytes.all(b => b.is_digit()) { return none }
@@ -50,7 +75,45 @@ fn parse_playtime(watched: Str, stalled: Str, paused: Str) -> Playtime? {
   if time.total_ms() <= max_report_ms { time } else { none }
 }
 
+spec fn is_name(word: [u8]) -> Bool {
+  1 <= word.size <= 64 and every b in word { '!' <= b <= '~' }
+}
+
+// The format in README.md. The pause can be any number of seconds.
+spec fn is_report(words: [List<u8>]) -> Bool {
+  words.size == 10
+    and words[0] == "report"
+    and is_name(words[1])
+    and is_number(words[2])
+    and value_of_digits(words[2], 10) < 1 << 64
+    and is_name(words[3])
+    and is_name(words[4])
+    and is_name(words[5])
+    and is_name(words[6])
+    and is_seconds(words[7])
+    and is_seconds(words[8])
+    and is_seconds(words[9])
+    and ms_in(words[7]) + ms_in(words[8]) <= 600_000
+}
+
 pub fn parse(datagram: [u8]) -> Report? {
+  spec words = datagram.word_list()
+  claim (result is not none) == (is_utf8(datagram) and is_report(words))
+
+  // Each field is what the player gave for it, so none depends on the pause, which is `words[9]`.
+  claim if result is some(report) {
+    report.viewer == words[1]
+      and report.sequence == value_of_digits(words[2], 10)
+      and report.attributes.network == words[3]
+      and report.attributes.server == words[4]
+      and report.attributes.device == words[5]
+      and report.attributes.quality == words[6]
+      and report.time.watched_ms == ms_in(words[7])
+      and report.time.stalled_ms == ms_in(words[8])
+  }
+
+  claim never panics
+
   ["report", viewer, sequence, network, server, device, quality, watched, stalled, paused] =
     (try datagram.utf8()).words().list()[..] else return none
   Report {
