@@ -4,13 +4,20 @@ import shared_state
 import tasks
 import server/config
 import ./report
-import ./state { Outcome, Shared }
+import ./state { Outcome, Shared, State }
 
 // The most that UDP can carry, so that an oversized report is counted and doesn't just vanish.
 const max_datagram_size = 65_535
 const sweep_interval = 5s
 
 fn handle_datagram(datagram: [u8]) {
+  // Only what this datagram says is recorded, and only while there's memory for it.
+  claim before State.record(_, recorded, _) {
+    report.parse(datagram) is some(sent) and recorded == sent
+  }
+
+  claim before State.record(_, _, _) { last config.has_memory_for_growth returned true }
+
   parsed = report.parse(datagram)
   has_memory = config.has_memory_for_growth()
   now = Clock.monotonic()
