@@ -3,8 +3,8 @@ part proofs/explain
 
 import ./evidence { Audience, is_worse, may_blame, strength }
 import ./groups { Group, groups_of }
-import ./survey { Comparison, Tally, compare_groups, is_tally_of, tally_all }
-import ./viewers { Stream, Viewer, all_stalled, all_watched, without }
+import ./survey { Comparison, Tally, compare_groups, is_comparison_of, is_tally_of_all, tally_all }
+import ./viewers { Stream, Viewer, all_stalled, without }
 
 pub const max_findings = 5
 
@@ -37,8 +37,7 @@ fn are_alike(viewers: [Viewer], a: Group, b: Group) -> Bool {
 // Whether the finding may be made against these viewers: its counts are true, it has the minimum
 // audience, and it's stalled for more of its time than everyone else is.
 spec fn is_fair(finding: Finding, viewers: [Viewer], min_audience: Int) -> Bool {
-  is_tally_of(finding.comparison.inside, viewers, finding.group)
-    and finding.comparison.adds_up_to(all_watched(viewers), all_stalled(viewers))
+  is_comparison_of(finding.comparison, viewers, finding.group)
     and finding.comparison.inside.viewers >= min_audience
     and is_worse(finding.comparison.inside.time, finding.comparison.others.time)
 }
@@ -80,10 +79,10 @@ pub fn explain(viewers: [Viewer], min_audience: Audience) -> Explanation {
     is_fair(finding, left_by(result.findings[..at], viewers), min_audience)
   }
 
-  claim result.rest.time.stalled_ms == all_stalled(left_by(result.findings, viewers))
+  claim is_tally_of_all(result.rest, left_by(result.findings, viewers))
+  claim is_tally_of_all(result.everyone, viewers)
 
   // No stalled second is invented or lost.
-  claim result.everyone.time.stalled_ms == all_stalled(viewers)
   claim result.findings.sum(finding => finding.comparison.inside.time.stalled_ms)
       + result.rest.time.stalled_ms
     == all_stalled(viewers)

@@ -1,7 +1,11 @@
 // Counts every group beside everyone else, in one pass over the viewers.
+part proofs/survey
+
 import ./groups { Group }
 import ./report { Playtime }
-import ./viewers { Viewer, all_stalled, all_watched, stalled_in, total_time, watched_in }
+import ./viewers {
+  Viewer, all_stalled, all_watched, stalled_by, stalled_in, total_time, watched_by, watched_in,
+}
 
 // Stalls that take less of the time than this are ordinary, and aren't part of a surge.
 pub const noticeable_percent = 1
@@ -12,8 +16,45 @@ pub fn is_noticeable(time: Playtime) -> Bool {
 
 // Whether a viewer's stalls are noticeable, and take at least the average share of their time.
 fn is_affected(time: Playtime, average: Playtime) -> Bool {
+  claim result == exact(time).is_affected(exact(average))
+
   is_noticeable(time)
     and i128(time.stalled_ms) * average.total_ms() >= i128(average.stalled_ms) * time.total_ms()
+}
+
+// Watched and stalled milliseconds, for the claims.
+spec data Time { watched: Int, stalled: Int }
+
+spec fn Time.is_some(self) -> Bool { @watched + @stalled > 0 }
+
+// README.md's definition, which is kept apart from the code's so that one slip can't change both.
+spec fn Time.is_affected(self, average: Time) -> Bool {
+  @stalled > 0
+    and @stalled * 100 >= @watched + @stalled
+    and @stalled * (average.watched + average.stalled) >= average.stalled * (@watched + @stalled)
+}
+
+spec fn exact(time: Playtime) -> Time {
+  Time { watched: time.watched_ms, stalled: time.stalled_ms }
+}
+
+spec fn time_of_all(viewers: [Viewer]) -> Time {
+  Time { watched: all_watched(viewers), stalled: all_stalled(viewers) }
+}
+
+spec fn whole_time(viewer: Viewer) -> Time {
+  Time { watched: watched_by(viewer), stalled: stalled_by(viewer) }
+}
+
+spec fn time_inside(viewer: Viewer, group: Group) -> Time {
+  Time { watched: watched_in(viewer.streams, group), stalled: stalled_in(viewer.streams, group) }
+}
+
+spec fn time_outside(viewer: Viewer, group: Group) -> Time {
+  Time {
+    watched: watched_by(viewer) - watched_in(viewer.streams, group),
+    stalled: stalled_by(viewer) - stalled_in(viewer.streams, group),
+  }
 }
 
 pub data Tally { viewers: Int = 0, affected: Int = 0, time: Playtime = Playtime {} }
@@ -31,30 +72,36 @@ fn Tally.remove(edit self, time: Playtime, average: Playtime) {
   @time = @time.minus(time)
 }
 
+// Whether `tally` has the true counts and times of all these viewers.
+pub spec fn is_tally_of_all(tally: Tally, viewers: [Viewer]) -> Bool {
+  tally.viewers == viewers.count(viewer => whole_time(viewer).is_some())
+    and tally.affected
+      == viewers.count(viewer => whole_time(viewer).is_affected(time_of_all(viewers)))
+    and exact(tally.time) == time_of_all(viewers)
+}
+
 pub fn tally_all(viewers: [Viewer]) -> Tally {
-  claim result.time.watched_ms == all_watched(viewers)
-  claim result.time.stalled_ms == all_stalled(viewers)
+  claim is_tally_of_all(result, viewers)
 
   average = total_time(viewers)
   var tally = Tally {}
-  for viewer in viewers { tally.add(viewer.time(), average) }
+  prove exact(average) == time_of_all(viewers)
+  for at, viewer in viewers {
+    invariant tally.viewers == viewers[..at].count(done => whole_time(done).is_some())
+    invariant tally.affected
+      == viewers[..at].count(done => whole_time(done).is_affected(time_of_all(viewers)))
+    invariant exact(tally.time) == time_of_all(viewers[..at])
+
+    tally.add(viewer.time(), average)
+  }
+
   tally
 }
 
 // A viewer who moved into or out of the group is on both sides, with the time spent on each.
 pub data Comparison { inside: Tally, others: Tally }
 
-spec fn inside_of(comparisons: Map<Group, Comparison>, group: Group) -> Tally {
-  comparisons.get(group)?.inside else Tally {}
-}
-
-spec fn has_gained(after: Tally, before: Tally, watched_ms: Int, stalled_ms: Int) -> Bool {
-  after.viewers == before.viewers + Int(watched_ms + stalled_ms > 0)
-    and after.time.watched_ms == before.time.watched_ms + watched_ms
-    and after.time.stalled_ms == before.time.stalled_ms + stalled_ms
-}
-
-pub spec fn Comparison.adds_up_to(self, watched_ms: Int, stalled_ms: Int) -> Bool {
+spec fn Comparison.adds_up_to(self, watched_ms: Int, stalled_ms: Int) -> Bool {
   @inside.time.watched_ms + @others.time.watched_ms == watched_ms
     and @inside.time.stalled_ms + @others.time.stalled_ms == stalled_ms
 }
@@ -73,8 +120,18 @@ fn move_inside(edit comparisons: Map<Group, Comparison>, viewer: Viewer, everyon
     has_gained(
       inside_of(comparisons, group),
       inside_of(old comparisons, group),
-      watched_in(viewer.streams, group),
-      stalled_in(viewer.streams, group),
+      time_inside(viewer, group),
+      exact(everyone.time),
+    )
+  }
+
+  claim every group: Group {
+    has_lost(
+      others_of(comparisons, group, everyone),
+      others_of(old comparisons, group, everyone),
+      whole_time(viewer),
+      time_inside(viewer, group),
+      exact(everyone.time),
     )
   }
 
@@ -90,8 +147,19 @@ fn move_inside(edit comparisons: Map<Group, Comparison>, viewer: Viewer, everyon
       has_gained(
         inside_of(comparisons, any_group),
         inside_of(old comparisons, any_group),
-        moved.watched_ms,
-        moved.stalled_ms,
+        exact(moved),
+        exact(everyone.time),
+      )
+    }
+
+    invariant every any_group: Group {
+      moved = if _rest.has(any_group) { Playtime {} } else { parts.get(any_group) else Playtime {} }
+      has_lost(
+        others_of(comparisons, any_group, everyone),
+        others_of(old comparisons, any_group, everyone),
+        exact(whole),
+        exact(moved),
+        exact(everyone.time),
       )
     }
 
@@ -104,7 +172,7 @@ fn move_inside(edit comparisons: Map<Group, Comparison>, viewer: Viewer, everyon
 }
 
 // Whether `tally` has the group's true audience and times.
-pub spec fn is_tally_of(tally: Tally, viewers: [Viewer], group: Group) -> Bool {
+spec fn is_tally_of(tally: Tally, viewers: [Viewer], group: Group) -> Bool {
   tally.viewers == viewers.count(
     viewer => watched_in(viewer.streams, group) + stalled_in(viewer.streams, group) > 0
   )
@@ -112,15 +180,51 @@ pub spec fn is_tally_of(tally: Tally, viewers: [Viewer], group: Group) -> Bool {
     and tally.time.stalled_ms == viewers.sum(viewer => stalled_in(viewer.streams, group))
 }
 
+// Whether both sides have their true viewers, affected viewers and times.
+pub spec fn is_comparison_of(sides: Comparison, viewers: [Viewer], group: Group) -> Bool {
+  average = time_of_all(viewers)
+  is_tally_of(sides.inside, viewers, group)
+    and sides.inside.affected
+      == viewers.count(viewer => time_inside(viewer, group).is_affected(average))
+    and sides.others.viewers == viewers.count(viewer => time_outside(viewer, group).is_some())
+    and sides.others.affected
+      == viewers.count(viewer => time_outside(viewer, group).is_affected(average))
+    and sides.adds_up_to(all_watched(viewers), all_stalled(viewers))
+}
+
 pub fn compare_groups(viewers: [Viewer]) -> Map<Group, Comparison> {
-  claim every group, sides in result { is_tally_of(sides.inside, viewers, group) }
-  claim every _, sides in result { sides.adds_up_to(all_watched(viewers), all_stalled(viewers)) }
+  claim every group, sides in result { is_comparison_of(sides, viewers, group) }
+
+  // No group that anyone has spent time in is overlooked.
+  claim every group: Group {
+    result.has(group) or viewers.count(viewer => time_inside(viewer, group).is_some()) == 0
+  }
 
   everyone = tally_all(viewers)
+  spec average = time_of_all(viewers)
   var comparisons = Map<Group, Comparison>()
   for at, viewer in viewers {
     invariant every group: Group {
       is_tally_of(inside_of(comparisons, group), viewers[..at], group)
+    }
+
+    invariant every group: Group {
+      inside_of(comparisons, group).affected
+        == viewers[..at].count(done => time_inside(done, group).is_affected(average))
+    }
+
+    invariant every group: Group {
+      others_of(comparisons, group, everyone).viewers
+        == everyone.viewers
+          - viewers[..at].count(done => whole_time(done).is_some())
+          + viewers[..at].count(done => time_outside(done, group).is_some())
+    }
+
+    invariant every group: Group {
+      others_of(comparisons, group, everyone).affected
+        == everyone.affected
+          - viewers[..at].count(done => whole_time(done).is_affected(average))
+          + viewers[..at].count(done => time_outside(done, group).is_affected(average))
     }
 
     move_inside(edit comparisons, viewer, everyone)

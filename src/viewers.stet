@@ -15,6 +15,14 @@ pub fn Viewer.time(self) -> Playtime {
   }
 }
 
+pub spec fn watched_by(viewer: Viewer) -> Int {
+  viewer.streams.sum(stream => stream.time.watched_ms)
+}
+
+pub spec fn stalled_by(viewer: Viewer) -> Int {
+  viewer.streams.sum(stream => stream.time.stalled_ms)
+}
+
 pub spec fn watched_in(streams: [Stream], group: Group) -> Int {
   streams.sum(stream => if group.matches(stream.attributes) { stream.time.watched_ms } else { 0 })
 }
@@ -58,13 +66,9 @@ pub fn Viewer.time_by_group(self) -> Map<Group, Playtime> {
   times
 }
 
-pub spec fn all_watched(viewers: [Viewer]) -> Int {
-  viewers.sum(viewer => viewer.streams.sum(stream => stream.time.watched_ms))
-}
+pub spec fn all_watched(viewers: [Viewer]) -> Int { viewers.sum(viewer => watched_by(viewer)) }
 
-pub spec fn all_stalled(viewers: [Viewer]) -> Int {
-  viewers.sum(viewer => viewer.streams.sum(stream => stream.time.stalled_ms))
-}
+pub spec fn all_stalled(viewers: [Viewer]) -> Int { viewers.sum(viewer => stalled_by(viewer)) }
 
 pub fn total_time(viewers: [Viewer]) -> Playtime {
   Playtime {

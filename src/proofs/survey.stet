@@ -1,0 +1,25 @@
+// How one viewer changes the two sides of a group's comparison.
+part of survey
+
+spec fn inside_of(comparisons: Map<Group, Comparison>, group: Group) -> Tally {
+  comparisons.get(group)?.inside else Tally {}
+}
+
+spec fn others_of(comparisons: Map<Group, Comparison>, group: Group, everyone: Tally) -> Tally {
+  comparisons.get(group)?.others else everyone
+}
+
+spec fn has_gained(after: Tally, before: Tally, time: Time, average: Time) -> Bool {
+  after.viewers == before.viewers + Int(time.is_some())
+    and after.affected == before.affected + Int(time.is_affected(average))
+    and after.time.watched_ms == before.time.watched_ms + time.watched
+    and after.time.stalled_ms == before.time.stalled_ms + time.stalled
+}
+
+// Whether a viewer who was counted by their `whole` time is now counted without `part` of it.
+spec fn has_lost(after: Tally, before: Tally, whole: Time, part: Time, average: Time) -> Bool {
+  left = Time { watched: whole.watched - part.watched, stalled: whole.stalled - part.stalled }
+  after.viewers == before.viewers - Int(whole.is_some()) + Int(left.is_some())
+    and after.affected
+      == before.affected - Int(whole.is_affected(average)) + Int(left.is_affected(average))
+}
