@@ -21,6 +21,17 @@ pub spec fn is_worse(a: Playtime, b: Playtime) -> Bool {
   a.stalled_ms * (b.watched_ms + b.stalled_ms) > b.stalled_ms * (a.watched_ms + a.stalled_ms)
 }
 
+// README.md's conditions for blame, other than the audience and the odds against luck.
+pub spec fn stands_out(comparison: Comparison, min_audience: Int) -> Bool {
+  Comparison { inside, others } = comparison
+  inside_ms = inside.time.watched_ms + inside.time.stalled_ms
+  others_ms = others.time.watched_ms + others.time.stalled_ms
+  inside.time.stalled_ms * 100 >= inside_ms
+    and 4 * inside.time.stalled_ms * others_ms >= 5 * others.time.stalled_ms * inside_ms
+    and (2 * inside.affected >= inside.viewers or inside.affected >= min_audience)
+    and inside.affected * others.viewers > others.affected * inside.viewers
+}
+
 fn stalls_more(inside: Playtime, others: Playtime) -> Bool {
   is_noticeable(inside)
     and others.total_ms() > 0
@@ -55,6 +66,7 @@ fn is_beyond_luck(comparison: Comparison, group_count: Size) -> Bool {
 pub fn may_blame(comparison: Comparison, min_audience: Audience, group_count: Size) -> Bool {
   claim if result { comparison.inside.viewers >= min_audience }
   claim if result { is_worse(comparison.inside.time, comparison.others.time) }
+  claim if result { stands_out(comparison, min_audience) }
 
   comparison.inside.viewers >= min_audience
     and stalls_more(comparison.inside.time, comparison.others.time)

@@ -1,7 +1,7 @@
 // Picks the strongest explanation of the stalls, and repeats on what it leaves.
 part proofs/explain
 
-import ./evidence { Audience, is_worse, may_blame, strength }
+import ./evidence { Audience, is_worse, may_blame, stands_out, strength }
 import ./groups { Group, groups_of }
 import ./survey { Comparison, Tally, compare_groups, is_comparison_of, is_tally_of_all, tally_all }
 import ./viewers { Stream, Viewer, all_stalled, without }
@@ -35,11 +35,12 @@ fn are_alike(viewers: [Viewer], a: Group, b: Group) -> Bool {
 }
 
 // Whether the finding may be made against these viewers: its counts are true, it has the minimum
-// audience, and it's stalled for more of its time than everyone else is.
+// audience, and it's stalled for more of its time than everyone else is, by a clear margin.
 spec fn is_fair(finding: Finding, viewers: [Viewer], min_audience: Int) -> Bool {
   is_comparison_of(finding.comparison, viewers, finding.group)
     and finding.comparison.inside.viewers >= min_audience
     and is_worse(finding.comparison.inside.time, finding.comparison.others.time)
+    and stands_out(finding.comparison, min_audience)
 }
 
 fn strongest(viewers: [Viewer], min_audience: Audience) -> Finding? {
@@ -52,6 +53,7 @@ fn strongest(viewers: [Viewer], min_audience: Audience) -> Finding? {
       comparisons.get(candidate) is some(sides)
         and sides.inside.viewers >= min_audience
         and is_worse(sides.inside.time, sides.others.time)
+        and stands_out(sides, min_audience)
     }
 
     if may_blame(comparison, min_audience, comparisons.size) { candidates.push(group) }
