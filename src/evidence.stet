@@ -68,6 +68,13 @@ pub fn may_blame(comparison: Comparison, min_audience: Audience, group_count: Si
   claim if result { is_worse(comparison.inside.time, comparison.others.time) }
   claim if result { stands_out(comparison, min_audience) }
 
+  // Only luck can excuse a group that meets those conditions.
+  claim if comparison.inside.viewers >= min_audience
+      and is_worse(comparison.inside.time, comparison.others.time)
+      and stands_out(comparison, min_audience) {
+    result == is_beyond_luck(comparison, group_count)
+  }
+
   comparison.inside.viewers >= min_audience
     and stalls_more(comparison.inside.time, comparison.others.time)
     and is_shared(comparison.inside, min_audience)

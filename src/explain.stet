@@ -46,6 +46,16 @@ spec fn is_fair(finding: Finding, viewers: [Viewer], min_audience: Int) -> Bool 
 fn strongest(viewers: [Viewer], min_audience: Audience) -> Finding? {
   claim if result is some(finding) { is_fair(finding, viewers, min_audience) }
 
+  // If any group may be blamed, one is, and none that may be is stronger than that one.
+  spec all = compare_groups(viewers)
+  claim if result is some(finding) { may_blame(finding.comparison, min_audience, all.size) }
+  claim every group, sides in all {
+    if may_blame(sides, min_audience, all.size) {
+      result is some(finding)
+        and not (strength(group, sides) > strength(finding.group, finding.comparison))
+    }
+  }
+
   comparisons = compare_groups(viewers)
   var candidates = List<Group>()
   for group, comparison in comparisons {
@@ -54,6 +64,13 @@ fn strongest(viewers: [Viewer], min_audience: Audience) -> Finding? {
         and sides.inside.viewers >= min_audience
         and is_worse(sides.inside.time, sides.others.time)
         and stands_out(sides, min_audience)
+        and may_blame(sides, min_audience, comparisons.size)
+    }
+
+    invariant every other, sides in comparisons {
+      _rest.has(other)
+        or candidates.has(other)
+        or not may_blame(sides, min_audience, comparisons.size)
     }
 
     if may_blame(comparison, min_audience, comparisons.size) { candidates.push(group) }
@@ -61,6 +78,23 @@ fn strongest(viewers: [Viewer], min_audience: Audience) -> Finding? {
 
   // The label settles a tie, so that the order in which reports arrived doesn't.
   best = try candidates.min_by(group => (-strength(group, comparisons[group]), group.label()))
+
+  prove every group, sides in comparisons {
+    if candidates.has(group) {
+      not (strength(group, sides) > strength(best, comparisons[best]))
+    }
+  } by {
+    spec at = candidates.find(group) else 0
+    prove if candidates.has(group) {
+      candidates[at] == group and comparisons[candidates[at]] == sides
+    }
+
+    prove if candidates.has(group) {
+      not (strength(candidates[at], comparisons[candidates[at]])
+        > strength(best, comparisons[best]))
+    }
+  }
+
   Finding { group: best, comparison: comparisons[best], lookalikes: lookalikes(viewers, best) }
 }
 
@@ -84,6 +118,14 @@ pub fn explain(viewers: [Viewer], min_audience: Audience) -> Explanation {
   claim is_tally_of_all(result.rest, left_by(result.findings, viewers))
   claim is_tally_of_all(result.everyone, viewers)
 
+  // The list is cut short only when nothing more can be found.
+  claim result.findings.size <= 5
+  claim result.findings.size == 5
+    or strongest(left_by(result.findings, viewers), min_audience) is none
+  claim every at, finding in result.findings {
+    strongest(left_by(result.findings[..at], viewers), min_audience) == finding
+  }
+
   // No stalled second is invented or lost.
   claim result.findings.sum(finding => finding.comparison.inside.time.stalled_ms)
       + result.rest.time.stalled_ms
@@ -94,6 +136,10 @@ pub fn explain(viewers: [Viewer], min_audience: Audience) -> Explanation {
     invariant remainder == left_by(findings, viewers)
     invariant every at, earlier in findings {
       is_fair(earlier, left_by(findings[..at], viewers), min_audience)
+    }
+
+    invariant every at, earlier in findings {
+      strongest(left_by(findings[..at], viewers), min_audience) == earlier
     }
 
     invariant findings.sum(earlier => earlier.comparison.inside.time.stalled_ms)
