@@ -56,5 +56,8 @@ pub fn Group.trait_count(self) -> Int {
 fn Trait.label(self) -> Text { "{@kind.name}={@name}" }
 
 pub fn Group.label(self) -> Text {
+  // This is the only way that a player's words reach a staff screen.
+  claim every b in result.bytes { ' ' <= b <= '~' }
+
   if @second is some(other) { "{@first.label()} {other.label()}" } else { @first.label() }
 }
