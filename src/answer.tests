@@ -1,4 +1,4 @@
-import ./samples { stream }
+import ./samples { crowd, stream }
 import ./viewers { Viewer }
 
 expect [0, 5, 50, 1000, 1250, 10_000].map(ms => seconds(ms)).join(" ") == "0 0.005 0.05 1 1.25 10"
@@ -38,4 +38,36 @@ test "a campus that has a server to itself isn't blamed without naming the serve
     end
 
     """
+}
+
+test "findings are numbered, and each is compared with what the earlier ones left" {
+  viewers = crowd(20, "annex e2 pc 720p", 50)
+    + crowd(10, "south e1 tv 720p", 20)
+    + crowd(70, "north e1 tv 720p", 0)
+  expect answer_for(viewers) == """
+    last 300s: 100 viewers, 30 affected, stalled 1200 of 10000 s (12.0%)
+    1. device=pc: 20 viewers, 20 affected, stalled 1000 of 2000 s (50.0%)
+       compared with: 80 viewers, 10 affected, stalled 200 of 8000 s (2.5%)
+       can't be told apart from: network=annex
+       can't be told apart from: server=e2
+    2. network=south: 10 viewers, 10 affected, stalled 200 of 1000 s (20.0%)
+       compared with: 70 viewers, 0 affected, stalled 0 of 7000 s (0.0%)
+    rest: 70 viewers, 0 affected, stalled 0 of 7000 s (0.0%)
+    end
+
+    """
+}
+
+// The note after this many failing campuses, if one of the 50 other viewers stalled for `stalled`.
+fn note_after(campuses: Int, stalled: Int) -> Text {
+  var viewers = crowd(49, "north e1 tv 720p", 0) + crowd(1, "north e1 tv 720p", stalled)
+  for i in 0..campuses { viewers.append(crowd(20, "n{i} e1 tv 720p", 90)) }
+  answer_for(viewers).lines().filter_map(line => line.strip_prefix("note: ")).join("\n")
+}
+
+test note_after {
+  4, 49 => ""
+  4, 50 => "no group that's large enough stands out in the rest"
+  5, 0  => ""
+  5, 1  => "the list is full, so other groups may be affected too"
 }

@@ -1,12 +1,7 @@
 import random
 import ./plain
 import ./report { Attributes, Playtime }
-import ./samples { Drawn, stream, viewers_from }
-
-// Viewers who each stalled for `stalled` of 100 seconds.
-fn crowd(size: Int, words: Str, stalled: Int) -> List<Viewer> {
-  List.filled(size, Viewer { streams: [stream(words, 100 - stalled, stalled)] })
-}
+import ./samples { Drawn, crowd, stream, viewers_from }
 
 fn blamed(viewers: [Viewer], min_audience: Audience = 10) -> Text {
   explain(viewers, min_audience).findings.map(finding => finding.group.label()).join(", ")

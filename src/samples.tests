@@ -11,6 +11,11 @@ pub fn stream(words: Str, watched: Int, stalled: Int) -> Stream {
   }
 }
 
+// Viewers who each stalled for `stalled` of 100 seconds.
+pub fn crowd(size: Int, words: Str, stalled: Int) -> List<Viewer> {
+  List.filled(size, Viewer { streams: [stream(words, 100 - stalled, stalled)] })
+}
+
 // Each attribute has just two values, so that generated streams often share them.
 pub data Drawn { traits: [Bool; 4], watched: u8, stalled: u8 }
 
