@@ -122,11 +122,40 @@ test "players and staff can act at once, and a report that's sent twice counts o
   })
 }
 
+test "the minimum audience is 10 unless it's set" {
+  with_server(() => {
+    for i in 0..30 { send("report fine{i} 1 north edge-1 tv 720p 10 0 0") }
+    for i in 0..9 { send("report stuck{i} 1 annex edge-1 tv 720p 0 10 0") }
+    expect not ask("why").contains("annex")
+    send("report stuck9 1 annex edge-1 tv 720p 0 10 0")
+    expect ask("why").contains("1. network=annex: 10 viewers")
+  })
+}
+
+test "the window can be from a second to an hour" {
+  (window, shown) = each(("1s", "1s"), ("1h", "3600s"))
+  with_server("--window {window}", () => {
+    expect ask("why") == "last {shown}: no viewers\nrest: no viewers\nend\n"
+  })
+}
+
+test "a server whose address is taken exits with 1" {
+  with_server(() => {
+    (reports, staff) = each((9000, 8091), (9001, 8090))
+    expect run_command("--reports 127.0.0.1:{reports} --staff 127.0.0.1:{staff}").exit_code == 1
+  })
+}
+
 test "an option that's out of range is refused" {
   scenarios.run(main, autostart: false, () => {
-    option = each("--min-audience 0", "--window 0s", "--window 2h")
+    option =
+      each("--min-audience 0", "--window 0s", "--window 999ms", "--window 3601s", "--window 2h")
     expect run_command("{addresses} {option}").exit_code == 2
   })
+}
+
+test "a command can have spaces around it, and end in CR LF" {
+  with_server(() => { expect ask(" status \r").starts_with("streams=0 ") })
 }
 
 test "a line that isn't a command closes the connection" {
