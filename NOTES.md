@@ -27,7 +27,8 @@
   answer's seconds add up, but its viewers may not.
 - When a group is too small to blame, a wider one that contains it can still be blamed on its own
   counts, such as a campus where half of the viewers are affected.
-- Groups of equal strength are listed in alphabetical order.
+- Groups of equal strength are listed in the alphabetical order of their descriptions, with capitals
+  first.
 - The answer ends with a note if the list is full while others are still affected, or if the rest
   stalls for 1% of its time and no group accounts for that.
 - A new stream is dropped while there are 200,000, and a report is dropped if its stream has 4,000

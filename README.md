@@ -36,11 +36,12 @@ Send one datagram every ten seconds or so. There's no reply.
 
 - The five names are 1 to 64 visible ASCII characters, and case matters. Keep VIEWER the same when
   the page is reloaded, or one person becomes several.
-- SEQUENCE is a number that the viewer hasn't used lately, such as the time in milliseconds. A
-  report with the same viewer, sequence and attributes as one in the window is ignored.
+- SEQUENCE is a number under 2^64 that the viewer hasn't used lately, such as the time in
+  milliseconds. A report with the same viewer, sequence and attributes as one in the window is
+  ignored.
 - The times are seconds since the previous report, such as `8` or `1.25`, and don't overlap.
-  WATCHED and STALLED may add up to 600. If an attribute changed meanwhile, send a report for each
-  part.
+  WATCHED and STALLED may add up to 600, and PAUSED has to be under 2^32. If an attribute changed
+  meanwhile, send a report for each part.
 
 ## For staff
 Connect over TCP, and send a command on each line. `status` counts the datagrams that were accepted,
@@ -66,22 +67,47 @@ listed only if it's a tenth stronger than every single attribute that could be b
 description is as short and covers exactly the same playback, it's named too.
 
 ## What's proved, and what's tested
-These are proved of the search, for any audience that it's given:
+Each of three stages is proved for any input. A proof is about the calls that return. Arithmetic is
+checked for overflow at run time, where a failure would lose one datagram or one answer.
 
+**Reading a datagram**
+- It's read as a report exactly when it has the format above, and reading it never panics.
+- Each field is what the player sent, to the millisecond. So a pause adds to neither time.
+- Nothing is recorded for a datagram but the report in it, and not that if memory is short.
+
+**The window**
+- A repeat of a report in the window changes no count. Any other report is added once, with its own
+  times, unless the limit on streams or on a stream's reports has been reached.
+- The search is given each person once, and only if they watched or stalled in the window. Each of
+  their streams is there, with exactly the time of its reports in the window.
+- It's only tested that a stream isn't given twice, and that clearing out ended streams removes just
+  those. Both depend on loops inside Stet's `Table`.
+
+**The search**
 - A group is credited with exactly the stalled time that fits it and no earlier group. The groups
   and the rest add up to the total.
+- Every count is exact: the viewers, the affected viewers and the times, for everyone, each group,
+  those it's compared with, and the rest.
 - A blamed group has at least the minimum audience, counting only viewers who watched or stalled in
-  it. Its viewer count and times are exact.
-- A blamed group stalled for a larger share of its time than everyone else in the remainder.
+  it. It meets the next two conditions for blame as well. It stalled for a larger share of its time,
+  and has a larger share of affected viewers, than everyone else in the remainder.
+- No group that meets all four conditions is stronger than the one that's listed, and the list stops
+  short of five only if there's no such group. This takes the likelihood ratio and the strength as
+  the code works them out. That those follow the formulas above is only tested.
+- A group's description has only visible ASCII and spaces.
 
-It's also proved that a pause adds nothing to the watched and stalled times read from a report.
+**Only tested** are the code that joins those stages, the options, `status`, the staff's connections
+and time limits, the order of ties, naming the groups that look alike, and writing the answer. So is
+whether these rules find the real fault and aren't fooled by luck, which is tried on made-up
+lectures with known faults. The window, the counts and the whole search are compared with plain
+models, and each threshold for blame is tried on both sides of its limit. Nothing tests the replies
+to a failed search or to too many connections, or the exit if the socket for reports fails.
 
-The rest is only tested: reading datagrams, the window, ignoring repeats, gathering each viewer's
-reports, the counts of affected viewers, writing the answer, and that the search finds the right
-group and isn't fooled by luck. The window and the counts are compared with plain models, and the
-search is tried on made-up lectures with known faults.
+test/memory.stet floods a server that has 16 MB, and checks that it refuses reports, still replies
+to staff, and recovers.
 
 test/run.stet fills the built server to its limit of 200,000 streams, where a stream is one viewer
 with one set of attributes. Measured by hand at that size, with 30 reports in each stream, `why` took
 about a second and the server peaked at 380 MB. If every name is different, as in a flood of
-forgeries, it took up to 4 s and 1.2 GB.
+forgeries, it took up to 4 s and 1.2 GB. Reports can fill so much of a smaller memory limit
+that there's no room for the search, and `why` is then refused until some leave the window.

@@ -79,7 +79,7 @@ spec fn is_name(word: [u8]) -> Bool {
   1 <= word.size <= 64 and every b in word { '!' <= b <= '~' }
 }
 
-// The format in README.md. The pause can be any number of seconds.
+// The format in README.md. The pause doesn't count toward the limit of 600 seconds.
 spec fn is_report(words: [List<u8>]) -> Bool {
   words.size == 10
     and words[0] == "report"
