@@ -88,11 +88,6 @@ fn strongest(viewers: [Viewer], min_audience: Audience) -> Finding? {
     prove if candidates.has(group) {
       candidates[at] == group and comparisons[candidates[at]] == sides
     }
-
-    prove if candidates.has(group) {
-      not (strength(candidates[at], comparisons[candidates[at]])
-        > strength(best, comparisons[best]))
-    }
   }
 
   Finding { group: best, comparison: comparisons[best], lookalikes: lookalikes(viewers, best) }
