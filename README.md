@@ -89,8 +89,8 @@ checked for overflow at run time, where a failure would lose one datagram or one
 - Every count is exact: the viewers, the affected viewers and the times, for everyone, each group,
   those it's compared with, and the rest.
 - A blamed group has at least the minimum audience, counting only viewers who watched or stalled in
-  it. It meets the next two conditions for blame as well. It stalled for a larger share of its time,
-  and has a larger share of affected viewers, than everyone else in the remainder.
+  it, and meets the second and third conditions for blame. It stalled for a larger share of its
+  time, and has a larger share of affected viewers, than everyone else in the remainder.
 - No group that meets all four conditions is stronger than the one that's listed, and the list stops
   short of five only if there's no such group. This takes the likelihood ratio and the strength as
   the code works them out. That those follow the formulas above is only tested.
