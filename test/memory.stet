@@ -1,4 +1,5 @@
-// Floods a built server that has little memory, and checks that it refuses reports and recovers.
+// Floods a built server that has little memory, and checks that it refuses reports, stays within
+// its limit and recovers.
 import exec
 import net
 import settings
@@ -7,6 +8,8 @@ import tasks
 
 const batch_size = 50        // few enough datagrams for the system to buffer
 const max_reports = 100_000  // far more than fit in memory, and fewer than the limit of streams
+const memory_limit: Literal = "24M"
+const memory_limit_bytes = 24 << 20
 
 type Desk { connection: net.Conn, lines: streams.LineReader = streams.LineReader.new(1024) }
 
@@ -40,6 +43,15 @@ fn send_report(socket: net.Socket, id: Int) {
   }
 }
 
+// In a container, going over the limit even for a moment gets the server killed.
+fn stop_and_check_peak(server: exec.Child) {
+  _ = Exec.signal(server, :term, false)
+  _ = tasks.limit_waits(10s, () => Exec.wait_without_reaping(server))
+  :ok(_, _, some(peak)) = Exec.resource_usage(server) else panic("the server's peak isn't known")
+  if peak > memory_limit_bytes { panic("the server used {peak >> 10} KB") }
+  if exec.wait_for_end(server) is not :exited(0) { panic("the server didn't stop cleanly") }
+}
+
 fn main() {
   program = Env.get("PROGRAM") else panic("PROGRAM isn't set")
   port = settings.port("PORT") else panic("PORT isn't set")
@@ -48,7 +60,7 @@ fn main() {
   start = exec.Start {
     output: :pipe,
     error: :inherit,
-    settings: [exec.EnvVar { name: "STET_MEMORY", value: "16M" }],
+    settings: [exec.EnvVar { name: "STET_MEMORY", value: "{memory_limit}" }],
   }
 
   :started(server) = exec.start(command, start) else panic("the server didn't start")
@@ -79,5 +91,5 @@ fn main() {
     panic("a wrong answer: {answer}")
   }
 
-  if exec.stop(server, :term, 10s) is not :exited(0) { panic("the server didn't stop cleanly") }
+  stop_and_check_peak(server)
 }
