@@ -1,4 +1,4 @@
-// Floods a built server that has little memory, and checks that it refuses reports, stays within
+// Floods built servers that have little memory, and checks that each refuses reports, stays within
 // its limit and recovers.
 import exec
 import net
@@ -7,16 +7,22 @@ import streams
 import tasks
 
 const batch_size = 50        // few enough datagrams for the system to buffer
-const max_reports = 100_000  // far more than fit in memory, and fewer than the limit of streams
+const max_streams = 100_000  // far more than fit in memory, and fewer than the limit of streams
 const memory_limit: Literal = "24M"
 const memory_limit_bytes = 24 << 20
 
-type Desk { connection: net.Conn, lines: streams.LineReader = streams.LineReader.new(1024) }
+// The test's side of a server: a member of staff, and all of the players.
+type Clients {
+  desk: net.Conn,
+  players: net.Socket,
+  lines: streams.LineReader = streams.LineReader.new(1024),
+  sent: Int = 0,
+}
 
 // Returns the first line of the reply.
-fn Desk.ask(edit self, command: Str) -> Text {
-  @connection.add("{command}\n")
-  if not @connection.next_line(edit @lines) { panic("the server hung up") }
+fn Clients.ask(edit self, command: Str) -> Text {
+  @desk.add("{command}\n")
+  if not @desk.next_line(edit @lines) { panic("the server hung up") }
   @lines.line().utf8_lossy()
 }
 
@@ -26,21 +32,34 @@ fn count_in(status: Str, name: Str) -> Int {
 }
 
 // Waits until every report has been either accepted or refused, and returns the status.
-fn Desk.wait_for_reports(edit self, sent: Int) -> Text {
+fn Clients.status(edit self) -> Text {
   deadline = Clock.monotonic() + 30s
   loop {
     status = @ask("status")
-    if count_in(status, "accepted") + count_in(status, "no_room") == sent { return status }
-    if Clock.monotonic() > deadline { panic("of {sent} reports, some weren't counted: {status}") }
+    if count_in(status, "accepted") + count_in(status, "no_room") == @sent { return status }
+    if Clock.monotonic() > deadline { panic("of {@sent} reports, some weren't counted: {status}") }
   }
 }
 
-// Every name is new, and as long as it can be.
-fn send_report(socket: net.Socket, id: Int) {
-  name = id.zero_pad(64)
-  if Udp.write(socket, "report {name} 1 {name} {name} {name} {name} 10 0 0") is not :sent {
+fn Clients.report(edit self, name: Str) {
+  if Udp.write(@players, "report {name} {@sent} {name} {name} {name} {name} 10 0 0") is not :sent {
     panic("a report wasn't sent")
   }
+
+  @sent += 1
+  if @sent % batch_size == 0 { _ = @status() }
+}
+
+data Flood { name_size: Int, reports_per_stream: Int }
+
+// Sends new streams until a report is refused.
+fn Clients.fill_memory(edit self, flood: Flood) {
+  for id in 0..max_streams {
+    for _ in 0..flood.reports_per_stream { @report("{id}".pad_start(flood.name_size, '0')) }
+    if id % batch_size == 0 and count_in(@status(), "no_room") > 0 { return }
+  }
+
+  panic("no report was refused")
 }
 
 // In a container, going over the limit even for a moment gets the server killed.
@@ -52,11 +71,13 @@ fn stop_and_check_peak(server: exec.Child) {
   if exec.wait_for_end(server) is not :exited(0) { panic("the server didn't stop cleanly") }
 }
 
-fn main() {
+// Servers run side by side, and each `number` has a port of its own.
+fn with_server<E>(number: Int, scenario: fn(edit Clients) fails E) {
   program = Env.get("PROGRAM") else panic("PROGRAM isn't set")
-  port = settings.port("PORT") else panic("PORT isn't set")
+  first_port = settings.port("PORT") else panic("PORT isn't set")
+  port = net.Port.of(first_port.number() + number) else panic("PORT is too high")
   address = "127.0.0.1:{port}"
-  command = exec.any_program(program, ["--reports", address, "--staff", address, "--window", "10s"])
+  command = exec.any_program(program, ["--reports", address, "--staff", address, "--window", "15s"])
   start = exec.Start {
     output: :pipe,
     error: :inherit,
@@ -67,29 +88,41 @@ fn main() {
   if Exec.stream(server, :output)?.next() is none { panic("the server didn't start") }
 
   :ok(players) = Udp.connect("127.0.0.1", port) else panic("there's no socket for the players")
-  var desk = Desk { connection: net.connect("127.0.0.1", port) }, sent = 0
-  while count_in(desk.wait_for_reports(sent), "no_room") == 0 {
-    if sent >= max_reports { panic("no report was refused") }
-    for id in sent..sent + batch_size { send_report(players, id) }
-    sent += batch_size
-  }
+  var clients = Clients { desk: net.connect("127.0.0.1", port), players }
+  scenario(edit clients)
+  stop_and_check_peak(server)
+}
+
+fn check_recovery(edit clients: Clients, flood: Flood) {
+  clients.fill_memory(flood)
 
   // There's no room for a copy of the audience either.
-  refusal = desk.ask("why")
+  refusal = clients.ask("why")
   if refusal != "error: not enough memory, try again later" { panic("a wrong refusal: {refusal}") }
 
   deadline = Clock.monotonic() + 60s
-  while count_in(desk.ask("status"), "streams") > 0 {
+  while count_in(clients.status(), "streams") > 0 {
     if Clock.monotonic() > deadline { panic("the flood was never forgotten") }
     _ = tasks.sleep(200ms)
   }
 
-  send_report(players, sent)
-  _ = desk.wait_for_reports(sent + 1)
-  answer = desk.ask("why")
-  if answer != "last 10s: 1 viewer, 0 affected, stalled 0 of 10 s (0.0%)" {
+  clients.report("ann")
+  _ = clients.status()
+  answer = clients.ask("why")
+  if answer != "last 15s: 1 viewer, 0 affected, stalled 0 of 10 s (0.0%)" {
     panic("a wrong answer: {answer}")
   }
+}
 
-  stop_and_check_peak(server)
+// The memory is filled mostly by names, by streams and by reports.
+const floods = [
+  Flood { name_size: 64, reports_per_stream: 1 },
+  Flood { name_size: 5, reports_per_stream: 1 },
+  Flood { name_size: 5, reports_per_stream: 10 },
+]
+
+fn main() {
+  tasks.each_index(floods.size, at => {
+    with_server(at, clients => check_recovery(edit clients, floods[at]))
+  })
 }
