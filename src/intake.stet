@@ -9,6 +9,7 @@ import ./state { Outcome, Shared, State }
 // The most that UDP can carry, so that an oversized report is counted and doesn't just vanish.
 const max_datagram_size = 65_535
 const sweep_interval = 5s
+const max_sweep_batches = 32
 
 fn handle_datagram(datagram: [u8]) {
   // Only what this datagram says is recorded, and only while there's memory for it.
@@ -53,11 +54,23 @@ fn receive_reports(socket: net.Socket) {
   }
 }
 
-fn sweep() {
-  while tasks.sleep(sweep_interval) is :woke {
-    now = Clock.monotonic()
-    shared_state.change(Shared, (state, _) => state.forget_ended(now))
+// A change holds a copy of all that it edits until it's committed, and memory may be nearly full.
+// So each stream has a change of its own, and only a few percent of the keys are copied at a time.
+fn forget_old_reports(now: MonotonicTime) {
+  batch_size = shared_state.read(Shared, state => state.stream_count()) / max_sweep_batches + 1
+  loop {
+    keys = shared_state.read(Shared, state => state.stale_streams(now, batch_size))
+    for key in keys {
+      shared_state.change(Shared, (state, _) => state.forget_old(key, now))
+      if not tasks.yield_now() { return }
+    }
+
+    if keys.size < batch_size { return }
   }
+}
+
+fn sweep() {
+  while tasks.sleep(sweep_interval) is :woke { forget_old_reports(Clock.monotonic()) }
 }
 
 // Runs until it's canceled, and ends the program if the socket fails.

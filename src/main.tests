@@ -45,6 +45,16 @@ test "a stream is forgotten once its last report has left the window" {
   })
 }
 
+test "one sweep forgets every stream that has ended, however many batches that takes" {
+  with_server("--window 10s", () => {
+    for i in 0..100 { send("report v{i} 1 north edge-1 tv 720p 10 0 0") }
+    wait(8s)
+    for i in 0..7 { send("report v{i * 10} 2 north edge-1 tv 720p 10 0 0") }
+    wait(7s)
+    expect ask("status").starts_with("streams=7 ")
+  })
+}
+
 // 40 viewers on two campuses and two servers. The ten on north and edge-2 are stalling.
 fn send_lecture() {
   for i in 0..40 {

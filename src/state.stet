@@ -8,7 +8,7 @@ const max_reports_per_stream = 4000  // more than one a second, for the longest 
 
 pub shared port Shared = SharedState<State>
 
-data StreamKey { viewer: Name, attributes: Attributes }
+pub data StreamKey { viewer: Name, attributes: Attributes }
 data Entry { arrived: MonotonicTime, sequence: u64, time: Playtime }
 
 // What became of a datagram.
@@ -71,10 +71,26 @@ pub fn State.record(edit self, report: Report, now: MonotonicTime) -> Outcome {
   :accepted
 }
 
-// Frees the room of streams that have ended. No answer depends on when this is called.
-pub fn State.forget_ended(edit self, now: MonotonicTime) {
-  window = @window
-  @streams.retain((_, entries) => entries.last() is some(last) and last.is_recent(now, window))
+fn has_ended(entries: [Entry], now: MonotonicTime, window: Duration) -> Bool {
+  not (entries.last() is some(last) and last.is_recent(now, window))
+}
+
+// Up to `limit` of the streams that `forget_old` would free some room in.
+pub fn State.stale_streams(self, now: MonotonicTime, limit: Int) -> List<StreamKey> {
+  var keys = List<StreamKey>()
+  @streams.each((key, entries) => {
+    if keys.size < limit and has_ended(entries, now, @window) { keys.push(key) }
+  })
+
+  keys
+}
+
+// Frees the room of a stream, if it has ended.
+pub fn State.forget_old(edit self, key: StreamKey, now: MonotonicTime) {
+  // A report may have arrived since the stream was found to be stale.
+  if @streams.get(key) is some(entries) and has_ended(entries, now, @window) {
+    @streams.remove(key)
+  }
 }
 
 spec fn is_total_of(time: Playtime, entries: [Entry]) -> Bool {

@@ -9,6 +9,10 @@ fn State.hear(edit self, second: Int, words: Str) -> Outcome {
   @record(report.parse("report {words}") else panic("a bad report"), at(second))
 }
 
+fn State.sweep(edit self, second: Int) {
+  for key in @stale_streams(at(second), @stream_count()) { @forget_old(key, at(second)) }
+}
+
 // Each viewer's watched and stalled milliseconds.
 fn State.times(self, second: Int) -> List<(Int, Int)> {
   @viewers(at(second))
@@ -50,6 +54,15 @@ test "a player that floods is held to its quota, until its reports age" {
   expect state.hear(1, "ann 9999 north edge-1 tv 720p 1 0 0") == :no_room
   expect state.hear(1, "bob 1 north edge-1 tv 720p 1 0 0") == :accepted
   expect state.hear(60, "ann 9999 north edge-1 tv 720p 1 0 0") == :accepted
+}
+
+test "a report isn't lost if it arrives while its stream is being swept" {
+  var state = State { window: 60s }
+  _ = state.hear(0, "ann 1 north edge-1 tv 720p 7 3 0")
+  [key] = state.stale_streams(at(60), 5)[..] else panic("one stale stream")
+  _ = state.hear(61, "ann 2 north edge-1 tv 720p 9 1 0")
+  state.forget_old(key, at(60))
+  expect state.times(61) == [(9000, 1000)]
 }
 
 type Few = Int where 0 <= it <= 2
@@ -118,7 +131,7 @@ fn compare_with_plain_log(steps: [Step]) {
       }
       :wait(seconds) => now += seconds
       :forget => {
-        state.forget_ended(at(now))
+        state.sweep(now)
         expect state.stream_count()
           == Set.of(log.map(((_, sent)) => (sent.viewer, sent.setup))).size
       }
