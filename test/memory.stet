@@ -114,6 +114,23 @@ fn check_recovery(edit clients: Clients, flood: Flood) {
   }
 }
 
+// An audience's early reports leave the window ten seconds before any stream ends.
+fn check_room_from_old_reports(edit clients: Clients) {
+  audience = 500
+  for at in 0..audience * 200 { clients.report("v{at % audience}") }
+  _ = tasks.sleep(10s)
+  first_end = Clock.monotonic() + 15s
+  for viewer in 0..audience { clients.report("v{viewer}") }
+  clients.fill_memory(Flood { name_size: 64, reports_per_stream: 1 })
+
+  wanted = count_in(clients.status(), "accepted") + 2 * audience
+  while count_in(clients.status(), "accepted") < wanted {
+    _ = tasks.sleep(200ms)
+    if Clock.monotonic() > first_end { panic("there was no room until whole streams ended") }
+    for _ in 0..audience { clients.report("late{clients.sent}") }
+  }
+}
+
 // The memory is filled mostly by names, by streams and by reports.
 const floods = [
   Flood { name_size: 64, reports_per_stream: 1 },
@@ -122,7 +139,10 @@ const floods = [
 ]
 
 fn main() {
-  tasks.each_index(floods.size, at => {
-    with_server(at, clients => check_recovery(edit clients, floods[at]))
-  })
+  tasks.each_index(floods.size + 1, at => with_server(at, clients => {
+    match floods.get(at) {
+      some(flood) => check_recovery(edit clients, flood)
+      none => check_room_from_old_reports(edit clients)
+    }
+  }))
 }
