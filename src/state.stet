@@ -77,6 +77,13 @@ fn has_ended(entries: [Entry], now: MonotonicTime, window: Duration) -> Bool {
 
 // Up to `limit` of the streams that `forget_old` would free some room in.
 pub fn State.stale_streams(self, now: MonotonicTime, limit: Int) -> List<StreamKey> {
+  // Unless the list is full, it has every stream whose earliest report has left the window.
+  claim result.size >= limit or every key: StreamKey {
+    if @streams.get(key)?.first() is some(earliest) and now - earliest.arrived >= @window {
+      result.has(key)
+    }
+  }
+
   var keys = List<StreamKey>()
   @streams.each((key, entries) => {
     if keys.size < limit and has_ended(entries, now, @window) { keys.push(key) }
@@ -87,7 +94,21 @@ pub fn State.stale_streams(self, now: MonotonicTime, limit: Int) -> List<StreamK
 
 // Frees the room of a stream, if it has ended.
 pub fn State.forget_old(edit self, key: StreamKey, now: MonotonicTime) {
-  // A report may have arrived since the stream was found to be stale.
+  // Just the reports that count are kept, even one that came after the stream was found to be
+  // stale.
+  spec counted = (old self).in_window(key, now)
+  claim if @streams.get(key) is some(kept) {
+    kept == counted and counted.size > 0
+  } else {
+    counted.size == 0
+  }
+
+  claim every other: StreamKey {
+    other == key or @streams.get(other) == (old @streams).get(other)
+  }
+
+  claim @window == old @window
+
   if @streams.get(key) is some(entries) and has_ended(entries, now, @window) {
     @streams.remove(key)
   }

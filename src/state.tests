@@ -134,6 +134,7 @@ fn compare_with_plain_log(steps: [Step]) {
         state.sweep(now)
         expect state.stream_count()
           == Set.of(log.map(((_, sent)) => (sent.viewer, sent.setup))).size
+        expect state.streams.keys().sum(key => state.streams.at(key).size) == log.size
       }
     }
 
