@@ -1,15 +1,21 @@
 // Receives the players' datagrams. It never replies, so a forged sender can't be flooded.
 import net
+import runtime
 import shared_state
 import tasks
 import server/config
 import ./report
-import ./state { Outcome, Shared, State }
+import ./state { Outcome, Shared, State, StreamKey }
 
 // The most that UDP can carry, so that an oversized report is counted and doesn't just vanish.
 const max_datagram_size = 65_535
 const sweep_interval = 5s
 const max_sweep_batches = 32
+
+// Reports stop at half of the memory limit, and not at the library's 70%. The sweep needs the room:
+// a shortened stream takes new memory before its old memory can be reused, and past 80% it's
+// refused.
+fn spare_memory() -> Int { (runtime.read(:memory_limit) else 0) / 5 }
 
 fn handle_datagram(datagram: [u8]) {
   // Only what this datagram says is recorded, and only while there's memory for it.
@@ -20,7 +26,7 @@ fn handle_datagram(datagram: [u8]) {
   claim before State.record(_, _, _) { last config.has_memory_for_growth returned true }
 
   parsed = report.parse(datagram)
-  has_memory = config.has_memory_for_growth()
+  has_memory = config.has_memory_for_growth(spare_memory())
   now = Clock.monotonic()
   shared_state.change(Shared, (state, _) => {
     outcome: Outcome = match parsed {
@@ -54,18 +60,29 @@ fn receive_reports(socket: net.Socket) {
   }
 }
 
-// A change holds a copy of all that it edits until it's committed, and memory may be nearly full.
-// So each stream has a change of its own, and only a few percent of the keys are copied at a time.
+// A change holds a copy of all that it edits until it's committed, so each stream has its own.
+// Returns false if it didn't finish. A change that's refused for lack of memory panics, which
+// mustn't end the server: a later sweep can remove the stream, since that's never refused.
+fn forget_old_in(keys: [StreamKey], now: MonotonicTime) -> Bool {
+  tasks.isolated(() => {
+    for key in keys {
+      shared_state.change(Shared, (state, _) => state.forget_old(key, now))
+      if not tasks.yield_now() { return false }
+    }
+
+    true
+  }) catch stop {
+    Log.line("a sweep was stopped: {stop}")
+    false
+  }
+}
+
+// Memory may be nearly full, so only a few percent of the keys are copied at a time.
 fn forget_old_reports(now: MonotonicTime) {
   batch_size = shared_state.read(Shared, state => state.stream_count()) / max_sweep_batches + 1
   loop {
     keys = shared_state.read(Shared, state => state.stale_streams(now, batch_size))
-    for key in keys {
-      shared_state.change(Shared, (state, _) => state.forget_old(key, now))
-      if not tasks.yield_now() { return }
-    }
-
-    if keys.size < batch_size { return }
+    if keys.is_empty() or not forget_old_in(keys, now) { return }
   }
 }
 

@@ -16,7 +16,7 @@ pub type Outcome = accepted | duplicate | malformed | no_room
 
 pub type State {
   pub readonly window: Duration,
-  streams: Table<StreamKey, List<Entry>> = Table(),  // Each list is in order of arrival.
+  streams: Table<StreamKey, List<Entry>> = Table(),  // in order of arrival, and never empty
   outcomes: [Int; 4] = [0; 4],
 }
 
@@ -71,10 +71,6 @@ pub fn State.record(edit self, report: Report, now: MonotonicTime) -> Outcome {
   :accepted
 }
 
-fn has_ended(entries: [Entry], now: MonotonicTime, window: Duration) -> Bool {
-  not (entries.last() is some(last) and last.is_recent(now, window))
-}
-
 // Up to `limit` of the streams that `forget_old` would free some room in.
 pub fn State.stale_streams(self, now: MonotonicTime, limit: Int) -> List<StreamKey> {
   // Unless the list is full, it has every stream whose earliest report has left the window.
@@ -86,13 +82,14 @@ pub fn State.stale_streams(self, now: MonotonicTime, limit: Int) -> List<StreamK
 
   var keys = List<StreamKey>()
   @streams.each((key, entries) => {
-    if keys.size < limit and has_ended(entries, now, @window) { keys.push(key) }
+    if keys.size < limit and not entries[0].is_recent(now, @window) { keys.push(key) }
   })
 
   keys
 }
 
-// Frees the room of a stream, if it has ended.
+// Frees a stream's old reports, and the stream itself if it has no others. `record` can't be relied
+// on for that, since it isn't called while memory is short.
 pub fn State.forget_old(edit self, key: StreamKey, now: MonotonicTime) {
   // Just the reports that count are kept, even one that came after the stream was found to be
   // stale.
@@ -109,9 +106,9 @@ pub fn State.forget_old(edit self, key: StreamKey, now: MonotonicTime) {
 
   claim @window == old @window
 
-  if @streams.get(key) is some(entries) and has_ended(entries, now, @window) {
-    @streams.remove(key)
-  }
+  entries = @streams.get(key) else return
+  recent = entries.filter(entry => entry.is_recent(now, @window))
+  if recent.is_empty() { @streams.remove(key) } else { @streams.put(key, recent) }
 }
 
 spec fn is_total_of(time: Playtime, entries: [Entry]) -> Bool {

@@ -131,18 +131,35 @@ fn check_room_from_old_reports(edit clients: Clients) {
   }
 }
 
-// The memory is filled mostly by names, by streams and by reports.
-const floods = [
-  Flood { name_size: 64, reports_per_stream: 1 },
-  Flood { name_size: 5, reports_per_stream: 1 },
-  Flood { name_size: 5, reports_per_stream: 10 },
+// An audience that's too busy to fit has all of its streams shortened while memory is full.
+fn check_steady_overload(edit clients: Clients) {
+  start = Clock.monotonic()
+  for round in 1..=1000 {
+    for viewer in 0..1000 { clients.report("v{viewer}") }
+    _ = tasks.sleep(start + 25ms * round - Clock.monotonic())
+  }
+
+  answer = clients.ask("why")
+  if not answer.starts_with("last 15s: 1000 viewers, ") { panic("a wrong answer: {answer}") }
+}
+
+type Trial = flood(Flood) | old_reports | steady_overload
+
+// The floods fill the memory mostly with names, with streams and with reports.
+const trials: List<Trial> = [
+  :flood(Flood { name_size: 64, reports_per_stream: 1 }),
+  :flood(Flood { name_size: 5, reports_per_stream: 1 }),
+  :flood(Flood { name_size: 5, reports_per_stream: 10 }),
+  :old_reports,
+  :steady_overload,
 ]
 
 fn main() {
-  tasks.each_index(floods.size + 1, at => with_server(at, clients => {
-    match floods.get(at) {
-      some(flood) => check_recovery(edit clients, flood)
-      none => check_room_from_old_reports(edit clients)
+  tasks.each_index(trials.size, at => with_server(at, clients => {
+    match trials[at] {
+      :flood(flood) => check_recovery(edit clients, flood)
+      :old_reports => check_room_from_old_reports(edit clients)
+      :steady_overload => check_steady_overload(edit clients)
     }
   }))
 }
