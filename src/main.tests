@@ -1,4 +1,5 @@
 // These tests run the real main on a simulated network and clock.
+import net
 import tasks
 import server/scenarios { checkpoint, run_command, send_sigterm, udp_connect_to, wait, write_bytes }
 
@@ -146,6 +147,20 @@ test "the window can be from a second to an hour" {
   (window, shown) = each(("1s", "1s"), ("1h", "3600s"))
   with_server("--window {window}", () => {
     expect ask("why") == "last {shown}: no viewers\nrest: no viewers\nend\n"
+  })
+}
+
+test "reports reach the address that's printed, even if the system chose the port" {
+  scenarios.run(main, autostart: false, () => {
+    since = checkpoint()
+    scenarios.start(["--reports", "127.0.0.1:{each(9000, 0)}", "--staff", "127.0.0.1:8090"])
+    output = since.output()
+    printed =
+      output.cut(',').0.strip_prefix("reports on 127.0.0.1:")?.to_int() else panic("no port")
+    expect printed != 0
+    udp_connect_to("player", net.Port.of(printed) else panic("not a port"))
+    send("report ann 1 north edge-1 tv 720p 10 0 0")
+    expect ask("status").starts_with("streams=1 ")
   })
 }
 
