@@ -23,12 +23,15 @@ data Options is cli.Cli {
 fn main() {
   Options { reports, staff, window, min_audience } = cli.read<Options>("buffering")
   socket = net.listen_udp(reports.host, reports.port)
+  reports_port = LocalPort.of_socket(socket) else panic("an open UDP socket has a port")
   with Shared = state.new(window) {
     has_listened = listener.serve(
       staff.host,
       staff.port,
       desk.options,
-      port => Console.line("reports on {reports}, staff on {staff.line_with_port(port)}"),
+      port => Console.line(
+        "reports on {reports.line_with_port(reports_port)}, staff on {staff.line_with_port(port)}"
+      ),
       connection => desk.handle_connection(edit connection, min_audience),
       desk.send_goodbye,
       background: () => intake.collect(socket),
