@@ -8,12 +8,12 @@ with scenarios
 
 const empty_answer = "last 300s: no viewers\nrest: no viewers\nend\n"
 
-fn serve_with_turn_taken(time: Duration) -> u8 {
+fn serve_with_turn_taken(time: Duration, max_connections: Int? = none) -> u8 {
   with Shared = state.new(5m) {
     _ = listener.serve(
       "127.0.0.1",
       scenarios.port,
-      options,
+      listener.Options { ..options, max_connections },
       _ => {},
       connection => handle_connection(edit connection, 10),
       send_goodbye,
@@ -61,6 +61,17 @@ test "an earlier reply isn't held back while why waits" {
     () => {
       expect say("status\nwhy\n", 1s) == "streams=0 accepted=0 duplicate=0 malformed=0 no_room=0\n"
       expect say("", 10s) == empty_answer
+    },
+  )
+}
+
+test "one connection too many is told why it's refused" {
+  scenarios.run(
+    () => serve_with_turn_taken(0s, max_connections: 1),
+    () => {
+      expect say("why\n", 1s) == empty_answer
+      expect say("why\n", 10s, desk: "other") == "error: too many connections\n"
+      expect say("why\n", 1s) == empty_answer
     },
   )
 }

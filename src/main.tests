@@ -171,6 +171,14 @@ test "a server whose address is taken exits with 1" {
   })
 }
 
+test "a server whose socket for reports fails exits with 1, and doesn't go on without them" {
+  scenarios.run(main, autostart: false, () => {
+    Udp.receive.answer_next(:closed)
+    stopped = run_command(addresses)
+    expect stopped.exit_code == 1 and stopped.stderr.contains("the socket for reports failed")
+  })
+}
+
 test "an option that's out of range is refused" {
   scenarios.run(main, autostart: false, () => {
     option =
