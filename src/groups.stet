@@ -59,5 +59,12 @@ pub fn Group.label(self) -> Text {
   // This is the only way that a player's words reach a staff screen.
   claim every b in result.bytes { ' ' <= b <= '~' }
 
+  // Staff are shown the whole of each name.
+  claim if @second is some(shown) {
+    result.contains(@first.name) and result.ends_with(shown.name)
+  } else {
+    result.ends_with(@first.name)
+  }
+
   if @second is some(other) { "{@first.label()} {other.label()}" } else { @first.label() }
 }

@@ -25,6 +25,11 @@ fn handle_datagram(datagram: [u8]) {
 
   claim before State.record(_, _, _) { last config.has_memory_for_growth returned true }
 
+  // A report isn't passed over while there's memory.
+  claim after config.has_memory_for_growth returned true {
+    report.parse(datagram) is none or State.record called
+  }
+
   parsed = report.parse(datagram)
   has_memory = config.has_memory_for_growth(spare_memory())
   now = Clock.monotonic()
