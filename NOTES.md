@@ -1,6 +1,23 @@
 # Notes
 
 ## Open questions
+- **Should a group be blamed when "everyone else" is in trouble too?** SPEC.md gives no margin, and
+  README.md's, of 1.25 times everyone else's share, blames nobody in these cases:
+  - Two campuses of 400 viewers stall for 30% of their time, and 90 viewers at home don't stall.
+  - Six of seven equal servers stall. Five of six are found.
+  - One server's 100 viewers stall for 10%. On the other, 100 are fine and 9 are wholly frozen.
+
+  Dropping the margin would also blame a group that's just a little worse in an outage that hits
+  everyone. Comparing with healthy viewers alone would depart from SPEC.md's "everyone else".
+- **Should one player's weight be limited?** Today it isn't. One viewer who reports 600 stalled
+  seconds 150 times hides a server where 100 of 1,000 viewers stall for 30%. One viewer can also take
+  all 200,000 streams, even with pauses alone, and newcomers are then dropped. Limits on a viewer's
+  time and streams would stop a broken player, though not a forger who makes up viewers.
+- **Should `why` say when reports were dropped?** Today only `status` does, so a full collector can
+  give a clean answer while those it refused are stalling.
+- **When memory is tight, do reports or answers come first?** Reports may take half of the limit, and
+  the search can need several times what they take. So with 256 MB, 200,000 streams with long names
+  are accepted and `why` is refused. Keeping room for any search would refuse most of those reports.
 - **Is a surge measured against the past?** SPEC.md only compares a group with everyone else, so
   that's what is done, over the last few minutes. A group that has always been bad is listed too,
   and an outage that hits everyone alike is blamed on no group.
@@ -19,6 +36,7 @@
 5. A report that the network delivers twice counts once, and a stall that's over drops out of the
    answer.
 6. No datagram, however broken, stops the collector or puts control characters on a staff screen.
+7. The collector stays within its memory limit, and a report that has left the window is freed.
 
 ## Other rules that a user would notice
 - A report counts whole, for one window from when it arrives. Parts of a millisecond are dropped.
@@ -26,13 +44,15 @@
 - A viewer who changed an attribute is in several groups, with the time spent in each. So the
   answer's seconds add up, but its viewers may not.
 - When a group is too small to blame, a wider one that contains it can still be blamed on its own
-  counts, such as a campus where half of the viewers are affected.
+  counts, such as a campus where half of the viewers are affected. So nine viewers in an annex and
+  one with bad Wi-Fi can get their server blamed, though its other 99 viewers are fine.
 - Groups of equal strength are listed in the alphabetical order of their descriptions, with capitals
   first.
 - The answer ends with a note if the list is full while others are still affected, or if the rest
   stalls for 1% of its time and no group accounts for that.
 - A new stream is dropped while there are 200,000, and a report is dropped if its stream has 4,000
-  in the window or memory is short. `status` counts those as `no_room`, since the server started.
+  in the window or half of the memory limit is in use. `status` counts those as `no_room`, since the
+  server started. Old reports are swept out every 5 s.
 - Staff take turns at `why`, and one who has waited 20 s is told to try again.
 - `why` answers with one line of error if there's no memory for the search, or if the search fails.
 - A staff connection is closed after a line that isn't a command, or a minute of silence.

@@ -41,7 +41,7 @@ Send one datagram every ten seconds or so. There's no reply.
   ignored.
 - The times are seconds since the previous report, such as `8` or `1.25`, and don't overlap.
   WATCHED and STALLED may add up to 600, and PAUSED has to be under 2^32. If an attribute changed
-  meanwhile, send a report for each part.
+  meanwhile, send a report for each part, each with its own SEQUENCE.
 
 ## For staff
 Connect over TCP, and send a command on each line. `status` counts the datagrams that were accepted,
@@ -66,6 +66,9 @@ takes in healthy viewers, or leaves out stalling ones. A pair's strength is divi
 listed only if it's a tenth stronger than every single attribute that could be blamed. If another
 description is as short and covers exactly the same playback, it's named too.
 
+An empty list doesn't show that everyone is hit alike. These rules also miss a fault that covers
+nearly all viewers, or one that a few far worse viewers drown out. NOTES.md has examples.
+
 ## What's proved, and what's tested
 Each of three stages is proved for any input. A proof is about the calls that return. Arithmetic is
 checked for overflow at run time, where a failure would lose one datagram or one answer.
@@ -73,15 +76,17 @@ checked for overflow at run time, where a failure would lose one datagram or one
 **Reading a datagram**
 - It's read as a report exactly when it has the format above, and reading it never panics.
 - Each field is what the player sent, to the millisecond. So a pause adds to neither time.
-- Nothing is recorded for a datagram but the report in it, and not that if memory is short.
+- The window is given the report in a datagram, and nothing else, exactly when the check for memory
+  passes.
 
 **The window**
 - A repeat of a report in the window changes no count. Any other report is added once, with its own
   times, unless the limit on streams or on a stream's reports has been reached.
 - The search is given each person once, and only if they watched or stalled in the window. Each of
   their streams is there, with exactly the time of its reports in the window.
-- It's only tested that a stream isn't given twice, and that clearing out ended streams removes just
-  those. Both depend on loops inside Stet's `Table`.
+- Sweeping a stream leaves exactly its reports in the window, and changes no other stream. That a
+  sweep gets to every stream with an old report is only tested.
+- It's only tested that a stream isn't given twice, which depends on a loop inside Stet's `Table`.
 
 **The search**
 - A group is credited with exactly the stalled time that fits it and no earlier group. The groups
@@ -94,20 +99,23 @@ checked for overflow at run time, where a failure would lose one datagram or one
 - No group that meets all four conditions is stronger than the one that's listed, and the list stops
   short of five only if there's no such group. This takes the likelihood ratio and the strength as
   the code works them out. That those follow the formulas above is only tested.
-- A group's description has only visible ASCII and spaces.
+- A group's description has the whole of each of its names, and only visible ASCII and spaces.
 
 **Only tested** are the code that joins those stages, the options, `status`, the staff's connections
 and time limits, the order of ties, naming the groups that look alike, and writing the answer. So is
 whether these rules find the real fault and aren't fooled by luck, which is tried on made-up
 lectures with known faults. The window, the counts and the whole search are compared with plain
-models, and each threshold for blame is tried on both sides of its limit. Nothing tests the replies
-to a failed search or to too many connections, or the exit if the socket for reports fails.
+models, and each threshold for blame is tried on both sides of its limit. Nothing tests the reply
+to a search that panics, or a sweep that's refused for lack of memory.
 
-test/memory.stet floods a server that has 16 MB, and checks that it refuses reports, still replies
-to staff, and recovers.
+test/memory.stet floods servers that have 24 MB, and checks that they refuse reports, still reply to
+staff, never go over the limit, and find room again as reports leave the window.
 
 test/run.stet fills the built server to its limit of 200,000 streams, where a stream is one viewer
 with one set of attributes. Measured by hand at that size, with 30 reports in each stream, `why` took
 about a second and the server peaked at 380 MB. If every name is different, as in a flood of
-forgeries, it took up to 4 s and 1.2 GB. Reports can fill so much of a smaller memory limit
-that there's no room for the search, and `why` is then refused until some leave the window.
+forgeries, it took up to 4 s and 1.2 GB. Reports may fill half of a smaller memory limit. That
+can still leave too little for the search, and `why` is then refused until enough streams end.
+
+No reports are read while `why` copies the audience. At 200,000 streams and 20,000 reports a second,
+the system dropped about 200 of them for each `why`, and `status` can't count those.
