@@ -111,6 +111,92 @@ test "neither a paused viewer nor more reports make up the minimum audience" {
   })
 }
 
+// Each of these viewers sends one report of 10 s. `place` is their network and their server.
+fn send_crowd(size: Int, place: Str, stalled: F64) {
+  times = "{(10.0 - stalled).to_fixed(1)} {stalled.to_fixed(1)} 0"
+  for i in 0..size {
+    send("report {place.replace(" ", "-")}-{stalled}-{i} 1 {place} laptop 720p {times}")
+  }
+}
+
+test "an outage on both campuses is blamed on both, though few viewers are left to compare with" {
+  with_server(() => {
+    send_crowd(400, "north e1", 3.0)
+    send_crowd(400, "south e1", 3.0)
+    send_crowd(90, "home e1", 0.0)
+    expect ask("why") == """
+      last 300s: 890 viewers, 800 affected, stalled 2400 of 8900 s (27.0%)
+      1. network=north: 400 viewers, 400 affected, stalled 1200 of 4000 s (30.0%)
+         compared with: 490 viewers, 400 affected, stalled 1200 of 4900 s (24.5%)
+         spared: 0 of these viewers, 90 of the others
+      2. network=south: 400 viewers, 400 affected, stalled 1200 of 4000 s (30.0%)
+         compared with: 90 viewers, 0 affected, stalled 0 of 900 s (0.0%)
+      rest: 90 viewers, 0 affected, stalled 0 of 900 s (0.0%)
+      end
+
+      """
+  })
+}
+
+test "six failing servers of seven fill the list, and only the first needs a second look" {
+  with_server(() => {
+    for i in 1..=7 {
+      send_crowd(100, "north e{i}", if i < 7 { 3.0 } else { 0.0 })
+    }
+
+    expect ask("why") == """
+      last 300s: 700 viewers, 600 affected, stalled 1800 of 7000 s (25.7%)
+      1. server=e1: 100 viewers, 100 affected, stalled 300 of 1000 s (30.0%)
+         compared with: 600 viewers, 500 affected, stalled 1500 of 6000 s (25.0%)
+         spared: 0 of these viewers, 100 of the others
+      2. server=e2: 100 viewers, 100 affected, stalled 300 of 1000 s (30.0%)
+         compared with: 500 viewers, 400 affected, stalled 1200 of 5000 s (24.0%)
+      3. server=e3: 100 viewers, 100 affected, stalled 300 of 1000 s (30.0%)
+         compared with: 400 viewers, 300 affected, stalled 900 of 4000 s (22.5%)
+      4. server=e4: 100 viewers, 100 affected, stalled 300 of 1000 s (30.0%)
+         compared with: 300 viewers, 200 affected, stalled 600 of 3000 s (20.0%)
+      5. server=e5: 100 viewers, 100 affected, stalled 300 of 1000 s (30.0%)
+         compared with: 200 viewers, 100 affected, stalled 300 of 2000 s (15.0%)
+      rest: 200 viewers, 100 affected, stalled 300 of 2000 s (15.0%)
+      note: the list is full, so other groups may be affected too
+      end
+
+      """
+  })
+}
+
+test "nine frozen viewers don't hide a failing server" {
+  with_server(() => {
+    send_crowd(100, "north e1", 1.0)
+    send_crowd(100, "north e2", 0.0)
+    send_crowd(9, "north e2", 10.0)
+    expect ask("why") == """
+      last 300s: 209 viewers, 109 affected, stalled 190 of 2090 s (9.1%)
+      1. server=e1: 100 viewers, 100 affected, stalled 100 of 1000 s (10.0%)
+         compared with: 109 viewers, 9 affected, stalled 90 of 1090 s (8.3%)
+         spared: 0 of these viewers, 100 of the others
+      rest: 109 viewers, 9 affected, stalled 90 of 1090 s (8.3%)
+      note: no group that's large enough stands out in the rest
+      end
+
+      """
+  })
+}
+
+test "a server that's a little worse isn't blamed for an outage that spares nobody" {
+  with_server(() => {
+    send_crowd(400, "north e1", 2.2)
+    send_crowd(400, "north e2", 2.0)
+    expect ask("why") == """
+      last 300s: 800 viewers, 400 affected, stalled 1680 of 8000 s (21.0%)
+      rest: 800 viewers, 400 affected, stalled 1680 of 8000 s (21.0%)
+      note: no group that's large enough stands out in the rest
+      end
+
+      """
+  })
+}
+
 test "players and staff can act at once, and a report that's sent twice counts once" {
   with_server(() => {
     for i in 0..3 { udp_connect_to("player-{i}", 9000) }
