@@ -47,6 +47,24 @@ test "most of the servers can fail together" {
   expect found.split_text(", ").list().sorted() == ["server=s0", "server=s1", "server=s2"]
 }
 
+type ServerSize = Int where 100 <= it <= 300
+type Severity = Int where 20 <= it <= 40
+type Failing = List<Severity> where 1 <= it.size <= 8
+
+test "however many servers fail beside a healthy one, the list has them and nothing else" (
+  size: ServerSize,
+  failing: Failing,
+) {
+  var viewers = crowd(size, "north healthy tv 720p", 0)
+  for at, stalled in failing {
+    viewers.append(crowd(size, "north failing-{at} tv 720p", stalled))
+  }
+
+  findings = explain(viewers, 10).findings
+  expect findings.size == min(failing.size, 5)
+  expect findings.all(finding => finding.group.label().starts_with("server=failing-"))
+}
+
 test "scattered bad Wi-Fi is nobody's fault" {
   expect blamed(lecture(u64(each(0..20)), _ => 0)) == ""
 }
@@ -239,4 +257,11 @@ test "the audiences that are compared with the plain search reach every kind of 
       blame.label.has(' ') == is_pair and blame.lookalikes.any(other => other.has(' ') == is_pair)
     })
   }
+
+  // A second look can come at any point in the list, and be followed by either kind.
+  looks = answers.map(answer => {
+    answer.blames.map(blame => if blame.spared is none { "1" } else { "2" }).join("")
+  })
+
+  for order in ["12", "21", "22"] { expect looks.any(taken => taken.contains(order)) }
 }

@@ -9,7 +9,14 @@ pub data Cohort { size: Int, plays: List<Play> }
 
 pub data Counts { viewers: Int = 0, affected: Int = 0, time: Int = 0, stalled: Int = 0 }
 
-pub data Blame { label: Text, inside: Counts, others: Counts, lookalikes: List<Text> = [] }
+// `spared` is only given on the second look, for the group and then for everyone else.
+pub data Blame {
+  label: Text,
+  inside: Counts,
+  others: Counts,
+  spared: (Int, Int)? = none,
+  lookalikes: List<Text> = [],
+}
 
 pub data Answer { everyone: Counts, blames: List<Blame>, rest: Counts }
 
@@ -43,31 +50,48 @@ fn count(cohorts: [Cohort], is_chosen: fn(Play) -> Bool) -> Counts {
   counts
 }
 
-// The log of how much likelier this side's counts are by its own chance than by `shared_chance`.
-fn surprise(side: Counts, shared_chance: F64) -> F64 {
-  own_chance = F64(side.affected) / F64(side.viewers)
-  spared = side.viewers - side.affected
-  var total = 0.0
-  if side.affected > 0 {
-    total += F64(side.affected) * (own_chance / shared_chance).ln()
-  }
+fn count_spared(cohorts: [Cohort], is_chosen: fn(Play) -> Bool) -> Int {
+  everyone = count(cohorts, _ => true)
+  cohorts.sum(cohort => {
+    own = count([cohort], is_chosen)
+    if 2 * own.stalled * everyone.time < everyone.stalled * own.time { own.viewers } else { 0 }
+  })
+}
 
-  if spared > 0 {
-    total += F64(spared) * ((1.0 - own_chance) / (1.0 - shared_chance)).ln()
+// The log of how much likelier one side's counts are by its own chance than by `shared_chance`.
+fn surprise(hit: Int, viewers: Int, shared_chance: F64) -> F64 {
+  own_chance = F64(hit) / F64(viewers)
+  missed = viewers - hit
+  var total = 0.0
+  if hit > 0 { total += F64(hit) * (own_chance / shared_chance).ln() }
+  if missed > 0 {
+    total += F64(missed) * ((1.0 - own_chance) / (1.0 - shared_chance)).ln()
   }
 
   total
+}
+
+fn beats_luck(blame: Blame, hit_inside: Int, hit_others: Int, group_count: Int) -> Bool {
+  Blame { inside, others, .. } = blame
+  if hit_inside * others.viewers <= hit_others * inside.viewers { return false }
+  chance = F64(hit_inside + hit_others) / F64(inside.viewers + others.viewers)
+  odds = surprise(hit_inside, inside.viewers, chance) + surprise(hit_others, others.viewers, chance)
+  odds.exp() >= 100.0 * F64(group_count)
 }
 
 fn is_allowed(blame: Blame, min_audience: Int, group_count: Int) -> Bool {
   Blame { inside, others, .. } = blame
   if inside.viewers < min_audience or others.viewers == 0 { return false }
   if inside.stalled * 100 < inside.time { return false }
-  if 4 * inside.stalled * others.time < 5 * others.stalled * inside.time { return false }
-  if 2 * inside.affected < inside.viewers and inside.affected < min_audience { return false }
-  if inside.affected * others.viewers <= others.affected * inside.viewers { return false }
-  chance = F64(inside.affected + others.affected) / F64(inside.viewers + others.viewers)
-  (surprise(inside, chance) + surprise(others, chance)).exp() >= 100.0 * F64(group_count)
+  if blame.spared is some((spared_inside, spared_others)) {
+    if inside.stalled * others.time <= others.stalled * inside.time { return false }
+    if 2 * spared_inside > inside.viewers { return false }
+    beats_luck(blame, inside.viewers - spared_inside, others.viewers - spared_others, group_count)
+  } else {
+    if 4 * inside.stalled * others.time < 5 * others.stalled * inside.time { return false }
+    if 2 * inside.affected < inside.viewers and inside.affected < min_audience { return false }
+    beats_luck(blame, inside.affected, others.affected, group_count)
+  }
 }
 
 // A fraction, which leaves out the factor that every group has: one over the total time.
@@ -81,7 +105,7 @@ fn is_stronger(a: Blame, b: Blame) -> Bool {
   strength(a).0 * strength(b).1 > strength(b).0 * strength(a).1
 }
 
-fn next_blame(cohorts: [Cohort], min_audience: Int) -> Blame? {
+fn next_blame(cohorts: [Cohort], min_audience: Int, is_second_look: Bool) -> Blame? {
   plays = cohorts.flat_map(cohort => copy cohort.plays)
   labels = Set.of(plays.flat_map(play => labels_of(play))).keys().sorted()
   allowed = labels
@@ -89,6 +113,14 @@ fn next_blame(cohorts: [Cohort], min_audience: Int) -> Blame? {
       label,
       inside: count(cohorts, play => fits(play, label)),
       others: count(cohorts, play => not fits(play, label)),
+      spared: if is_second_look {
+        (
+          count_spared(cohorts, play => fits(play, label)),
+          count_spared(cohorts, play => not fits(play, label)),
+        )
+      } else {
+        none
+      },
     })
     .filter(blame => is_allowed(blame, min_audience, labels.size))
   best = try allowed.first_where(blame => not allowed.any(other => is_stronger(other, blame)))
@@ -104,7 +136,9 @@ fn next_blame(cohorts: [Cohort], min_audience: Int) -> Blame? {
 pub fn search(cohorts: [Cohort], min_audience: Int) -> Answer {
   var left = copy cohorts, blames = List<Blame>()
   while blames.size < 5 {
-    blame = next_blame(left, min_audience) else break
+    blame = next_blame(left, min_audience, is_second_look: false)
+      else next_blame(left, min_audience, is_second_look: true)
+      else break
     for edit cohort in left { cohort.plays.retain(play => not fits(play, blame.label)) }
     blames.push(blame)
   }
