@@ -1,14 +1,6 @@
 # Notes
 
 ## Open questions
-- **Should a group be blamed when "everyone else" is in trouble too?** SPEC.md gives no margin, and
-  README.md's, of 1.25 times everyone else's share, blames nobody in these cases:
-  - Two campuses of 400 viewers stall for 30% of their time, and 90 viewers at home don't stall.
-  - Six of seven equal servers stall. Five of six are found.
-  - One server's 100 viewers stall for 10%. On the other, 100 are fine and 9 are wholly frozen.
-
-  Dropping the margin would also blame a group that's just a little worse in an outage that hits
-  everyone. Comparing with healthy viewers alone would depart from SPEC.md's "everyone else".
 - **Should one player's weight be limited?** Today it isn't. One viewer who reports 600 stalled
   seconds 150 times hides a server where 100 of 1,000 viewers stall for 30%. One viewer can also take
   all 200,000 streams, even with pauses alone, and newcomers are then dropped. Limits on a viewer's
@@ -29,10 +21,10 @@
 ## Rules that must always hold
 1. Each stalled second is credited to at most one explanation, and none goes missing: the
    explanations and the rest add up to the total.
-2. A group below the minimum audience is never blamed. An audience is different viewers, however
-   many reports each of them sends.
+2. A group below the minimum audience is never blamed, on either look. An audience is different
+   viewers, however many reports each of them sends.
 3. Time spent deliberately paused counts as neither watching nor stalling.
-4. Nobody is blamed who isn't doing worse than everyone else.
+4. Nobody is blamed who isn't doing worse than everyone else, on either look.
 5. A report that the network delivers twice counts once, and a stall that's over drops out of the
    answer.
 6. No datagram, however broken, stops the collector or puts control characters on a staff screen.

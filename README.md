@@ -50,7 +50,7 @@ repeated, malformed or dropped for lack of room. `why` lists up to five groups, 
 Each network, server, device and quality, and each pair of them, is compared with everyone else.
 The strongest group is listed, its time is set aside, and the search repeats on the remainder. A
 viewer is *affected* if they stalled for at least 1% of their time, and at least the average share
-among those being compared. A group is blamed only if all of these hold:
+among those being compared. On the *first look*, a group is blamed only if all of these hold:
 
 - It has the minimum audience, among what earlier groups left.
 - It stalled for at least 1% of its time, and at least 1.25 times everyone else's share.
@@ -60,14 +60,33 @@ among those being compared. A group is blamed only if all of these hold:
   being affected than if they have the same one. That likelihood ratio has to be at least 100 times
   the number of groups in the remainder, whatever their size.
 
+If no group in the remainder meets those, there's a *second look*, for an outage that hits most
+viewers. A viewer is *spared* if their share of stalled time is less than half of the whole
+remainder's. As for *affected*, one who is on both sides is judged on each by their time there. The
+second look blames a group only if all of these hold:
+
+- It has the minimum audience, and stalled for at least 1% of its time.
+- It stalled for a larger share of its time than everyone else.
+- At most half of its viewers are spared.
+- It passes the test for luck, with "not spared" in place of "affected".
+
+Such a group has a line like `spared: 0 of these viewers, 90 of the others` under `compared with`.
+The next round starts with the first look again.
+
 A group's *strength* is `gap² × a × b / (a + b)`, where `gap` is its share of stalled time less
 everyone else's, and `a` and `b` are the two sides' watched and stalled time. So it falls if a group
 takes in healthy viewers, or leaves out stalling ones. A pair's strength is divided by 1.1, so it's
 listed only if it's a tenth stronger than every single attribute that could be blamed. If another
 description is as short and covers exactly the same playback, it's named too.
 
-An empty list doesn't show that everyone is hit alike. These rules also miss a fault that covers
-nearly all viewers, or one that a few far worse viewers drown out. NOTES.md has examples.
+An empty list doesn't show that everyone is hit alike. Both looks can still miss:
+
+- An outage that spares too few viewers to rule out luck. Two campuses of 400 that stall for 30% are
+  named beside 11 healthy viewers, and not beside 10.
+- A group that's only a little worse while nobody is spared, such as a server at 22% beside one at
+  20%.
+- A group that's no worse than everyone else, because a few of those are far worse. A server's 100
+  viewers at 10% are missed beside 90 who are fine and 10 who are wholly frozen.
 
 ## What's proved, and what's tested
 Each of three stages is proved for any input. A proof is about the calls that return. Arithmetic is
@@ -91,14 +110,16 @@ checked for overflow at run time, where a failure would lose one datagram or one
 **The search**
 - A group is credited with exactly the stalled time that fits it and no earlier group. The groups
   and the rest add up to the total.
-- Every count is exact: the viewers, the affected viewers and the times, for everyone, each group,
-  those it's compared with, and the rest.
+- Every count is exact: the viewers, the affected and spared viewers and the times, for everyone,
+  each group, those it's compared with, and the rest.
 - A blamed group has at least the minimum audience, counting only viewers who watched or stalled in
-  it, and meets the second and third conditions for blame. It stalled for a larger share of its
-  time, and has a larger share of affected viewers, than everyone else in the remainder.
-- No group that meets all four conditions is stronger than the one that's listed, and the list stops
-  short of five only if there's no such group. This takes the likelihood ratio and the strength as
-  the code works them out. That those follow the formulas above is only tested.
+  it, and stalled for a larger share of its time than everyone else in the remainder.
+- It meets the other conditions of its look, apart from the likelihood ratio. So it has a larger
+  share of affected viewers than everyone else, or on the second look a smaller share of spared ones.
+- The second look is used only if no group meets the first's conditions. No group that meets the
+  same look's is stronger than the one that's listed, and the list stops short of five only if no
+  group meets either's. This takes the likelihood ratio and the strength as the code works them out.
+  That those follow the formulas above is only tested.
 - A group's description has the whole of each of its names, and only visible ASCII and spaces.
 
 **Only tested** are the code that joins those stages, the options, `status`, the staff's connections

@@ -1,7 +1,7 @@
 // Writes an explanation for the support desk to read.
 import ./explain { Explanation, Finding, max_findings }
 import ./report { Playtime }
-import ./survey { Tally, is_noticeable }
+import ./survey { Comparison, Tally, is_noticeable }
 
 // Seconds are shown exactly, so that the lines add up.
 fn seconds(ms: Int) -> Text {
@@ -23,10 +23,16 @@ fn counts(tally: Tally) -> Text {
 }
 
 fn finding_lines(rank: Int, finding: Finding) -> List<Text> {
-  [
-    "{rank}. {finding.group.label()}: {counts(finding.comparison.inside)}",
-    "   compared with: {counts(finding.comparison.others)}",
-  ] + finding.lookalikes.map(group => "   can't be told apart from: {group.label()}")
+  Comparison { inside, others } = finding.comparison
+  var lines: List<Text> = [
+    "{rank}. {finding.group.label()}: {counts(inside)}",
+    "   compared with: {counts(others)}",
+  ]
+  if finding.look is :second {
+    lines.push("   spared: {inside.spared} of these viewers, {others.spared} of the others")
+  }
+
+  lines + finding.lookalikes.map(group => "   can't be told apart from: {group.label()}")
 }
 
 fn remark(explanation: Explanation) -> Text? {

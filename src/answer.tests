@@ -40,6 +40,19 @@ test "a campus that has a server to itself isn't blamed without naming the serve
     """
 }
 
+test "the spared viewers are shown before the groups that look alike" {
+  viewers = crowd(400, "north e1 tv 720p", 30)
+    + crowd(400, "south e2 tv 720p", 30)
+    + crowd(1, "north e1 tv 720p", 0)
+    + crowd(1, "south e2 tv 720p", 0)
+    + crowd(89, "home e2 tv 720p", 0)
+  expect answer_for(viewers).lines()[2..5] == [
+    "   compared with: 490 viewers, 400 affected, stalled 12000 of 49000 s (24.5%)",
+    "   spared: 1 of these viewers, 90 of the others",
+    "   can't be told apart from: server=e1",
+  ]
+}
+
 test "findings are numbered, and each is compared with what the earlier ones left" {
   viewers = crowd(20, "annex e2 pc 720p", 50)
     + crowd(10, "south e1 tv 720p", 20)

@@ -4,8 +4,9 @@ import ./groups { Group }
 import ./report { Playtime }
 import ./survey { Comparison, Tally, is_noticeable }
 
-// A group's share of stalled time has to be at least this much of everyone else's. It's kept
-// low because everyone else may be in trouble too, as when three servers of four fail.
+// On the first look, a group's share of stalled time has to be at least this much of everyone
+// else's. It's kept low because everyone else may be in trouble too, as when three servers of four
+// fail.
 const min_excess_percent = 125
 
 // Among all the groups that are compared, luck should put one forward less than once in this many.
@@ -16,27 +17,36 @@ const pair_handicap_percent = 110
 
 pub type Audience = Int where it >= 1, "has to be at least 1"
 
+// The first look asks who is worse off than most. That finds nobody if most are in trouble, or if a
+// few frozen viewers raise the average, so the second asks who is spared.
+pub type Look = first | second
+
 // Whether `a` is stalled for a larger share of its time than `b` is.
 pub spec fn is_worse(a: Playtime, b: Playtime) -> Bool {
   a.stalled_ms * (b.watched_ms + b.stalled_ms) > b.stalled_ms * (a.watched_ms + a.stalled_ms)
 }
 
 // README.md's conditions for blame, other than the audience and the odds against luck.
-pub spec fn stands_out(comparison: Comparison, min_audience: Int) -> Bool {
+pub spec fn stands_out(comparison: Comparison, look: Look, min_audience: Int) -> Bool {
   Comparison { inside, others } = comparison
   inside_ms = inside.time.watched_ms + inside.time.stalled_ms
   others_ms = others.time.watched_ms + others.time.stalled_ms
-  inside.time.stalled_ms * 100 >= inside_ms
-    and 4 * inside.time.stalled_ms * others_ms >= 5 * others.time.stalled_ms * inside_ms
-    and (2 * inside.affected >= inside.viewers or inside.affected >= min_audience)
-    and inside.affected * others.viewers > others.affected * inside.viewers
+  inside.time.stalled_ms * 100 >= inside_ms and match look {
+    :first => 4 * inside.time.stalled_ms * others_ms >= 5 * others.time.stalled_ms * inside_ms
+      and (2 * inside.affected >= inside.viewers or inside.affected >= min_audience)
+      and inside.affected * others.viewers > others.affected * inside.viewers
+    :second => 2 * inside.spared <= inside.viewers
+      and inside.spared * others.viewers < others.spared * inside.viewers
+  }
 }
 
 fn stalls_more(inside: Playtime, others: Playtime) -> Bool {
-  is_noticeable(inside)
-    and others.total_ms() > 0
-    and i128(inside.stalled_ms) * others.total_ms() * 100
-      >= i128(others.stalled_ms) * inside.total_ms() * min_excess_percent
+  i128(inside.stalled_ms) * others.total_ms() > i128(others.stalled_ms) * inside.total_ms()
+}
+
+fn stalls_much_more(inside: Playtime, others: Playtime) -> Bool {
+  i128(inside.stalled_ms) * others.total_ms() * 100
+    >= i128(others.stalled_ms) * inside.total_ms() * min_excess_percent
 }
 
 // Without this, a handful of viewers who are too few to be blamed themselves would get their whole
@@ -45,40 +55,61 @@ fn is_shared(inside: Tally, min_audience: Audience) -> Bool {
   inside.affected >= min_audience or inside.affected * 2 >= inside.viewers
 }
 
-// The log of how likely it is that just these viewers are affected, if each has the same chance.
-fn log_likelihood(affected: Int, viewers: Int) -> F64 {
-  [affected, viewers - affected].sum(count => {
+// The viewers who count as evidence of a fault.
+fn hit(side: Tally, look: Look) -> Int {
+  match look {
+    :first => side.affected
+    :second => side.viewers - side.spared
+  }
+}
+
+// The log of how likely it is that just these viewers are hit, if each has the same chance.
+fn log_likelihood(hit_count: Int, viewers: Int) -> F64 {
+  [hit_count, viewers - hit_count].sum(count => {
     if count == 0 { 0.0 } else { F64(count) * (F64(count) / F64(viewers)).ln() }
   })
 }
 
 // A likelihood-ratio test. It counts viewers and not seconds, since one viewer's bad Wi-Fi makes
 // many stalled seconds and is still one piece of evidence. More groups give luck more tries.
-fn is_beyond_luck(comparison: Comparison, group_count: Size) -> Bool {
+fn is_beyond_luck(comparison: Comparison, look: Look, group_count: Size) -> Bool {
   Comparison { inside, others } = comparison
-  apart = log_likelihood(inside.affected, inside.viewers)
-    + log_likelihood(others.affected, others.viewers)
-  alike = log_likelihood(inside.affected + others.affected, inside.viewers + others.viewers)
-  inside.affected * others.viewers > others.affected * inside.viewers
+  hit_inside = hit(inside, look)
+  hit_others = hit(others, look)
+  apart = log_likelihood(hit_inside, inside.viewers) + log_likelihood(hit_others, others.viewers)
+  alike = log_likelihood(hit_inside + hit_others, inside.viewers + others.viewers)
+  hit_inside * others.viewers > hit_others * inside.viewers
     and apart - alike >= (luck_odds * F64(group_count)).ln()
 }
 
-pub fn may_blame(comparison: Comparison, min_audience: Audience, group_count: Size) -> Bool {
+pub fn may_blame(
+  comparison: Comparison,
+  look: Look,
+  min_audience: Audience,
+  group_count: Size,
+) -> Bool {
   claim if result { comparison.inside.viewers >= min_audience }
   claim if result { is_worse(comparison.inside.time, comparison.others.time) }
-  claim if result { stands_out(comparison, min_audience) }
+  claim if result { stands_out(comparison, look, min_audience) }
 
   // Only luck can excuse a group that meets those conditions.
   claim if comparison.inside.viewers >= min_audience
       and is_worse(comparison.inside.time, comparison.others.time)
-      and stands_out(comparison, min_audience) {
-    result == is_beyond_luck(comparison, group_count)
+      and stands_out(comparison, look, min_audience) {
+    result == is_beyond_luck(comparison, look, group_count)
   }
 
-  comparison.inside.viewers >= min_audience
-    and stalls_more(comparison.inside.time, comparison.others.time)
-    and is_shared(comparison.inside, min_audience)
-    and is_beyond_luck(comparison, group_count)
+  Comparison { inside, others } = comparison
+  fits_look = match look {
+    :first => stalls_much_more(inside.time, others.time) and is_shared(inside, min_audience)
+    :second => inside.spared * 2 <= inside.viewers
+  }
+
+  inside.viewers >= min_audience
+    and is_noticeable(inside.time)
+    and stalls_more(inside.time, others.time)
+    and fits_look
+    and is_beyond_luck(comparison, look, group_count)
 }
 
 // How much of the variation in stalling is accounted for by setting this group apart (the sum of

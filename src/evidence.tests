@@ -7,7 +7,7 @@ fn side(viewers: Int, affected: Int, stalled_ms: Int) -> Tally {
 }
 
 fn blames(inside: Tally, others: Tally, min_audience: Audience = 10, groups: Size = 20) -> Bool {
-  may_blame(Comparison { inside, others }, min_audience, groups)
+  may_blame(Comparison { inside, others }, :first, min_audience, groups)
 }
 
 test "a group has to stall for 1% of its time" {
@@ -41,6 +41,37 @@ test "the odds against luck have to be 100 to 1 for each group that was compared
 test "having unusually few affected viewers is no evidence against a group" {
   expect not blames(side(200, 20, 300_000), side(200, 180, 100_000))
   expect blames(side(200, 180, 300_000), side(200, 20, 100_000))
+}
+
+// None of these viewers is affected, so that can't be what the second look goes by.
+fn sparing(viewers: Int, spared: Int, stalled_ms: Int) -> Tally {
+  Tally { ..side(viewers, 0, stalled_ms), spared }
+}
+
+fn blames_on_second_look(inside: Tally, others: Tally, groups: Size = 20) -> Bool {
+  may_blame(Comparison { inside, others }, :second, 10, groups)
+}
+
+test "the second look also needs the minimum audience, and stalls for 1% of the time" {
+  expect blames_on_second_look(sparing(10, 0, 10_000), sparing(500, 500, 0))
+  expect not blames_on_second_look(sparing(9, 0, 10_000), sparing(500, 500, 0))
+  expect not blames_on_second_look(sparing(10, 0, 9999), sparing(500, 500, 0))
+}
+
+test "on the second look, a group only has to stall more than everyone else" {
+  expect blames_on_second_look(sparing(50, 0, 100_001), sparing(500, 400, 100_000))
+  expect not blames_on_second_look(sparing(50, 0, 100_000), sparing(500, 400, 100_000))
+}
+
+test "on the second look, at most half of a group may be spared" {
+  expect blames_on_second_look(sparing(60, 30, 300_000), sparing(5000, 5000, 0))
+  expect not blames_on_second_look(sparing(61, 31, 300_000), sparing(5000, 5000, 0))
+}
+
+test "on the second look, the odds against luck are about who is spared" {
+  expect blames_on_second_look(sparing(40, 10, 300_000), sparing(40, 30, 100_000), groups: 350)
+  expect not blames_on_second_look(sparing(40, 10, 300_000), sparing(40, 30, 100_000), groups: 351)
+  expect not blames_on_second_look(sparing(200, 100, 300_000), sparing(200, 0, 100_000))
 }
 
 test "strength is the squared gap between the shares, weighted by both sides' time" {

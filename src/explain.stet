@@ -1,7 +1,7 @@
 // Picks the strongest explanation of the stalls, and repeats on what it leaves.
 part proofs/explain
 
-import ./evidence { Audience, is_worse, may_blame, stands_out, strength }
+import ./evidence { Audience, Look, is_worse, may_blame, stands_out, strength }
 import ./groups { Group, groups_of }
 import ./survey { Comparison, Tally, compare_groups, is_comparison_of, is_tally_of_all, tally_all }
 import ./viewers { Stream, Viewer, all_stalled, without }
@@ -9,7 +9,7 @@ import ./viewers { Stream, Viewer, all_stalled, without }
 pub const max_findings = 5
 
 // Both sides of the comparison leave out the streams that earlier findings took.
-pub data Finding { group: Group, comparison: Comparison, lookalikes: List<Group> }
+pub data Finding { group: Group, look: Look, comparison: Comparison, lookalikes: List<Group> }
 
 pub data Explanation { everyone: Tally, findings: List<Finding>, rest: Tally }
 
@@ -35,45 +35,41 @@ fn are_alike(viewers: [Viewer], a: Group, b: Group) -> Bool {
 }
 
 // Whether the finding may be made against these viewers: its counts are true, it has the minimum
-// audience, and it's stalled for more of its time than everyone else is, by a clear margin.
+// audience, it's stalled for more of its time than everyone else is, and it stands out on its look.
 spec fn is_fair(finding: Finding, viewers: [Viewer], min_audience: Int) -> Bool {
   is_comparison_of(finding.comparison, viewers, finding.group)
     and finding.comparison.inside.viewers >= min_audience
     and is_worse(finding.comparison.inside.time, finding.comparison.others.time)
-    and stands_out(finding.comparison, min_audience)
+    and stands_out(finding.comparison, finding.look, min_audience)
 }
 
-fn strongest(viewers: [Viewer], min_audience: Audience) -> Finding? {
-  claim if result is some(finding) { is_fair(finding, viewers, min_audience) }
+fn strongest_on(look: Look, comparisons: Map<Group, Comparison>, min_audience: Audience) -> Group? {
+  claim if result is some(chosen) {
+    comparisons.get(chosen) is some(sides)
+      and may_blame(sides, look, min_audience, comparisons.size)
+  }
 
-  // If any group may be blamed, one is, and none that may be is stronger than that one.
-  spec all = compare_groups(viewers)
-  claim if result is some(finding) { may_blame(finding.comparison, min_audience, all.size) }
-  claim every group, sides in all {
-    if may_blame(sides, min_audience, all.size) {
-      result is some(finding)
-        and not (strength(group, sides) > strength(finding.group, finding.comparison))
+  claim every group, sides in comparisons {
+    if may_blame(sides, look, min_audience, comparisons.size) {
+      result is some(chosen)
+        and not (strength(group, sides) > strength(chosen, comparisons[chosen]))
     }
   }
 
-  comparisons = compare_groups(viewers)
   var candidates = List<Group>()
   for group, comparison in comparisons {
     invariant every candidate in candidates {
       comparisons.get(candidate) is some(sides)
-        and sides.inside.viewers >= min_audience
-        and is_worse(sides.inside.time, sides.others.time)
-        and stands_out(sides, min_audience)
-        and may_blame(sides, min_audience, comparisons.size)
+        and may_blame(sides, look, min_audience, comparisons.size)
     }
 
     invariant every other, sides in comparisons {
       _rest.has(other)
         or candidates.has(other)
-        or not may_blame(sides, min_audience, comparisons.size)
+        or not may_blame(sides, look, min_audience, comparisons.size)
     }
 
-    if may_blame(comparison, min_audience, comparisons.size) { candidates.push(group) }
+    if may_blame(comparison, look, min_audience, comparisons.size) { candidates.push(group) }
   }
 
   // The label settles a tie, so that the order in which reports arrived doesn't.
@@ -90,7 +86,43 @@ fn strongest(viewers: [Viewer], min_audience: Audience) -> Finding? {
     }
   }
 
-  Finding { group: best, comparison: comparisons[best], lookalikes: lookalikes(viewers, best) }
+  best
+}
+
+fn strongest(viewers: [Viewer], min_audience: Audience) -> Finding? {
+  claim if result is some(finding) { is_fair(finding, viewers, min_audience) }
+
+  spec all = compare_groups(viewers)
+  claim if result is some(finding) {
+    may_blame(finding.comparison, finding.look, min_audience, all.size)
+  }
+
+  // If any group may be blamed on the first look, one is, and none that may be is stronger.
+  claim every group, sides in all {
+    if may_blame(sides, :first, min_audience, all.size) {
+      result is some(finding)
+        and finding.look is :first
+        and not (strength(group, sides) > strength(finding.group, finding.comparison))
+    }
+  }
+
+  // Failing that, the same goes for the second look.
+  claim every group, sides in all {
+    if may_blame(sides, :second, min_audience, all.size) {
+      result is some(finding)
+        and (finding.look is :first
+          or not (strength(group, sides) > strength(finding.group, finding.comparison)))
+    }
+  }
+
+  comparisons = compare_groups(viewers)
+  for look in [Look.first, :second] {
+    group = strongest_on(look, comparisons, min_audience) else continue
+    comparison = comparisons[group]
+    return Finding { group, look, comparison, lookalikes: lookalikes(viewers, group) }
+  }
+
+  none
 }
 
 spec fn is_left(stream: Stream, findings: [Finding]) -> Bool {

@@ -73,6 +73,18 @@ test "an outage that hits everyone is no group's fault" {
   expect blamed(lecture(each(1, 2, 3), _ => 30)) == ""
 }
 
+test "an outage is missed if it spares too few viewers to rule out luck" {
+  campuses = crowd(400, "north e1 tv 720p", 30) + crowd(400, "south e1 tv 720p", 30)
+  expect blamed(campuses + crowd(10, "home e1 tv 720p", 0)) == ""
+  expect blamed(campuses + crowd(11, "home e1 tv 720p", 0)) == "network=north, network=south"
+}
+
+test "a server isn't blamed if frozen viewers make everyone else's share as large as its own" {
+  servers = crowd(100, "north e1 tv 720p", 10) + crowd(90, "north e2 tv 720p", 0)
+  expect blamed(servers + crowd(9, "north e2 tv 720p", 100)) == "server=e1"
+  expect blamed(servers + crowd(10, "north e2 tv 720p", 100)) == ""
+}
+
 expect blamed([]) == ""
 expect blamed(crowd(50, "north e1 tv 720p", 100)) == ""
 
@@ -204,6 +216,11 @@ fn real_answer(cohorts: [plain.Cohort], min_audience: Audience) -> plain.Answer 
     label: finding.group.label(),
     inside: plain_counts(finding.comparison.inside),
     others: plain_counts(finding.comparison.others),
+    spared: if finding.look is :second {
+      (finding.comparison.inside.spared, finding.comparison.others.spared)
+    } else {
+      none
+    },
     lookalikes: finding.lookalikes.map(group => group.label()).sorted(),
   })
 

@@ -22,16 +22,28 @@ fn is_affected(time: Playtime, average: Playtime) -> Bool {
     and i128(time.stalled_ms) * average.total_ms() >= i128(average.stalled_ms) * time.total_ms()
 }
 
+// Whether a viewer's stalls take less than half of the average share of their time.
+fn is_spared(time: Playtime, average: Playtime) -> Bool {
+  claim result == exact(time).is_spared(exact(average))
+
+  i128(time.stalled_ms) * average.total_ms() * 2 < i128(average.stalled_ms) * time.total_ms()
+}
+
 // Watched and stalled milliseconds, for the claims.
 spec data Time { watched: Int, stalled: Int }
 
 spec fn Time.is_some(self) -> Bool { @watched + @stalled > 0 }
 
-// README.md's definition, which is kept apart from the code's so that one slip can't change both.
+// README.md's definitions, which are kept apart from the code's so that one slip can't change both.
 spec fn Time.is_affected(self, average: Time) -> Bool {
   @stalled > 0
     and @stalled * 100 >= @watched + @stalled
     and @stalled * (average.watched + average.stalled) >= average.stalled * (@watched + @stalled)
+}
+
+spec fn Time.is_spared(self, average: Time) -> Bool {
+  @is_some()
+    and 2 * @stalled * (average.watched + average.stalled) < average.stalled * (@watched + @stalled)
 }
 
 spec fn exact(time: Playtime) -> Time {
@@ -57,18 +69,25 @@ spec fn time_outside(viewer: Viewer, group: Group) -> Time {
   }
 }
 
-pub data Tally { viewers: Int = 0, affected: Int = 0, time: Playtime = Playtime {} }
+pub data Tally {
+  viewers: Int = 0,
+  affected: Int = 0,
+  spared: Int = 0,
+  time: Playtime = Playtime {},
+}
 
 // Adds one viewer, unless they have no time here.
 fn Tally.add(edit self, time: Playtime, average: Playtime) {
   @viewers += Int(time.total_ms() > 0)
   @affected += Int(is_affected(time, average))
+  @spared += Int(is_spared(time, average))
   @time = @time.plus(time)
 }
 
 fn Tally.remove(edit self, time: Playtime, average: Playtime) {
   @viewers -= Int(time.total_ms() > 0)
   @affected -= Int(is_affected(time, average))
+  @spared -= Int(is_spared(time, average))
   @time = @time.minus(time)
 }
 
@@ -77,6 +96,7 @@ pub spec fn is_tally_of_all(tally: Tally, viewers: [Viewer]) -> Bool {
   tally.viewers == viewers.count(viewer => whole_time(viewer).is_some())
     and tally.affected
       == viewers.count(viewer => whole_time(viewer).is_affected(time_of_all(viewers)))
+    and tally.spared == viewers.count(viewer => whole_time(viewer).is_spared(time_of_all(viewers)))
     and exact(tally.time) == time_of_all(viewers)
 }
 
@@ -90,6 +110,8 @@ pub fn tally_all(viewers: [Viewer]) -> Tally {
     invariant tally.viewers == viewers[..at].count(done => whole_time(done).is_some())
     invariant tally.affected
       == viewers[..at].count(done => whole_time(done).is_affected(time_of_all(viewers)))
+    invariant tally.spared
+      == viewers[..at].count(done => whole_time(done).is_spared(time_of_all(viewers)))
     invariant exact(tally.time) == time_of_all(viewers[..at])
 
     tally.add(viewer.time(), average)
@@ -180,15 +202,19 @@ spec fn is_tally_of(tally: Tally, viewers: [Viewer], group: Group) -> Bool {
     and tally.time.stalled_ms == viewers.sum(viewer => stalled_in(viewer.streams, group))
 }
 
-// Whether both sides have their true viewers, affected viewers and times.
+// Whether both sides have their true viewers, affected and spared viewers, and times.
 pub spec fn is_comparison_of(sides: Comparison, viewers: [Viewer], group: Group) -> Bool {
   average = time_of_all(viewers)
   is_tally_of(sides.inside, viewers, group)
     and sides.inside.affected
       == viewers.count(viewer => time_inside(viewer, group).is_affected(average))
+    and sides.inside.spared
+      == viewers.count(viewer => time_inside(viewer, group).is_spared(average))
     and sides.others.viewers == viewers.count(viewer => time_outside(viewer, group).is_some())
     and sides.others.affected
       == viewers.count(viewer => time_outside(viewer, group).is_affected(average))
+    and sides.others.spared
+      == viewers.count(viewer => time_outside(viewer, group).is_spared(average))
     and sides.adds_up_to(all_watched(viewers), all_stalled(viewers))
 }
 
@@ -214,6 +240,11 @@ pub fn compare_groups(viewers: [Viewer]) -> Map<Group, Comparison> {
     }
 
     invariant every group: Group {
+      inside_of(comparisons, group).spared
+        == viewers[..at].count(done => time_inside(done, group).is_spared(average))
+    }
+
+    invariant every group: Group {
       others_of(comparisons, group, everyone).viewers
         == everyone.viewers
           - viewers[..at].count(done => whole_time(done).is_some())
@@ -225,6 +256,13 @@ pub fn compare_groups(viewers: [Viewer]) -> Map<Group, Comparison> {
         == everyone.affected
           - viewers[..at].count(done => whole_time(done).is_affected(average))
           + viewers[..at].count(done => time_outside(done, group).is_affected(average))
+    }
+
+    invariant every group: Group {
+      others_of(comparisons, group, everyone).spared
+        == everyone.spared
+          - viewers[..at].count(done => whole_time(done).is_spared(average))
+          + viewers[..at].count(done => time_outside(done, group).is_spared(average))
     }
 
     move_inside(edit comparisons, viewer, everyone)

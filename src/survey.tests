@@ -5,10 +5,11 @@ fn by_label(viewers: [Viewer]) -> Map<Text, Comparison> {
   Map.of_pairs(compare_groups(viewers).map((group, counts) => (group.label(), copy counts)))
 }
 
-fn tally(viewers: Int, affected: Int, watched: Int, stalled: Int) -> Tally {
+fn tally(viewers: Int, affected: Int, spared: Int, watched: Int, stalled: Int) -> Tally {
   Tally {
     viewers,
     affected,
+    spared,
     time: Playtime { watched_ms: watched * 1000, stalled_ms: stalled * 1000 },
   }
 }
@@ -19,11 +20,19 @@ test "a viewer who changed quality is one viewer of the network, and on both sid
     Viewer { streams: [stream("south e1 tv 480p", 99, 1)] },
   ])
   expect groups["network=north"]
-    == Comparison { inside: tally(1, 1, 90, 10), others: tally(1, 0, 99, 1) }
+    == Comparison { inside: tally(1, 1, 0, 90, 10), others: tally(1, 0, 1, 99, 1) }
   expect groups["quality=1080p"]
-    == Comparison { inside: tally(1, 1, 10, 10), others: tally(2, 0, 179, 1) }
+    == Comparison { inside: tally(1, 1, 0, 10, 10), others: tally(2, 0, 2, 179, 1) }
   expect groups["server=e1 device=tv"]
-    == Comparison { inside: tally(2, 1, 189, 11), others: Tally {} }
+    == Comparison { inside: tally(2, 1, 1, 189, 11), others: Tally {} }
+}
+
+test "a viewer is spared below half of the average share, and not at it" {
+  viewers = [9, 10, 41].map(stalled => Viewer {
+    streams: [stream("north e1 tv 720p", 100 - stalled, stalled)],
+  })
+
+  expect tally_all(viewers) == tally(3, 1, 1, 240, 60)
 }
 
 // Counts the chosen streams directly, from the words of README.md.
@@ -40,6 +49,7 @@ fn plain_tally(viewers: [Viewer], is_chosen: fn(Stream) -> Bool) -> Tally {
     if time == 0 { continue }
     counts.viewers += 1
     if stalled * 100 >= time and stalled * all_time >= all_stalled * time { counts.affected += 1 }
+    if 2 * stalled * all_time < all_stalled * time { counts.spared += 1 }
     counts.time.watched_ms += watched
     counts.time.stalled_ms += stalled
   }

@@ -12,6 +12,7 @@ spec fn others_of(comparisons: Map<Group, Comparison>, group: Group, everyone: T
 spec fn has_gained(after: Tally, before: Tally, time: Time, average: Time) -> Bool {
   after.viewers == before.viewers + Int(time.is_some())
     and after.affected == before.affected + Int(time.is_affected(average))
+    and after.spared == before.spared + Int(time.is_spared(average))
     and after.time.watched_ms == before.time.watched_ms + time.watched
     and after.time.stalled_ms == before.time.stalled_ms + time.stalled
 }
@@ -22,4 +23,5 @@ spec fn has_lost(after: Tally, before: Tally, whole: Time, part: Time, average: 
   after.viewers == before.viewers - Int(whole.is_some()) + Int(left.is_some())
     and after.affected
       == before.affected - Int(whole.is_affected(average)) + Int(left.is_affected(average))
+    and after.spared == before.spared - Int(whole.is_spared(average)) + Int(left.is_spared(average))
 }
