@@ -197,6 +197,57 @@ test "a server that's a little worse isn't blamed for an outage that spares nobo
   })
 }
 
+const answer_without_x = """
+  last 300s: 1000 viewers, 100 affected, stalled 300 of 10000 s (3.0%)
+  1. server=e1: 100 viewers, 100 affected, stalled 300 of 1000 s (30.0%)
+     compared with: 900 viewers, 0 affected, stalled 0 of 9000 s (0.0%)
+  rest: 900 viewers, 0 affected, stalled 0 of 9000 s (0.0%)
+  note: left out 1 viewer with impossible times
+  end
+
+  """
+
+test "one broken player doesn't hide a failing server" {
+  with_server(() => {
+    send_crowd(100, "north e1", 3.0)
+    send_crowd(900, "north e2", 0.0)
+    for i in 0..150 { send("report x {i} north e2 laptop 720p 0 600 0") }
+    expect ask("why") == answer_without_x
+  })
+}
+
+test "a viewer is left out one millisecond past twice the window plus 600 s" {
+  with_server(() => {
+    send_crowd(100, "north e1", 3.0)
+    send_crowd(900, "north e2", 0.0)
+    send("report x 1 north e2 laptop 720p 0 600 0")
+    send("report x 2 north e2 laptop 480p 0 600 0")
+    send("report x 3 north e2 laptop 720p 0 0 5000")
+    answer = ask("why")
+    expect answer.starts_with(
+      "last 300s: 1001 viewers, 101 affected, stalled 1500 of 11200 s (13.4%)\n"
+    )
+    expect answer.contains("\n1. server=e1: ") and not answer.contains("left out")
+
+    send("report x 4 north e2 laptop 720p 0.001 0 0")
+    expect ask("status").contains(" accepted=1004 ")
+    expect ask("why") == answer_without_x
+  })
+}
+
+test "a viewer who was left out counts again once enough of their time has left the window" {
+  with_server("--window 10s", () => {
+    send("report x 1 north e1 laptop 720p 600 0 0")
+    wait(5s)
+    send("report x 2 north e1 laptop 720p 21 0 0")
+    expect ask("why")
+      == "last 10s: no viewers\nrest: no viewers\nnote: left out 1 viewer with impossible times\nend\n"
+    wait(5s)
+    counts = "1 viewer, 0 affected, stalled 0 of 21 s (0.0%)"
+    expect ask("why") == "last 10s: {counts}\nrest: {counts}\nend\n"
+  })
+}
+
 test "players and staff can act at once, and a report that's sent twice counts once" {
   with_server(() => {
     for i in 0..3 { udp_connect_to("player-{i}", 9000) }
