@@ -1,7 +1,9 @@
 // These tests run the real main on a simulated network and clock.
 import net
 import tasks
-import server/scenarios { checkpoint, run_command, send_sigterm, udp_connect_to, wait, write_bytes }
+import server/scenarios {
+  checkpoint, kill, run_command, send_sigterm, udp_connect_to, wait, write_bytes,
+}
 
 with scenarios
 
@@ -245,6 +247,64 @@ test "a viewer who was left out counts again once enough of their time has left 
     wait(5s)
     counts = "1 viewer, 0 affected, stalled 0 of 21 s (0.0%)"
     expect ask("why") == "last 10s: {counts}\nrest: {counts}\nend\n"
+  })
+}
+
+// How far a player's time is past the most that's possible.
+table Excess | ms: Int {
+  well_under | -300_000
+  at_limit   | 0
+  just_over  | 1
+  far_over   | 9_000_000
+}
+
+// A player's reports take turns among its parts. Each trait is the lecture's, or else a new one.
+data Part { is_new: [Bool; 4], is_stalled: Bool }
+type Parts = List<Part> where 1 <= it.size <= 3
+data Player { excess: Excess, parts: Parts }
+type Players = List<Player> where it.size <= 3
+type WindowSeconds = Int where 10 <= it <= 3600
+
+fn send_players(players: [Player], window_seconds: Int) {
+  for id, player in players {
+    var left_ms = (2 * window_seconds + 600) * 1000 + player.excess.ms, sequence = 0
+    while left_ms > 0 {
+      part = player.parts[sequence % player.parts.size]
+      names = ["north", "edge-2", "laptop", "720p"]
+      traits = List.filled_by(4, at => if part.is_new[at] { "new" } else { Text(names[at]) })
+      ms = min(left_ms, 250_000)
+      seconds = "{ms / 1000}.{(ms % 1000).zero_pad(3)}"
+      times = if part.is_stalled { "0 {seconds}" } else { "{seconds} 0" }
+      send("report odd{id} {sequence} {traits.join(" ")} {times} 1000")
+      left_ms -= ms
+      sequence += 1
+    }
+  }
+}
+
+test "apart from its note, the answer is as if those with impossible times had sent nothing" (
+  players: Players,
+  window_seconds: WindowSeconds,
+) {
+  possible = players.filter(player => player.excess.ms <= 0)
+  note = match players.size - possible.size {
+    0 => ""
+    1 => "note: left out 1 viewer with impossible times\n"
+    count => "note: left out {count} viewers with impossible times\n"
+  }
+
+  options = "--window {window_seconds}s"
+  with_server(options, () => {
+    send_lecture()
+    send_players(possible, window_seconds)
+    expected = ask("why")
+    expect not expected.contains("left out")
+
+    kill()
+    scenarios.start("{addresses} {options}".words().map(word => Text(word)))
+    send_lecture()
+    send_players(players, window_seconds)
+    expect ask("why", desk: "later") == "{expected.trim_suffix("end\n")}{note}end\n"
   })
 }
 
