@@ -1,10 +1,6 @@
 # Notes
 
 ## Open questions
-- **Should one player's weight be limited?** Today it isn't. One viewer who reports 600 stalled
-  seconds 150 times hides a server where 100 of 1,000 viewers stall for 30%. One viewer can also take
-  all 200,000 streams, even with pauses alone, and newcomers are then dropped. Limits on a viewer's
-  time and streams would stop a broken player, though not a forger who makes up viewers.
 - **Should `why` say when reports were dropped?** Today only `status` does, so a full collector can
   give a clean answer while those it refused are stalling.
 - **When memory is tight, do reports or answers come first?** Reports may take half of the limit, and
@@ -29,10 +25,13 @@
    answer.
 6. No datagram, however broken, stops the collector or puts control characters on a staff screen.
 7. The collector stays within its memory limit, and a report that has left the window is freed.
+8. Apart from its note, the answer is just what it would be if the viewers who are left out for
+   impossible times had sent nothing.
 
 ## Other rules that a user would notice
 - A report counts whole, for one window from when it arrives. Parts of a millisecond are dropped.
 - A viewer who only paused isn't in any audience.
+- One viewer's streams have no limit of their own, so a broken player can take all 200,000.
 - A viewer who changed an attribute is in several groups, with the time spent in each. So the
   answer's seconds add up, but its viewers may not.
 - When a group is too small to blame, a wider one that contains it can still be blamed on its own

@@ -47,6 +47,11 @@ Send one datagram every ten seconds or so. There's no reply.
 Connect over TCP, and send a command on each line. `status` counts the datagrams that were accepted,
 repeated, malformed or dropped for lack of room. `why` lists up to five groups, strongest first.
 
+A viewer is left out of the whole answer, totals included, while their watched and stalled time in
+the window, over all of their streams, is more than twice the window plus 600 s. The answer then has
+`note: left out 1 viewer with impossible times`. Their reports are still accepted, and `status`
+counts them.
+
 Each network, server, device and quality, and each pair of them, is compared with everyone else.
 The strongest group is listed, its time is set aside, and the search repeats on the remainder. A
 viewer is *affected* if they stalled for at least 1% of their time, and at least the average share
@@ -87,6 +92,8 @@ An empty list doesn't show that everyone is hit alike. Both looks can still miss
   20%.
 - A group that's no worse than everyone else, because a few of those are far worse. A server's 100
   viewers at 10% are missed beside 90 who are fine and 10 who are wholly frozen.
+- A fault that's outweighed by false times, from a player who stays within the limit on a viewer's
+  time or from a forger who makes up viewers.
 
 ## What's proved, and what's tested
 Each of three stages is proved for any input. A proof is about the calls that return. Arithmetic is
@@ -101,8 +108,10 @@ checked for overflow at run time, where a failure would lose one datagram or one
 **The window**
 - A repeat of a report in the window changes no count. Any other report is added once, with its own
   times, unless the limit on streams or on a stream's reports has been reached.
-- The search is given each person once, and only if they watched or stalled in the window. Each of
+- The audience has each person once, and only if they watched or stalled in the window. Each of
   their streams is there, with exactly the time of its reports in the window.
+- The search is given exactly those of the audience whose times are possible. The answer is given the
+  exact number of the others.
 - Sweeping a stream leaves exactly its reports in the window, and changes no other stream. That a
   sweep gets to every stream with an old report is only tested.
 - It's only tested that a stream isn't given twice, which depends on a loop inside Stet's `Table`.

@@ -16,10 +16,13 @@ fn stalls(time: Playtime) -> Text {
   "stalled {seconds(time.stalled_ms)} of {seconds(time.total_ms())} s ({percent.to_fixed(1)}%)"
 }
 
+fn viewer_count(count: Int) -> Text {
+  if count == 1 { "1 viewer" } else { "{count} viewers" }
+}
+
 fn counts(tally: Tally) -> Text {
   if tally.viewers == 0 { return "no viewers" }
-  noun = if tally.viewers == 1 { "viewer" } else { "viewers" }
-  "{tally.viewers} {noun}, {tally.affected} affected, {stalls(tally.time)}"
+  "{viewer_count(tally.viewers)}, {tally.affected} affected, {stalls(tally.time)}"
 }
 
 fn finding_lines(rank: Int, finding: Finding) -> List<Text> {
@@ -45,10 +48,14 @@ fn remark(explanation: Explanation) -> Text? {
   }
 }
 
-pub fn write(explanation: Explanation, window: Duration) -> Text {
+pub fn write(explanation: Explanation, window: Duration, left_out: Size) -> Text {
   var lines: List<Text> = ["last {window}: {counts(explanation.everyone)}"]
   for at, finding in explanation.findings { lines.append(finding_lines(at + 1, finding)) }
   lines.push("rest: {counts(explanation.rest)}")
   if remark(explanation) is some(text) { lines.push("note: {text}") }
+  if left_out > 0 {
+    lines.push("note: left out {viewer_count(left_out)} with impossible times")
+  }
+
   "{lines.join("\n")}\nend\n"
 }

@@ -8,7 +8,8 @@ import server/slots
 import ./answer
 import ./evidence { Audience }
 import ./explain { explain }
-import ./state { Outcome, Shared }
+import ./state { Outcome, Shared, State }
+import ./viewers { is_possible, leave_out_impossible }
 
 const max_line_size = 256
 const max_wait_for_turn = 20s
@@ -51,9 +52,23 @@ fn why(min_audience: Audience) -> Text? {
 
 // The search runs on another thread, so that reports keep coming in.
 fn search(min_audience: Audience) -> Text? {
+  // Just those with impossible times are kept from the search, and the note has their number.
+  claim before explain(searched, _) {
+    any State.viewers(state, _) returned everyone {
+      searched == everyone.filter(viewer => is_possible(viewer, state.window))
+    }
+  }
+
+  claim before answer.write(_, _, count) {
+    any State.viewers(state, _) returned everyone {
+      count == everyone.count(viewer => not is_possible(viewer, state.window))
+    }
+  }
+
   now = Clock.monotonic()
-  (viewers, window) = shared_state.read(Shared, state => (state.viewers(now), state.window))
-  cores.compute(() => answer.write(explain(viewers, min_audience), window))
+  var (viewers, window) = shared_state.read(Shared, state => (state.viewers(now), state.window))
+  left_out = leave_out_impossible(edit viewers, window)
+  cores.compute(() => answer.write(explain(viewers, min_audience), window, left_out))
 }
 
 fn status() -> Text {

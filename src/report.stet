@@ -3,7 +3,7 @@
 //     report VIEWER SEQUENCE NETWORK SERVER DEVICE QUALITY WATCHED STALLED PAUSED
 
 const max_name_size = 64
-const max_report_ms = 600_000
+pub const max_report_ms = 600_000
 
 // Names are shown on the staff's terminals, so they have only visible ASCII.
 pub type Name = Text where 1 <= it.size <= max_name_size and it.bytes.all(b => b is '!'..='~')

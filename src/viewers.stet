@@ -1,6 +1,6 @@
 // What each viewer has played lately.
 import ./groups { Group, groups_of }
-import ./report { Attributes, Playtime }
+import ./report { Attributes, Playtime, max_report_ms }
 
 // One viewer's playback with one set of attributes. So a viewer whose picture quality changed has
 // two streams, and is still one viewer.
@@ -75,6 +75,24 @@ pub fn total_time(viewers: [Viewer]) -> Playtime {
     watched_ms: viewers.sum(viewer => viewer.time().watched_ms),
     stalled_ms: viewers.sum(viewer => viewer.time().stalled_ms),
   }
+}
+
+// README.md's limit on a viewer's time, in microseconds since a window needn't be whole
+// milliseconds.
+pub spec fn is_possible(viewer: Viewer, window: Duration) -> Bool {
+  1000 * (watched_by(viewer) + stalled_by(viewer)) <= 2 * window.micros() + 600_000_000
+}
+
+// Removes those who report more time than anyone could have played, and returns how many they were.
+// A report counts whole, so the limit allows for one that's mostly from before the window.
+pub fn leave_out_impossible(edit viewers: List<Viewer>, window: Duration) -> Size {
+  claim viewers == (old viewers).filter(viewer => is_possible(viewer, window))
+  claim result == (old viewers).count(viewer => not is_possible(viewer, window))
+
+  max_ms = (2 * window.micros()).floor_div(1000) + max_report_ms
+  reported = viewers.size
+  viewers.retain(viewer => viewer.time().total_ms() <= max_ms)
+  reported - viewers.size
 }
 
 // Takes the group's streams away. A viewer keeps any time that they spent outside it.
