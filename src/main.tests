@@ -1,5 +1,6 @@
 // These tests run the real main on a simulated network and clock.
 import net
+import runtime
 import tasks
 import server/scenarios {
   checkpoint, kill, run_command, send_sigterm, udp_connect_to, wait, write_bytes,
@@ -305,6 +306,53 @@ test "apart from its note, the answer is as if those with impossible times had s
     send_lecture()
     send_players(players, window_seconds)
     expect ask("why", desk: "later") == "{expected.trim_suffix("end\n")}{note}end\n"
+  })
+}
+
+const dropped_note = "note: reports were dropped for lack of room, so viewers may be missing\n"
+
+test "the answer warns of a dropped report for one window" {
+  set_time_limit(120s)
+  with_server("--window 10s", () => {
+    // These skip `send`, whose waits for a reply would add up to more than the window.
+    :ok(socket) = Udp.connect("127.0.0.1", 9000) else panic("there's no socket for the player")
+    for i in 0..4001 {
+      expect Udp.write(socket, "report ann {i} north e1 laptop 720p 0.001 0 0") is :sent
+      _ = tasks.sleep(100us)
+    }
+
+    dropped_by = Clock.monotonic()
+    counts = "1 viewer, 0 affected, stalled 0 of 4 s (0.0%)"
+    expect ask("why") == "last 10s: {counts}\nrest: {counts}\n{dropped_note}end\n"
+    wait(dropped_by + 10s - Clock.monotonic())
+    expect ask("why") == "last 10s: no viewers\nrest: no viewers\nend\n"
+    expect ask("status").ends_with(" no_room=1\n")
+  })
+}
+
+fn send_while_memory_is_short(datagram: [u8]) {
+  runtime.simulate_memory_shortage(true)
+  send(datagram)
+  runtime.simulate_memory_shortage(false)
+}
+
+test "the notes are about the rest, then those left out, then dropped reports" {
+  with_server(() => {
+    send("report ann 1 north e1 laptop 720p 6 4 0")
+    for i in 0..6 {
+      send("report broken{i % 2} {i} north e1 laptop 720p 0 600 0")
+    }
+
+    send_while_memory_is_short("report bob 1 north e1 laptop 720p 0 10 0")
+    expect ask("why") == """
+      last 300s: 1 viewer, 1 affected, stalled 4 of 10 s (40.0%)
+      rest: 1 viewer, 1 affected, stalled 4 of 10 s (40.0%)
+      note: no group that's large enough stands out in the rest
+      note: left out 2 viewers with impossible times
+      note: reports were dropped for lack of room, so viewers may be missing
+      end
+
+      """
   })
 }
 

@@ -47,6 +47,7 @@ fn expected_answer() -> List<Text> {
     "4. network=n3 server=s3: 200 viewers, 200 affected, stalled 2400 of 4000 s (60.0%)",
     "5. network=n4 server=s3: 200 viewers, 200 affected, stalled 2000 of 4000 s (50.0%)",
     "rest: 99000 viewers, 0 affected, stalled 0 of 1980000 s (0.0%)",
+    "note: reports were dropped for lack of room, so viewers may be missing",
   ]
 }
 
