@@ -356,6 +356,33 @@ test "the notes are about the rest, then those left out, then dropped reports" {
   })
 }
 
+type Arrival = nothing | report | repeat | garbage | report_without_memory | garbage_without_memory
+type Arrivals = List<Arrival> where it.size <= 16
+
+// One arrives each second. Whatever the reason for a drop, `status` says when there was one.
+test "an answer warns exactly when a report was dropped within the window" (arrivals: Arrivals) {
+  with_server("--window 3s", () => {
+    start = Clock.monotonic()
+    var counts: List<Text> = List.filled(3, "no_room=0\n")
+    for second, arrival in arrivals + [:nothing, :nothing, :nothing] {
+      wait(start + 1s * second - Clock.monotonic())
+      datagram = "report v{second} 1 north e1 laptop 720p 1 0 0"
+      match arrival {
+        :nothing => {}
+        :report => send(datagram)
+        :repeat => for _ in 0..2 { send(datagram) }
+        :garbage => send("hello")
+        :report_without_memory => send_while_memory_is_short(datagram)
+        :garbage_without_memory => send_while_memory_is_short("hello")
+      }
+
+      counts.push(ask("status").cut_last(' ').1 else panic("no counts"))
+      was_dropped = counts[second + 3] != counts[second]
+      expect ask("why").ends_with("{dropped_note}end\n") == was_dropped
+    }
+  })
+}
+
 test "players and staff can act at once, and a report that's sent twice counts once" {
   with_server(() => {
     for i in 0..3 { udp_connect_to("player-{i}", 9000) }
