@@ -1,8 +1,9 @@
 # Notes
 
 ## Open questions
-- **Should `why` say when reports were dropped?** Today only `status` does, so a full collector can
-  give a clean answer while those it refused are stalling.
+- **Does a left-out viewer's dropped report bring the warning?** It does, since rule 9 covers every
+  drop, so rule 8 is taken to be about the reports that were accepted. For the same reason, a broken
+  player who fills the collector is left out, but those it crowded out stay missing, with the warning.
 - **When memory is tight, do reports or answers come first?** Reports may take half of the limit, and
   the search can need several times what they take. So with 256 MB, 200,000 streams with long names
   are accepted and `why` is refused. Keeping room for any search would refuse most of those reports.
@@ -27,6 +28,8 @@
 7. The collector stays within its memory limit, and a report that has left the window is freed.
 8. Apart from its note, the answer is just what it would be if the viewers who are left out for
    impossible times had sent nothing.
+9. An answer warns of dropped reports exactly when one was dropped for lack of room within the
+   window.
 
 ## Other rules that a user would notice
 - A report counts whole, for one window from when it arrives. Parts of a millisecond are dropped.

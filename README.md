@@ -52,6 +52,10 @@ the window, over all of their streams, is more than twice the window plus 600 s.
 `note: left out 1 viewer with impossible times`. Their reports are still accepted, and `status`
 counts them.
 
+While any report that `status` counts as `no_room` arrived less than one window ago, the answer has
+`note: reports were dropped for lack of room, so viewers may be missing`. Notes come just before
+`end`: first any about the list or the rest, then who was left out, then this one.
+
 Each network, server, device and quality, and each pair of them, is compared with everyone else.
 The strongest group is listed, its time is set aside, and the search repeats on the remainder. A
 viewer is *affected* if they stalled for at least 1% of their time, and at least the average share
@@ -112,6 +116,9 @@ checked for overflow at run time, where a failure would lose one datagram or one
   their streams is there, with exactly the time of its reports in the window.
 - The search is given exactly those of the audience whose times are possible. The answer is given the
   exact number of the others.
+- A datagram is noted as dropped exactly when it's a report that found no room. That's remembered
+  for one window from the latest drop, and nothing else starts or ends it. That the answer then has
+  its warning is only tested.
 - Sweeping a stream leaves exactly its reports in the window, and changes no other stream. That a
   sweep gets to every stream with an old report is only tested.
 - It's only tested that a stream isn't given twice, which depends on a loop inside Stet's `Table`.
@@ -148,4 +155,5 @@ forgeries, it took up to 4 s and 1.2 GB. Reports may fill half of a smaller memo
 can still leave too little for the search, and `why` is then refused until enough streams end.
 
 No reports are read while `why` copies the audience. At 200,000 streams and 20,000 reports a second,
-the system dropped about 200 of them for each `why`, and `status` can't count those.
+the system dropped about 200 of them for each `why`, and neither `status` nor the answer's warning
+can know of those.

@@ -48,13 +48,22 @@ fn remark(explanation: Explanation) -> Text? {
   }
 }
 
-pub fn write(explanation: Explanation, window: Duration, left_out: Size) -> Text {
+pub fn write(
+  explanation: Explanation,
+  window: Duration,
+  left_out: Size,
+  has_dropped: Bool,
+) -> Text {
   var lines: List<Text> = ["last {window}: {counts(explanation.everyone)}"]
   for at, finding in explanation.findings { lines.append(finding_lines(at + 1, finding)) }
   lines.push("rest: {counts(explanation.rest)}")
   if remark(explanation) is some(text) { lines.push("note: {text}") }
   if left_out > 0 {
     lines.push("note: left out {viewer_count(left_out)} with impossible times")
+  }
+
+  if has_dropped {
+    lines.push("note: reports were dropped for lack of room, so viewers may be missing")
   }
 
   "{lines.join("\n")}\nend\n"

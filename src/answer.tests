@@ -3,7 +3,9 @@ import ./viewers { Viewer }
 
 expect [0, 5, 50, 1000, 1250, 10_000].map(ms => seconds(ms)).join(" ") == "0 0.005 0.05 1 1.25 10"
 
-fn answer_for(viewers: [Viewer]) -> Text { write(explain.explain(viewers, 10), 5m, left_out: 0) }
+fn answer_for(viewers: [Viewer]) -> Text {
+  write(explain.explain(viewers, 10), 5m, left_out: 0, has_dropped: false)
+}
 
 test "an outage that hits everyone isn't passed over in silence" {
   expect answer_for(List.filled(40, Viewer { streams: [stream("north e1 tv 720p", 7, 3)] })) == """

@@ -59,16 +59,17 @@ fn search(min_audience: Audience) -> Text? {
     }
   }
 
-  claim before answer.write(_, _, count) {
+  claim before answer.write(_, _, count, _) {
     any State.viewers(state, _) returned everyone {
       count == everyone.count(viewer => not is_possible(viewer, state.window))
     }
   }
 
   now = Clock.monotonic()
-  var (viewers, window) = shared_state.read(Shared, state => (state.viewers(now), state.window))
+  var (viewers, window, has_dropped) =
+    shared_state.read(Shared, state => (state.viewers(now), state.window, state.has_dropped(now)))
   left_out = leave_out_impossible(edit viewers, window)
-  cores.compute(() => answer.write(explain(viewers, min_audience), window, left_out))
+  cores.compute(() => answer.write(explain(viewers, min_audience), window, left_out, has_dropped))
 }
 
 fn status() -> Text {

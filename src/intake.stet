@@ -30,6 +30,15 @@ fn handle_datagram(datagram: [u8]) {
     report.parse(datagram) is none or State.record called
   }
 
+  // Every datagram is noted, and as dropped just when it's a report that found no room.
+  claim State.note called
+  claim before State.note(_, noted, _) {
+    (noted is :no_room)
+      == (report.parse(datagram) is not none
+        and (last config.has_memory_for_growth returned false
+          or last State.record returned :no_room))
+  }
+
   parsed = report.parse(datagram)
   has_memory = config.has_memory_for_growth(spare_memory())
   now = Clock.monotonic()
@@ -39,7 +48,7 @@ fn handle_datagram(datagram: [u8]) {
       some(report) => if has_memory { state.record(report, now) } else { :no_room }
     }
 
-    state.note(outcome)
+    state.note(outcome, now)
   })
 }
 

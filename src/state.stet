@@ -18,7 +18,9 @@ pub type State {
   pub readonly window: Duration,
   streams: Table<StreamKey, List<Entry>> = Table(),  // in order of arrival, and never empty
   outcomes: [Int; 4] = [0; 4],
+  last_dropped: MonotonicTime? = none,
 }
+  claim every method except [note] { @last_dropped == old @last_dropped }
 
 fn State.visit_tables(edit self, edit visitor: Visitor) { @streams.visit(edit visitor) }
 
@@ -184,7 +186,21 @@ pub fn State.viewers(self, now: MonotonicTime) -> List<Viewer> {
   viewers.values()
 }
 
-pub fn State.note(edit self, outcome: Outcome) { @outcomes[Int(outcome)] += 1 }
+pub fn State.note(edit self, outcome: Outcome, now: MonotonicTime) {
+  // A drop is warned of for one window, and no other outcome starts or ends a warning.
+  claim every later: MonotonicTime {
+    @has_dropped(later)
+      == if outcome is :no_room { later - now < @window } else { (old self).has_dropped(later) }
+  }
+
+  @outcomes[Int(outcome)] += 1
+  if outcome is :no_room { @last_dropped = now }
+}
+
+// Whether a report was dropped for lack of room within the window.
+pub fn State.has_dropped(self, now: MonotonicTime) -> Bool {
+  @last_dropped is some(dropped) and now - dropped < @window
+}
 
 pub fn State.count_of(self, outcome: Outcome) -> Int { @outcomes[Int(outcome)] }
 

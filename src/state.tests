@@ -65,6 +65,16 @@ test "a report isn't lost if it arrives while its stream is being swept" {
   expect state.times(61) == [(9000, 1000)]
 }
 
+test "a drop is remembered for exactly one window from the latest" {
+  var state = State { window: 60s }
+  expect not state.has_dropped(at(0))
+  state.note(:no_room, at(0))
+  state.note(:no_room, at(10))
+  state.note(:accepted, at(20))
+  expect state.has_dropped(at(70) - 1us)
+  expect not state.has_dropped(at(70))
+}
+
 type Few = Int where 0 <= it <= 2
 
 // Each differs from the first in one attribute, so that leaving any out would merge two streams.
