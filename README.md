@@ -143,10 +143,13 @@ and time limits, the order of ties, naming the groups that look alike, and writi
 whether these rules find the real fault and aren't fooled by luck, which is tried on made-up
 lectures with known faults. The window, the counts and the whole search are compared with plain
 models, and each threshold for blame is tried on both sides of its limit. Nothing tests the reply
-to a search that panics, or a sweep that's refused for lack of memory.
+to a search that panics.
 
 test/memory.stet floods servers that have 24 MB, and checks that they refuse reports, still reply to
 staff, never go over the limit, and find room again as reports leave the window.
+
+test/sweep.stet has a sweep refused for lack of memory, and checks that the collector still answers
+`status` and that a later sweep frees the old report.
 
 test/run.stet fills the built server to its limit of 200,000 streams, where a stream is one viewer
 with one set of attributes. Measured by hand at that size, with 30 reports in each stream, `why` took
