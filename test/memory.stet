@@ -41,10 +41,9 @@ fn Clients.status(edit self) -> Text {
   }
 }
 
-fn Clients.report(edit self, name: Str) {
-  if Udp.write(@players, "report {name} {@sent} {name} {name} {name} {name} 10 0 0") is not :sent {
-    panic("a report wasn't sent")
-  }
+fn Clients.report(edit self, name: Str, watched: Str = "10") {
+  datagram = "report {name} {@sent} {name} {name} {name} {name} {watched} 0 0"
+  if Udp.write(@players, datagram) is not :sent { panic("a report wasn't sent") }
 
   @sent += 1
   if @sent % batch_size == 0 { _ = @status() }
@@ -135,7 +134,7 @@ fn check_room_from_old_reports(edit clients: Clients) {
 fn check_steady_overload(edit clients: Clients) {
   start = Clock.monotonic()
   for round in 1..=1000 {
-    for viewer in 0..1000 { clients.report("v{viewer}") }
+    for viewer in 0..1000 { clients.report("v{viewer}", watched: "0.025") }
     _ = tasks.sleep(start + 25ms * round - Clock.monotonic())
   }
 
