@@ -142,8 +142,7 @@ checked for overflow at run time, where a failure would lose one datagram or one
 and time limits, the order of ties, naming the groups that look alike, and writing the answer. So is
 whether these rules find the real fault and aren't fooled by luck, which is tried on made-up
 lectures with known faults. The window, the counts and the whole search are compared with plain
-models, and each threshold for blame is tried on both sides of its limit. Nothing tests the reply
-to a search that panics.
+models, and each threshold for blame is tried on both sides of its limit.
 
 test/memory.stet floods servers that have 24 MB, and checks that they refuse reports, still reply to
 staff, never go over the limit, and find room again as reports leave the window.

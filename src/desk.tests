@@ -1,15 +1,26 @@
 // An answer takes no simulated time, so these tests stand in for a slow one by holding the turn at
 // `why`. They serve the desk themselves, since main's slots are out of a test's reach.
+import sim
 import tasks
 import server/scenarios { wait, write_bytes }
+import ./report { Playtime, Report }
 import ./state
 
 with scenarios
 
 const empty_answer = "last 300s: no viewers\nrest: no viewers\nend\n"
 
-fn serve_with_turn_taken(time: Duration, max_connections: Int? = none) -> u8 {
+fn serve_with_turn_taken(
+  time: Duration,
+  max_connections: Int? = none,
+  reports: [Report] = [],
+) -> u8 {
   with Shared = state.new(5m) {
+    now = Clock.monotonic()
+    for one in reports {
+      _ = shared_state.change(Shared, (state, _) => state.record(one, now))
+    }
+
     _ = listener.serve(
       "127.0.0.1",
       scenarios.port,
@@ -71,6 +82,22 @@ test "one connection too many is told why it's refused" {
     () => {
       expect say("why\n", 1s) == empty_answer
       expect say("why\n", 10s, desk: "other") == "error: too many connections\n"
+      expect say("why\n", 1s) == empty_answer
+    },
+  )
+}
+
+test "a search that panics gets an error and no answer, and the next one is answered" {
+  // No datagram can hold these times, which overflow when the search adds them up.
+  usual = report.parse("report ann 1 north e1 tv 720p 10 0 0") else panic("a bad report")
+  huge = Report { ..usual, sequence: 2, time: Playtime { watched_ms: Size.largest() } }
+  sim.allow_panics(1)
+  scenarios.run(
+    () => serve_with_turn_taken(0s, reports: [usual, huge]),
+    () => {
+      wait(290s)
+      expect say("why\n", 1s) == "error: the search failed\n"
+      wait(10s)
       expect say("why\n", 1s) == empty_answer
     },
   )
