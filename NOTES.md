@@ -4,16 +4,6 @@
 - **Does a left-out viewer's dropped report bring the warning?** It does, since rule 9 covers every
   drop, so rule 8 is taken to be about the reports that were accepted. For the same reason, a broken
   player who fills the collector is left out, but those it crowded out stay missing, with the warning.
-- **When memory is tight, do reports or answers come first?** Reports may take half of the limit, and
-  the search can need several times what they take. So with 256 MB, 200,000 streams with long names
-  are accepted and `why` is refused. Keeping room for any search would refuse most of those reports.
-- **Is a surge measured against the past?** SPEC.md only compares a group with everyone else, so
-  that's what is done, over the last few minutes. A group that has always been bad is listed too,
-  and an outage that hits everyone alike is blamed on no group.
-- **Who may report, and who may ask?** SPEC.md has no sign-in, so there is none. Reports can be
-  forged, and staff get an address of their own, which should be kept off the students' network.
-- **Is there more than one lecture?** Reports don't name one, so a collector treats all of its
-  viewers as one audience.
 
 ## Rules that must always hold
 1. Each stalled second is credited to at most one explanation, and none goes missing: the
@@ -32,6 +22,10 @@
    window.
 
 ## Other rules that a user would notice
+- Anyone who can reach an address may use it, so reports can be forged.
+- A collector serves one lecture. Reports don't name one, so all of its viewers are one audience.
+- `why` compares groups within the window only. So a group that has always been bad is listed too,
+  and an outage that hits everyone alike is blamed on no group.
 - A report counts whole, for one window from when it arrives. Parts of a millisecond are dropped.
 - A viewer who only paused isn't in any audience.
 - One viewer's streams have no limit of their own, so a broken player can take all 200,000.
@@ -47,6 +41,8 @@
 - A new stream is dropped while there are 200,000, and a report is dropped if its stream has 4,000
   in the window or half of the memory limit is in use. `status` counts those as `no_room`, since the
   server started. Old reports are swept out every 5 s.
+- When memory is tight, reports come before answers. The search can need several times what they
+  take, so with 256 MB, 200,000 streams with long names are accepted and `why` is refused.
 - Staff take turns at `why`, and one who has waited 20 s is told to try again.
 - `why` answers with one line of error if there's no memory for the search, or if the search fails.
 - A staff connection is closed after a line that isn't a command, or a minute of silence.
