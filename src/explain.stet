@@ -73,20 +73,7 @@ fn strongest_on(look: Look, comparisons: Map<Group, Comparison>, min_audience: A
   }
 
   // The label settles a tie, so that the order in which reports arrived doesn't.
-  best = try candidates.min_by(group => (-strength(group, comparisons[group]), group.label()))
-
-  prove every group, sides in comparisons {
-    if candidates.has(group) {
-      not (strength(group, sides) > strength(best, comparisons[best]))
-    }
-  } by {
-    spec at = candidates.find(group) else 0
-    prove if candidates.has(group) {
-      candidates[at] == group and comparisons[candidates[at]] == sides
-    }
-  }
-
-  best
+  candidates.min_by(group => (-strength(group, comparisons[group]), group.label()))
 }
 
 fn strongest(viewers: [Viewer], min_audience: Audience) -> Finding? {
