@@ -3,7 +3,8 @@
 ## Open questions
 - **Does a left-out viewer's dropped report bring the warning?** It does, since rule 9 covers every
   drop, so rule 8 is taken to be about the reports that were accepted. For the same reason, a broken
-  player who fills the collector is left out, but those it crowded out stay missing, with the warning.
+  player who fills the collector is left out, but those it crowded out stay missing, and the answer
+  has the warning.
 
 ## Rules that must always hold
 1. Each stalled second is credited to at most one explanation, and none goes missing: the
@@ -36,7 +37,7 @@
   one with bad Wi-Fi can get their server blamed, though its other 99 viewers are fine.
 - Groups of equal strength are listed in the alphabetical order of their descriptions, with capitals
   first.
-- The answer ends with a note if the list is full while others are still affected, or if the rest
+- The answer has a note if the list is full while others are still affected, or if the rest
   stalls for 1% of its time and no group accounts for that.
 - A new stream is dropped while there are 200,000, and a report is dropped if its stream has 4,000
   in the window or half of the memory limit is in use. `status` counts those as `no_room`, since the

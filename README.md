@@ -85,8 +85,8 @@ The next round starts with the first look again.
 A group's *strength* is `gap² × a × b / (a + b)`, where `gap` is its share of stalled time less
 everyone else's, and `a` and `b` are the two sides' watched and stalled time. So it falls if a group
 takes in healthy viewers, or leaves out stalling ones. A pair's strength is divided by 1.1, so it's
-listed only if it's a tenth stronger than every single attribute that could be blamed. If another
-description is as short and covers exactly the same playback, it's named too.
+listed only if it's a tenth stronger than every single attribute that could be blamed on that look.
+If another description is as short and covers exactly the same playback, it's named too.
 
 An empty list doesn't show that everyone is hit alike. Both looks can still miss:
 
@@ -114,11 +114,11 @@ checked for overflow at run time, where a failure would lose one datagram or one
   times, unless the limit on streams or on a stream's reports has been reached.
 - The audience has each person once, and only if they watched or stalled in the window. Each of
   their streams is there, with exactly the time of its reports in the window.
-- The search is given exactly those of the audience whose times are possible. The answer is given the
-  exact number of the others.
-- A datagram is noted as dropped exactly when it's a report that found no room. That's remembered
-  for one window from the latest drop, and nothing else starts or ends it. That the answer then has
-  its warning is only tested.
+- The search is given exactly those of the audience whose times are possible. The answer is given
+  the exact number of the others. That they leave no other trace in it is only tested.
+- A datagram is noted as dropped exactly when it's a report that found no room. The latest drop is
+  remembered for one window from the time that it's noted with, and no other datagram or sweep
+  changes that. That this is when it arrived, and that the answer has its warning, is only tested.
 - Sweeping a stream leaves exactly its reports in the window, and changes no other stream. That a
   sweep gets to every stream with an old report is only tested.
 - It's only tested that a stream isn't given twice, which depends on a loop inside Stet's `Table`.
@@ -131,7 +131,7 @@ checked for overflow at run time, where a failure would lose one datagram or one
 - A blamed group has at least the minimum audience, counting only viewers who watched or stalled in
   it, and stalled for a larger share of its time than everyone else in the remainder.
 - It meets the other conditions of its look, apart from the likelihood ratio. So it has a larger
-  share of affected viewers than everyone else, or on the second look a smaller share of spared ones.
+  share of affected viewers than everyone else, or on the second look a smaller one of spared ones.
 - The second look is used only if no group meets the first's conditions. No group that meets the
   same look's is stronger than the one that's listed, and the list stops short of five only if no
   group meets either's. This takes the likelihood ratio and the strength as the code works them out.
