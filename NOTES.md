@@ -1,10 +1,7 @@
 # Notes
 
 ## Open questions
-- **Does a left-out viewer's dropped report bring the warning?** It does, since rule 9 covers every
-  drop, so rule 8 is taken to be about the reports that were accepted. For the same reason, a broken
-  player who fills the collector is left out, but those it crowded out stay missing, and the answer
-  has the warning.
+None.
 
 ## Rules that must always hold
 1. Each stalled second is credited to at most one explanation, and none goes missing: the
@@ -14,13 +11,19 @@
 3. Time spent deliberately paused counts as neither watching nor stalling.
 4. Nobody is blamed who isn't doing worse than everyone else, on either look.
 5. A report that the network delivers twice counts once, and a stall that's over drops out of the
-   answer.
+   answer when its report leaves the window.
 6. No datagram, however broken, stops the collector or puts control characters on a staff screen.
 7. The collector stays within its memory limit, and a report that has left the window is freed.
 8. Apart from its note, the answer is just what it would be if the viewers who are left out for
-   impossible times had sent nothing.
+   impossible times had sent nothing. That's about the reports that were accepted, so a left-out
+   viewer's dropped report still brings rule 9's warning.
 9. An answer warns of dropped reports exactly when one was dropped for lack of room within the
    window.
+10. In `surge`, each second in the window counts in exactly one period, and there under exactly one
+    group or the rest. So the two periods add up to `why`'s totals.
+11. A group that `surge` lists has the minimum audience and is doing worse than everyone else, in
+    the period in which it was found.
+12. Nothing is called worse, better or steady without the minimum audience in both periods.
 
 ## Other rules that a user would notice
 - Anyone who can reach an address may use it, so reports can be forged.
@@ -28,6 +31,11 @@
 - `why` compares groups within the window only. So a group that has always been bad is listed too,
   and an outage that hits everyone alike is blamed on no group.
 - A report counts whole, for one window from when it arrives. Parts of a millisecond are dropped.
+  In `surge` it's wholly in one period, and one that arrived exactly N seconds ago is earlier.
+- Reports that arrive in the same tick of the clock still have an order, which settles a viewer's
+  starting quality. Their sequence numbers play no part in that.
+- `surge`'s N may have leading zeros, and any spaces or tabs before it. A bad N is refused at once,
+  without waiting for a turn.
 - A viewer who only paused isn't in any audience.
 - One viewer's streams have no limit of their own, so a broken player can take all 200,000.
 - A viewer who changed an attribute is in several groups, with the time spent in each. So the
@@ -38,12 +46,16 @@
 - Groups of equal strength are listed in the alphabetical order of their descriptions, with capitals
   first.
 - The answer has a note if the list is full while others are still affected, or if the rest
-  stalls for 1% of its time and no group accounts for that.
+  stalls for 1% of its time and no group accounts for that. In `surge`, that goes by the rest's
+  recent time, after every listed group has been set aside.
 - A new stream is dropped while there are 200,000, and a report is dropped if its stream has 4,000
   in the window or half of the memory limit is in use. `status` counts those as `no_room`, since the
   server started. Old reports are swept out every 5 s.
 - When memory is tight, reports come before answers. The search can need several times what they
-  take, so with 256 MB, 200,000 streams with long names are accepted and `why` is refused.
-- Staff take turns at `why`, and one who has waited 20 s is told to try again.
-- `why` answers with one line of error if there's no memory for the search, or if the search fails.
+  take, so with 256 MB, 200,000 streams with long names are accepted and `why` and `surge`
+  are refused.
+- Staff take turns at `why` and `surge`, in one queue, and one who has waited 20 s is told to try
+  again.
+- `why` and `surge` answer with one line of error if there's no memory for the search, or if the
+  search fails.
 - A staff connection is closed after a line that isn't a command, or a minute of silence.
