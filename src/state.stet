@@ -1,5 +1,6 @@
 // The recent reports, which the collector and the staff's connections share.
 import shared_state { SharedState, Table, Visitor }
+import ./history { History, SplitStream }
 import ./report { Attributes, Name, Playtime, Report }
 import ./viewers { Stream, Viewer }
 
@@ -9,7 +10,10 @@ const max_reports_per_stream = 4000  // more than one a second, for the longest 
 pub shared port Shared = SharedState<State>
 
 pub data StreamKey { viewer: Name, attributes: Attributes }
-data Entry { arrived: MonotonicTime, sequence: u64, time: Playtime }
+
+// `number` is a report's place in the order of arrival. `arrived` can't give that, since a player
+// who changed quality sends two reports together, and the clock may not tick between them.
+data Entry { arrived: MonotonicTime, number: Int, sequence: u64, time: Playtime }
 
 // What became of a datagram.
 pub type Outcome = accepted | duplicate | malformed | no_room
@@ -17,6 +21,7 @@ pub type Outcome = accepted | duplicate | malformed | no_room
 pub type State {
   pub readonly window: Duration,
   streams: Table<StreamKey, List<Entry>> = Table(),  // in order of arrival, and never empty
+  next_number: Int = 0,
   outcomes: [Int; 4] = [0; 4],
   last_dropped: MonotonicTime? = none,
 }
@@ -49,8 +54,14 @@ pub fn State.record(edit self, report: Report, now: MonotonicTime) -> Outcome {
 
   // An accepted report is added once, with its own times, and nothing else that counts is changed.
   claim if result == :accepted {
-    @streams.get(own) is some(kept)
-      and kept == earlier + [Entry { arrived: now, sequence: report.sequence, time: report.time }]
+    added = Entry {
+      arrived: now,
+      number: old @next_number,
+      sequence: report.sequence,
+      time: report.time,
+    }
+
+    @streams.get(own) is some(kept) and kept == earlier + [added]
   } else {
     @in_window(own, now) == earlier
   }
@@ -65,11 +76,13 @@ pub fn State.record(edit self, report: Report, now: MonotonicTime) -> Outcome {
   if @streams.size() >= max_streams and not @streams.has(key) { return :no_room }
 
   window = @window
+  number = @next_number
   edit entries = @streams.get_or_insert(key, [])
   entries.retain(entry => entry.is_recent(now, window))
   if entries.any(entry => entry.sequence == report.sequence) { return :duplicate }
   if entries.size >= max_reports_per_stream { return :no_room }
-  entries.push(Entry { arrived: now, sequence: report.sequence, time: report.time })
+  entries.push(Entry { arrived: now, number, sequence: report.sequence, time: report.time })
+  @next_number += 1
   :accepted
 }
 
@@ -184,6 +197,30 @@ pub fn State.viewers(self, now: MonotonicTime) -> List<Viewer> {
 
   prove @is_audience(viewers.values(), viewers.keys(), now)
   viewers.values()
+}
+
+// The same people as `viewers`, with the reports that arrived less than `span` ago counted apart.
+pub fn State.histories(self, now: MonotonicTime, span: Duration) -> List<History> {
+  require span <= @window
+
+  var histories = Map<Name, History>()
+  @streams.each((key, entries) => {
+    first = entries.first_where(entry => {
+      entry.is_recent(now, @window) and entry.time.total_ms() > 0
+    }) else return
+
+    recent = recent_time(entries, now, span)
+    earlier = recent_time(entries, now, @window).minus(recent)
+    edit history = histories.get_or_insert(key.viewer, History {})
+    history.streams.push(SplitStream {
+      attributes: key.attributes,
+      recent,
+      earlier,
+      first_report: first.number,
+    })
+  })
+
+  histories.values()
 }
 
 pub fn State.note(edit self, outcome: Outcome, now: MonotonicTime) {

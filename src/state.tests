@@ -75,6 +75,17 @@ test "a drop is remembered for exactly one window from the latest" {
   expect not state.has_dropped(at(70))
 }
 
+test "a report is recent until exactly the span has passed, and then earlier until it leaves" {
+  var state = State { window: 60s }
+  _ = state.hear(0, "ann 1 north edge-1 tv 720p 7 3 0")
+  time = Playtime { watched_ms: 7000, stalled_ms: 3000 }
+  (age, recent, earlier) =
+    each((10s - 1us, time, Playtime {}), (10s, Playtime {}, time), (60s - 1us, Playtime {}, time))
+  stream = state.histories(at(0) + age, 10s)[0].streams[0]
+  expect stream.recent == recent and stream.earlier == earlier
+  expect state.histories(at(60), 10s).is_empty()
+}
+
 type Few = Int where 0 <= it <= 2
 
 // Each differs from the first in one attribute, so that leaving any out would merge two streams.
@@ -92,17 +103,14 @@ type Step = send(Sent) | wait(Few) | forget
 // A stream's attributes, and its watched and stalled milliseconds.
 type Played = (Text, Int, Int)
 
+fn played_as(attributes: Attributes, time: Playtime) -> Played {
+  Attributes { network, server, device, quality } = attributes
+  ("{network} {server} {device} {quality}", Int(time.watched_ms), Int(time.stalled_ms))
+}
+
 fn State.played(self, second: Int) -> List<List<Played>> {
   @viewers(at(second))
-    .map(viewer => {
-      viewer.streams
-        .map(stream => {
-          Attributes { network, server, device, quality } = stream.attributes
-          words = "{network} {server} {device} {quality}"
-          (words, Int(stream.time.watched_ms), Int(stream.time.stalled_ms))
-        })
-        .sorted()
-    })
+    .map(viewer => viewer.streams.map(stream => played_as(stream.attributes, stream.time)).sorted())
     .sorted()
 }
 
@@ -123,6 +131,35 @@ fn played_in_log(log: [(Int, Sent)]) -> List<List<Played>> {
   }
 
   viewers.sorted()
+}
+
+// Each viewer's streams, in the order that they first had any time, with their recent and earlier
+// time.
+type Split = List<List<(Played, Played)>>
+
+fn State.split(self, second: Int, span: Int) -> Split {
+  @histories(at(second), Duration.from_seconds(span))
+    .map(history => {
+      history.streams.sorted_by(stream => stream.first_report).map(stream => {
+        (played_as(stream.attributes, stream.recent), played_as(stream.attributes, stream.earlier))
+      })
+    })
+    .sorted()
+}
+
+fn split_in_log(log: [(Int, Sent)], now: Int, span: Int) -> Split {
+  var viewers = Map<Int, Map<Setup, (Played, Played)>>()
+  for (arrived, sent) in log {
+    if sent.watched + sent.stalled == 0 { continue }
+    nothing: Played = (sent.setup.words, 0, 0)
+    edit streams = viewers.get_or_insert(sent.viewer, Map())
+    edit both = streams.get_or_insert(sent.setup, (nothing, nothing))
+    edit played = if now - arrived < span { both.0 } else { both.1 }
+    played.1 += sent.watched * 1000
+    played.2 += sent.stalled * 1000
+  }
+
+  viewers.values().map(streams => streams.values()).sorted()
 }
 
 fn compare_with_plain_log(steps: [Step]) {
@@ -150,6 +187,9 @@ fn compare_with_plain_log(steps: [Step]) {
 
     log.retain(((arrived, _)) => arrived > now - 3)
     expect state.played(now) == played_in_log(log)
+    for span in 1..=2 {
+      expect state.split(now, span) == split_in_log(log, now, span)
+    }
   }
 }
 
