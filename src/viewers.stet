@@ -83,13 +83,17 @@ pub spec fn is_possible(viewer: Viewer, window: Duration) -> Bool {
   1000 * (watched_by(viewer) + stalled_by(viewer)) <= 2 * window.micros() + 600_000_000
 }
 
-// Removes those who report more time than anyone could have played, and returns how many they were.
 // A report counts whole, so the limit allows for one that's mostly from before the window.
+pub fn max_possible_ms(window: Duration) -> Int {
+  (2 * window.micros()).floor_div(1000) + max_report_ms
+}
+
+// Removes those who report more time than anyone could have played, and returns how many they were.
 pub fn leave_out_impossible(edit viewers: List<Viewer>, window: Duration) -> Size {
   claim viewers == (old viewers).filter(viewer => is_possible(viewer, window))
   claim result == (old viewers).count(viewer => not is_possible(viewer, window))
 
-  max_ms = (2 * window.micros()).floor_div(1000) + max_report_ms
+  max_ms = max_possible_ms(window)
   reported = viewers.size
   viewers.retain(viewer => viewer.time().total_ms() <= max_ms)
   reported - viewers.size
