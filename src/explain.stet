@@ -76,7 +76,7 @@ fn strongest_on(look: Look, comparisons: Map<Group, Comparison>, min_audience: A
   candidates.min_by(group => (-strength(group, comparisons[group]), group.label()))
 }
 
-fn strongest(viewers: [Viewer], min_audience: Audience) -> Finding? {
+pub fn strongest(viewers: [Viewer], min_audience: Audience) -> Finding? {
   claim if result is some(finding) { is_fair(finding, viewers, min_audience) }
 
   spec all = compare_groups(viewers)

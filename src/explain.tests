@@ -1,7 +1,9 @@
 import random
 import ./plain
-import ./report { Attributes, Playtime }
-import ./samples { Drawn, crowd, stream, viewers_from }
+import ./report { Attributes }
+import ./samples {
+  Drawn, crowd, draw_cohorts, plain_blame, plain_counts, stream, stream_of, viewers_from,
+}
 
 fn blamed(viewers: [Viewer], min_audience: Audience = 10) -> Text {
   explain(viewers, min_audience).findings.map(finding => finding.group.label()).join(", ")
@@ -188,66 +190,14 @@ test "each stream is credited to the first finding that describes it" (drawn: Li
   expect explain(viewers.reversed(), 20) == explanation
 }
 
-fn plain_counts(tally: Tally) -> plain.Counts {
-  plain.Counts {
-    viewers: tally.viewers,
-    affected: tally.affected,
-    time: tally.time.watched_ms + tally.time.stalled_ms,
-    stalled: tally.time.stalled_ms,
-  }
-}
-
 fn real_answer(cohorts: [plain.Cohort], min_audience: Audience) -> plain.Answer {
   viewers = cohorts.flat_map(cohort => {
-    streams = cohort.plays.map(play => {
-      [network, server, device, quality] =
-        play.traits.map(word => Text(word.cut('=').1 else ""))[..] else panic("four traits")
-      Stream {
-        attributes: Attributes { network, server, device, quality },
-        time: Playtime { watched_ms: play.watched, stalled_ms: play.stalled },
-      }
-    })
-
-    List.filled(cohort.size, Viewer { streams })
+    List.filled(cohort.size, Viewer { streams: cohort.plays.map(play => stream_of(play)) })
   })
 
   Explanation { everyone, findings, rest } = explain(viewers, min_audience)
-  blames = findings.map(finding => plain.Blame {
-    label: finding.group.label(),
-    inside: plain_counts(finding.comparison.inside),
-    others: plain_counts(finding.comparison.others),
-    spared: if finding.look is :second {
-      (finding.comparison.inside.spared, finding.comparison.others.spared)
-    } else {
-      none
-    },
-    lookalikes: finding.lookalikes.map(group => group.label()).sorted(),
-  })
-
+  blames = findings.map(finding => plain_blame(finding))
   plain.Answer { everyone: plain_counts(everyone), blames, rest: plain_counts(rest) }
-}
-
-// Few names, so that groups overlap and look alike, and round times, so that some of them tie.
-fn draw_cohorts(edit rng: random.Rng) -> List<plain.Cohort> {
-  name_counts = List.filled_by(4, _ => 1 + rng.below(5))
-  stalls = [0, 0, 0, 0, 1, 2, 10, 20, 25, 50, 100]
-  List.filled_by(2 + rng.below(11), _ => plain.Cohort {
-    size: 1 + rng.below(40),
-    plays: List.filled_by(1 + rng.below(2), _ => {
-      names = name_counts.map(count => rng.below(count))
-      stalled = stalls[rng.below(stalls.size)]
-      plain.Play {
-        traits: [
-          "network={names[0]}",
-          "server={names[1]}",
-          "device={names[2]}",
-          "quality={names[3]}",
-        ],
-        watched: 100 * (1 + rng.below(2)) - stalled,
-        stalled,
-      }
-    }),
-  })
 }
 
 // Returns the answer that both gave.

@@ -145,3 +145,63 @@ pub fn search(cohorts: [Cohort], min_audience: Int) -> Answer {
 
   Answer { everyone: count(cohorts, _ => true), blames, rest: count(left, _ => true) }
 }
+
+// `size` viewers who all sent the same reports, in the order of arrival. Each has some time.
+pub data Past { size: Int, earlier: List<Play>, recent: List<Play> }
+
+pub data Shift { recent: Counts, earlier: Counts, trend: Text }
+pub data SurgeBlame { is_earlier: Bool, blame: Blame, shift: Shift }
+pub data SurgeAnswer { everyone: Shift, blames: List<SurgeBlame>, rest: Shift }
+
+fn has_doubled(from: Counts, to: Counts) -> Bool {
+  100 * to.stalled >= to.time and to.stalled * from.time >= 2 * from.stalled * to.time
+}
+
+fn shift_of(recent_left: [Cohort], earlier_left: [Cohort], min_audience: Int) -> Shift {
+  recent = count(recent_left, _ => true)
+  earlier = count(earlier_left, _ => true)
+  trend = if min(recent.viewers, earlier.viewers) < min_audience {
+    "can't tell"
+  } else if has_doubled(earlier, recent) {
+    "worse"
+  } else if has_doubled(recent, earlier) {
+    "better"
+  } else {
+    "steady"
+  }
+
+  Shift { recent, earlier, trend }
+}
+
+// Removes the group's plays, and returns them.
+fn set_aside(edit cohorts: List<Cohort>, label: Str) -> List<Cohort> {
+  taken = cohorts.map(one => Cohort { ..one, plays: one.plays.filter(play => fits(play, label)) })
+  for edit cohort in cohorts { cohort.plays.retain(play => not fits(play, label)) }
+  taken
+}
+
+fn at_starting_quality(past: Past, plays: [Play]) -> Cohort {
+  sent = past.earlier + past.recent
+  Cohort {
+    size: past.size,
+    plays: plays.map(play => Play { ..play, traits: play.traits[..3] + sent[0].traits[3..] }),
+  }
+}
+
+pub fn surge(pasts: [Past], min_audience: Int) -> SurgeAnswer {
+  var recent = pasts.map(past => at_starting_quality(past, past.recent))
+  var earlier = pasts.map(past => at_starting_quality(past, past.earlier))
+  everyone = shift_of(recent, earlier, min_audience)
+  var blames = List<SurgeBlame>()
+  for is_earlier in [false, true] {
+    for blame in search(if is_earlier { earlier } else { recent }, min_audience).blames {
+      if blames.size == 5 { break }
+      recent_part = set_aside(edit recent, blame.label)
+      earlier_part = set_aside(edit earlier, blame.label)
+      shift = shift_of(recent_part, earlier_part, min_audience)
+      blames.push(SurgeBlame { is_earlier, blame, shift })
+    }
+  }
+
+  SurgeAnswer { everyone, blames, rest: shift_of(recent, earlier, min_audience) }
+}

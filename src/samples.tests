@@ -1,5 +1,9 @@
-// Audiences for the tests.
+// Audiences for the tests, and conversions for comparing with the plain search.
+import random
+import ./explain { Finding }
+import ./plain
 import ./report { Attributes, Playtime }
+import ./survey { Tally }
 import ./viewers { Stream, Viewer }
 
 // `words` has the network, the server, the device and the quality.
@@ -25,4 +29,59 @@ pub fn viewers_from(drawn: [List<Drawn>]) -> List<Viewer> {
       stream(one.traits.map(bit => "{Int(bit)}").join(" "), one.watched, one.stalled)
     }),
   })
+}
+
+// Few names, so that groups overlap and look alike, and round times, so that some of them tie.
+pub fn draw_cohorts(edit rng: random.Rng) -> List<plain.Cohort> {
+  name_counts = List.filled_by(4, _ => 1 + rng.below(5))
+  stalls = [0, 0, 0, 0, 1, 2, 10, 20, 25, 50, 100]
+  List.filled_by(2 + rng.below(11), _ => plain.Cohort {
+    size: 1 + rng.below(40),
+    plays: List.filled_by(1 + rng.below(2), _ => {
+      names = name_counts.map(count => rng.below(count))
+      stalled = stalls[rng.below(stalls.size)]
+      plain.Play {
+        traits: [
+          "network={names[0]}",
+          "server={names[1]}",
+          "device={names[2]}",
+          "quality={names[3]}",
+        ],
+        watched: 100 * (1 + rng.below(2)) - stalled,
+        stalled,
+      }
+    }),
+  })
+}
+
+pub fn stream_of(play: plain.Play) -> Stream {
+  [network, server, device, quality] =
+    play.traits.map(word => Text(word.cut('=').1 else ""))[..] else panic("four traits")
+  Stream {
+    attributes: Attributes { network, server, device, quality },
+    time: Playtime { watched_ms: play.watched, stalled_ms: play.stalled },
+  }
+}
+
+pub fn plain_counts(tally: Tally) -> plain.Counts {
+  plain.Counts {
+    viewers: tally.viewers,
+    affected: tally.affected,
+    time: tally.time.watched_ms + tally.time.stalled_ms,
+    stalled: tally.time.stalled_ms,
+  }
+}
+
+pub fn plain_blame(finding: Finding) -> plain.Blame {
+  plain.Blame {
+    label: finding.group.label(),
+    inside: plain_counts(finding.comparison.inside),
+    others: plain_counts(finding.comparison.others),
+    spared: if finding.look is :second {
+      (finding.comparison.inside.spared, finding.comparison.others.spared)
+    } else {
+      none
+    },
+    lookalikes: finding.lookalikes.map(group => group.label()).sorted(),
+  }
 }

@@ -108,3 +108,10 @@ pub fn without(viewers: [Viewer], group: Group) -> List<Viewer> {
     streams: viewer.streams.filter(stream => not group.matches(stream.attributes)),
   })
 }
+
+// Keeps just the streams that `without` takes away.
+pub fn only(viewers: [Viewer], group: Group) -> List<Viewer> {
+  viewers.map(viewer => Viewer {
+    streams: viewer.streams.filter(stream => group.matches(stream.attributes)),
+  })
+}
