@@ -1,7 +1,10 @@
 // Writes an explanation for the support desk to read.
 import ./explain { Explanation, Finding, max_findings }
+import ./history { Period }
 import ./report { Playtime }
+import ./surge { Surge }
 import ./survey { Comparison, Tally, is_noticeable }
+import ./trend { Change }
 
 // Seconds are shown exactly, so that the lines add up.
 fn seconds(ms: Int) -> Text {
@@ -25,10 +28,10 @@ fn counts(tally: Tally) -> Text {
   "{viewer_count(tally.viewers)}, {tally.affected} affected, {stalls(tally.time)}"
 }
 
-fn finding_lines(rank: Int, finding: Finding) -> List<Text> {
+fn finding_lines(heading: Str, finding: Finding) -> List<Text> {
   Comparison { inside, others } = finding.comparison
   var lines: List<Text> = [
-    "{rank}. {finding.group.label()}: {counts(inside)}",
+    "{heading} {finding.group.label()}: {counts(inside)}",
     "   compared with: {counts(others)}",
   ]
   if finding.look is :second {
@@ -38,26 +41,18 @@ fn finding_lines(rank: Int, finding: Finding) -> List<Text> {
   lines + finding.lookalikes.map(group => "   can't be told apart from: {group.label()}")
 }
 
-fn remark(explanation: Explanation) -> Text? {
-  if explanation.findings.size == max_findings and explanation.rest.affected > 0 {
+fn remark(listed: Size, rest: Tally) -> Text? {
+  if listed == max_findings and rest.affected > 0 {
     "the list is full, so other groups may be affected too"
-  } else if is_noticeable(explanation.rest.time) {
+  } else if is_noticeable(rest.time) {
     "no group that's large enough stands out in the rest"
   } else {
     none
   }
 }
 
-pub fn write(
-  explanation: Explanation,
-  window: Duration,
-  left_out: Size,
-  has_dropped: Bool,
-) -> Text {
-  var lines: List<Text> = ["last {window}: {counts(explanation.everyone)}"]
-  for at, finding in explanation.findings { lines.append(finding_lines(at + 1, finding)) }
-  lines.push("rest: {counts(explanation.rest)}")
-  if remark(explanation) is some(text) { lines.push("note: {text}") }
+fn with_notes(take lines: List<Text>, on_rest: Text?, left_out: Size, has_dropped: Bool) -> Text {
+  if on_rest is some(text) { lines.push("note: {text}") }
   if left_out > 0 {
     lines.push("note: left out {viewer_count(left_out)} with impossible times")
   }
@@ -67,4 +62,42 @@ pub fn write(
   }
 
   "{lines.join("\n")}\nend\n"
+}
+
+pub fn write(
+  explanation: Explanation,
+  window: Duration,
+  left_out: Size,
+  has_dropped: Bool,
+) -> Text {
+  Explanation { everyone, findings, rest } = explanation
+  var lines: List<Text> = ["last {window}: {counts(everyone)}"]
+  for at, finding in findings { lines.append(finding_lines("{at + 1}.", finding)) }
+  lines.push("rest: {counts(rest)}")
+  with_notes(lines, remark(findings.size, rest), left_out, has_dropped)
+}
+
+// The line about the other period, which follows those about `shown`.
+fn trend_line(change: Change, shown: Period) -> Text {
+  (word, other) = match shown {
+    :recent => ("earlier", change.earlier)
+    :earlier => ("since", change.recent)
+  }
+
+  if other.viewers == 0 { return "   {word}: no viewers: {change.trend.label}" }
+  "   {word}: {viewer_count(other.viewers)}, {stalls(other.time)}: {change.trend.label}"
+}
+
+pub fn write_surge(surge: Surge, span: Duration, left_out: Size, has_dropped: Bool) -> Text {
+  Surge { everyone, listings, rest } = surge
+  var lines: List<Text> = ["last {span}: {counts(everyone.recent)}", trend_line(everyone, :recent)]
+  for at, listing in listings {
+    heading = if listing.period is :earlier { "{at + 1}. earlier" } else { "{at + 1}." }
+    lines.append(finding_lines(heading, listing.finding))
+    lines.push(trend_line(listing.change, listing.period))
+  }
+
+  lines.push("rest: {counts(rest.recent)}")
+  lines.push(trend_line(rest, :recent))
+  with_notes(lines, remark(listings.size, rest.recent), left_out, has_dropped)
 }

@@ -8,11 +8,15 @@ import server/slots
 import ./answer
 import ./evidence { Audience }
 import ./explain { explain }
+import ./history { viewers_during }
 import ./state { Outcome, Shared, State }
+import ./surge { explain_surge }
 import ./viewers { is_possible, leave_out_impossible }
 
 const max_line_size = 256
 const max_wait_for_turn = 20s
+const default_span = 60s
+const span_error = "error: the span must be whole seconds, at least 1 and less than the window\n"
 
 pub const options: listener.Options = listener.Options {
   shutdown_timeout: 4s,
@@ -22,24 +26,46 @@ pub const options: listener.Options = listener.Options {
 pub fn handle_connection(edit connection: listener.Connection, min_audience: Audience) {
   loop {
     connection.mark_idle()
-    match connection.read_line(max_line_size).utf8_lossy().trim() {
-      "why" => {
-        connection.flush()
-        connection.send(why(min_audience) else "error: busy, try again\n")
+    line = connection.read_line(max_line_size).utf8_lossy()
+    words = line.words().list()
+    match words[..] {
+      ["why"] => answer_in_turn(edit connection, () => search(min_audience))
+      ["surge", ..] => match parse_span(
+        words[1..],
+        shared_state.read(Shared, state => state.window),
+      ) {
+        some(span) => answer_in_turn(edit connection, () => search_surge(span, min_audience))
+        none => connection.send(span_error)
       }
-      "status" => connection.send(status())
+      ["status"] => connection.send(status())
       // Anything else closes the connection, since the client may speak some other protocol.
-      else => return connection.send("error: the commands are why and status\n")
+      else => return connection.send("error: the commands are why, surge and status\n")
     }
   }
 }
 
+// Reads the words that follow `surge`.
+fn parse_span(words: [Str], window: Duration) -> Duration? {
+  span = match words {
+    [] => default_span
+    [digits] => Duration.from_seconds(try digits.parse_digits(10))
+    else => return none
+  }
+
+  if 1s <= span < window { span } else { none }
+}
+
+fn answer_in_turn(edit connection: listener.Connection, work: fn() -> Text?) {
+  connection.flush()
+  connection.send(take_turn(work) else "error: busy, try again\n")
+}
+
 // Each answer works on its own copy of the audience, so they take turns to bound the memory.
 // Returns none if it got no turn.
-fn why(min_audience: Audience) -> Text? {
+fn take_turn(work: fn() -> Text?) -> Text? {
   try slots.run_when_free("why", () => 1, max_wait_for_turn, () => {
     // If the copy doesn't fit, this ends only the answer, and not the connection.
-    tasks.isolated(() => search(min_audience)) catch stop {
+    tasks.isolated(() => work()) catch stop {
       Log.line("an answer was stopped: {stop}")
       match stop.reason {
         :memory => "error: not enough memory, try again later\n"
@@ -70,6 +96,20 @@ fn search(min_audience: Audience) -> Text? {
     shared_state.read(Shared, state => (state.viewers(now), state.window, state.has_dropped(now)))
   left_out = leave_out_impossible(edit viewers, window)
   cores.compute(() => answer.write(explain(viewers, min_audience), window, left_out, has_dropped))
+}
+
+fn search_surge(span: Duration, min_audience: Audience) -> Text? {
+  now = Clock.monotonic()
+  var (histories, window, has_dropped) = shared_state.read(Shared, state => {
+    (state.histories(now, span), state.window, state.has_dropped(now))
+  })
+
+  left_out = history.leave_out_impossible(edit histories, window)
+  cores.compute(() => {
+    recent = viewers_during(histories, :recent)
+    earlier = viewers_during(histories, :earlier)
+    answer.write_surge(explain_surge(recent, earlier, min_audience), span, left_out, has_dropped)
+  })
 }
 
 fn status() -> Text {

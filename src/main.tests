@@ -383,6 +383,105 @@ test "an answer warns exactly when a report was dropped within the window" (arri
   })
 }
 
+// `size` viewers who each send an earlier report and a recent one, with these seconds of watching,
+// stalling and pausing. `place` is their network and their server.
+data Crowd {
+  size: Int,
+  place: Text = "north e1",
+  earlier: Text = "10 0 0",
+  recent: Text = "10 0 0",
+  recent_quality: Text = "720p",
+}
+
+// This skips `send`, whose waits for a reply would add up to more than the span.
+fn send_together(datagrams: [Text]) {
+  :ok(socket) = Udp.connect("127.0.0.1", 9000) else panic("there's no socket for the players")
+  for datagram in datagrams {
+    expect Udp.write(socket, datagram) is :sent
+    _ = tasks.sleep(100us)
+  }
+}
+
+// The recent reports come `gap` after the earlier ones.
+fn send_periods(crowds: [Crowd], gap: Duration = 3s) {
+  var earlier = List<Text>(), recent = List<Text>()
+  for at, crowd in crowds {
+    for i in 0..crowd.size {
+      earlier.push("report v{at}-{i} 1 {crowd.place} laptop 720p {crowd.earlier}")
+      recent.push("report v{at}-{i} 2 {crowd.place} laptop {crowd.recent_quality} {crowd.recent}")
+    }
+  }
+
+  start = Clock.monotonic()
+  send_together(earlier)
+  wait(start + gap - Clock.monotonic())
+  send_together(recent)
+}
+
+const three_faults: List<Crowd> = [
+  Crowd { size: 700 },
+  Crowd { size: 100, place: "mobile e1", earlier: "9 1 0", recent: "9 1 0" },
+  Crowd { size: 100, place: "north e2", recent: "7 3 0" },
+  Crowd { size: 100, place: "north e3", earlier: "8 2 0" },
+]
+
+const three_faults_answer = """
+  last 2s: 1000 viewers, 200 affected, stalled 400 of 10000 s (4.0%)
+     earlier: 1000 viewers, stalled 300 of 10000 s (3.0%): steady
+  1. server=e2: 100 viewers, 100 affected, stalled 300 of 1000 s (30.0%)
+     compared with: 900 viewers, 100 affected, stalled 100 of 9000 s (1.1%)
+     earlier: 100 viewers, stalled 0 of 1000 s (0.0%): worse
+  2. network=mobile: 100 viewers, 100 affected, stalled 100 of 1000 s (10.0%)
+     compared with: 800 viewers, 0 affected, stalled 0 of 8000 s (0.0%)
+     earlier: 100 viewers, stalled 100 of 1000 s (10.0%): steady
+  3. earlier server=e3: 100 viewers, 100 affected, stalled 200 of 1000 s (20.0%)
+     compared with: 700 viewers, 0 affected, stalled 0 of 7000 s (0.0%)
+     since: 100 viewers, stalled 0 of 1000 s (0.0%): better
+  rest: 700 viewers, 0 affected, stalled 0 of 7000 s (0.0%)
+     earlier: 700 viewers, stalled 0 of 7000 s (0.0%): steady
+  end
+
+  """
+
+test "surge tells what has just gone wrong from what was already bad and what is over" {
+  with_server(() => {
+    send_periods(three_faults)
+    expect ask("surge 2") == three_faults_answer
+  })
+}
+
+const empty_surge = """
+  last 60s: no viewers
+     earlier: no viewers: can't tell
+  rest: no viewers
+     earlier: no viewers: can't tell
+  end
+
+  """
+
+const span_error = "error: the span must be whole seconds, at least 1 and less than the window\n"
+
+test "a bad span keeps the connection open, and an unknown command doesn't" {
+  with_server(() => {
+    for span in "0,300,60s,1.5,-1,+1,1_0,1 2,9223372036854775807,99999999999999999999999".split(
+      ','
+    ) {
+      expect ask("surge {span}") == span_error
+    }
+
+    expect ask("surge 299") == empty_surge.replace("60s", "299s")
+    expect ask("surge") == empty_surge
+    expect ask(" surge \t 0060 \r") == empty_surge
+    reply = write_bytes("desk", "{each("surges", "surge60", "why 60", "status 1", "")}\n", 1s)
+    expect reply.bytes() == "error: the commands are why, surge and status\n" and reply.is_closed()
+  })
+}
+
+test "plain surge needs a window of more than 60 s" {
+  (window, reply) = each(("60s", span_error), ("60001ms", empty_surge))
+  with_server("--window {window}", () => { expect ask("surge") == reply })
+}
+
 test "players and staff can act at once, and a report that's sent twice counts once" {
   with_server(() => {
     for i in 0..3 { udp_connect_to("player-{i}", 9000) }
