@@ -450,6 +450,166 @@ test "surge tells what has just gone wrong from what was already bad and what is
   })
 }
 
+test "surge judges impossible times on the whole window" {
+  with_server(() => {
+    send_together([
+      "report x 1 north e1 laptop 720p 600 0 0",
+      "report x 2 north e1 laptop 720p 0.001 0 0",
+    ])
+    send_periods(three_faults)
+    send("report x 3 north e1 laptop 720p 600 0 0")
+    expect ask("surge 2") == three_faults_answer.replace(
+      "end\n",
+      "note: left out 1 viewer with impossible times\nend\n",
+    )
+  })
+}
+
+test "a surge that hits everyone is called worse, though no group is blamed" {
+  with_server(() => {
+    send_periods([Crowd { size: 200, recent: "8 2 0" }])
+    expect ask("surge 2") == """
+      last 2s: 200 viewers, 200 affected, stalled 400 of 2000 s (20.0%)
+         earlier: 200 viewers, stalled 0 of 2000 s (0.0%): worse
+      rest: 200 viewers, 200 affected, stalled 400 of 2000 s (20.0%)
+         earlier: 200 viewers, stalled 0 of 2000 s (0.0%): worse
+      note: no group that's large enough stands out in the rest
+      end
+
+      """
+  })
+}
+
+// The lines of a surge's answer from its first group up to the rest.
+fn list_in(answer: Str) -> List<Text> {
+  answer.cut_text("rest: ").0.lines()[2..].map(line => Text(line))
+}
+
+// Those who stall drop to 360p. `earlier` is their earlier report.
+fn step_down(earlier: Str) -> List<Crowd> {
+  [
+    Crowd { size: 95 },
+    Crowd { size: 5, earlier, recent: "6 4 0", recent_quality: "360p" },
+    Crowd { size: 50, place: "north e2" },
+    Crowd { size: 50, place: "north e2", earlier, recent: "6 4 0", recent_quality: "360p" },
+  ]
+}
+
+test "surge blames the server, and not the quality that its viewers dropped to" {
+  with_server(() => {
+    send_periods(step_down("10 0 0"))
+    expect list_in(ask("surge 2")) == [
+      "1. server=e2: 100 viewers, 50 affected, stalled 200 of 1000 s (20.0%)",
+      "   compared with: 100 viewers, 5 affected, stalled 20 of 1000 s (2.0%)",
+      "   earlier: 100 viewers, stalled 0 of 1000 s (0.0%): worse",
+    ]
+    answer = ask("why")
+    expect answer.contains("\n1. quality=360p: ") and not answer.contains("\n2. ")
+  })
+}
+
+const started_low: List<Text> = [
+  "1. quality=360p: 55 viewers, 55 affected, stalled 220 of 550 s (40.0%)",
+  "   compared with: 145 viewers, 0 affected, stalled 0 of 1450 s (0.0%)",
+  "   earlier: no viewers: can't tell",
+]
+
+test "a report that's wholly paused doesn't set the starting quality" {
+  with_server(() => {
+    send_periods(step_down("0 0 10"))
+    expect list_in(ask("surge 2")) == started_low
+  })
+}
+
+test "a report that has left the window doesn't set the starting quality" {
+  with_server("--window 10s", () => {
+    send_periods(step_down("10 0 0"), gap: 9s)
+    wait(1.5s)
+    expect list_in(ask("surge 2")) == started_low
+  })
+}
+
+test "of two reports that arrive together, the first sets the starting quality" {
+  (first, second) = each(("720p", "360p"), ("360p", "720p"))
+  with_server(() => {
+    :ok(socket) = Udp.connect("127.0.0.1", 9000) else panic("there's no socket for the players")
+    for i in 0..20 {
+      // The second's stream is the older one, and has the lower sequence number.
+      for words in [
+        "1 north e1 tv {second} 0 0 9",
+        "3 north e1 tv {first} 4 1 0",
+        "2 north e1 tv {second} 1 4 0",
+      ] {
+        expect Udp.write(socket, "report v{i} {words}") is :sent
+      }
+
+      send("report fine{i} 1 north e1 tv 1080p 10 0 0")
+    }
+
+    expect list_in(ask("surge"))[0]
+      == "1. quality={first}: 20 viewers, 20 affected, stalled 100 of 200 s (50.0%)"
+  })
+}
+
+test "a group isn't called better until the minimum audience has played since" {
+  (playing, since) = each(
+    (9, "   since: 9 viewers, stalled 0 of 90 s (0.0%): can't tell"),
+    (10, "   since: 10 viewers, stalled 0 of 100 s (0.0%): better"),
+  )
+  with_server(() => {
+    send_periods([
+      Crowd { size: 100 },
+      Crowd { size: playing, place: "north e2", earlier: "5 5 0" },
+      Crowd { size: 100 - playing, place: "north e2", earlier: "5 5 0", recent: "0 0 10" },
+    ])
+    expect list_in(ask("surge 2")) == [
+      "1. earlier server=e2: 100 viewers, 100 affected, stalled 500 of 1000 s (50.0%)",
+      "   compared with: 100 viewers, 0 affected, stalled 0 of 1000 s (0.0%)",
+      since,
+    ]
+  })
+}
+
+test "the trend goes by the exact shares, and not by the rounded ones" {
+  (earlier, recent, trend) = each(
+    ("9.95 0.05 0", "9.9 0.1 0", "worse"),
+    ("9.9 0.1 0", "9.95 0.05 0", "better"),
+    ("9.949 0.051 0", "9.9 0.1 0", "steady"),
+    ("10 0 0", "9.901 0.099 0", "steady"),
+    ("9.901 0.099 0", "10 0 0", "steady"),
+  )
+  with_server(() => {
+    send_periods([Crowd { size: 10, earlier, recent }])
+    expect ask("surge 2").lines()[1].ends_with("%): {trend}")
+  })
+}
+
+test "earlier groups get the room that the recent ones leave" {
+  var crowds: List<Crowd> = [
+    Crowd { size: 1000, place: "north e0" },
+    Crowd { size: 100, place: "north e5", earlier: "2 8 0" },
+    Crowd { size: 100, place: "north e6", earlier: "1 9 0" },
+  ]
+  for i in 1..=4 {
+    crowds.push(Crowd { size: 100, place: "north e{i}", recent: "8 2 0" })
+  }
+
+  with_server(() => {
+    send_periods(crowds)
+    answer = ask("surge 2")
+    for i in 1..=4 { expect answer.contains("\n{i}. server=e{i}: ") }
+    expect answer.ends_with("""
+      5. earlier server=e6: 100 viewers, 100 affected, stalled 900 of 1000 s (90.0%)
+         compared with: 1100 viewers, 100 affected, stalled 800 of 11000 s (7.3%)
+         since: 100 viewers, stalled 0 of 1000 s (0.0%): better
+      rest: 1100 viewers, 0 affected, stalled 0 of 11000 s (0.0%)
+         earlier: 1100 viewers, stalled 800 of 11000 s (7.3%): better
+      end
+
+      """)
+  })
+}
+
 const empty_surge = """
   last 60s: no viewers
      earlier: no viewers: can't tell
