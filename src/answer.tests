@@ -86,3 +86,42 @@ test note_after {
   5, 0  => ""
   5, 1  => "the list is full, so other groups may be affected too"
 }
+
+fn surge_for(recent: [Viewer], earlier: [Viewer]) -> Text {
+  write_surge(
+    surge.explain_surge(copy recent, copy earlier, 10),
+    1m,
+    left_out: 0,
+    has_dropped: false,
+  )
+}
+
+test "the trend comes after all of a group's usual lines" {
+  earlier = crowd(400, "north e1 tv 720p", 30)
+    + crowd(400, "south e2 tv 720p", 30)
+    + crowd(90, "home e2 tv 720p", 0)
+  expect surge_for(crowd(1, "north e1 tv 720p", 0), earlier).lines()[2..7] == [
+    "1. earlier network=north: 400 viewers, 400 affected, stalled 12000 of 40000 s (30.0%)",
+    "   compared with: 490 viewers, 400 affected, stalled 12000 of 49000 s (24.5%)",
+    "   spared: 0 of these viewers, 90 of the others",
+    "   can't be told apart from: server=e1",
+    "   since: 1 viewer, stalled 0 of 100 s (0.0%): can't tell",
+  ]
+}
+
+// The note after this many campuses that failed earlier, if one of the 50 other viewers stalled for
+// these seconds in each period.
+fn surge_note_after(campuses: Int, earlier_stalled: Int, recent_stalled: Int) -> Text {
+  healthy = crowd(49, "north e1 tv 720p", 0)
+  var earlier = healthy + crowd(1, "north e1 tv 720p", earlier_stalled)
+  for i in 0..campuses { earlier.append(crowd(20, "n{i} e1 tv 720p", 90)) }
+  answer = surge_for(healthy + crowd(1, "north e1 tv 720p", recent_stalled), earlier)
+  answer.lines().filter_map(line => line.strip_prefix("note: ")).join("\n")
+}
+
+test surge_note_after {
+  4, 50, 49 => ""
+  4, 0, 50  => "no group that's large enough stands out in the rest"
+  5, 50, 0  => ""
+  5, 0, 1   => "the list is full, so other groups may be affected too"
+}

@@ -24,16 +24,14 @@ pub const options: listener.Options = listener.Options {
 }
 
 pub fn handle_connection(edit connection: listener.Connection, min_audience: Audience) {
+  window = shared_state.read(Shared, state => state.window)
   loop {
     connection.mark_idle()
     line = connection.read_line(max_line_size).utf8_lossy()
     words = line.words().list()
     match words[..] {
       ["why"] => answer_in_turn(edit connection, () => search(min_audience))
-      ["surge", ..] => match parse_span(
-        words[1..],
-        shared_state.read(Shared, state => state.window),
-      ) {
+      ["surge", ..] => match parse_span(words[1..], window) {
         some(span) => answer_in_turn(edit connection, () => search_surge(span, min_audience))
         none => connection.send(span_error)
       }

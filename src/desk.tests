@@ -76,6 +76,28 @@ test "an earlier reply isn't held back while why waits" {
   )
 }
 
+const empty_surge = """
+  last 60s: no viewers
+     earlier: no viewers: can't tell
+  rest: no viewers
+     earlier: no viewers: can't tell
+  end
+
+  """
+
+test "surge waits for the same turn as why, but not to refuse a bad span" {
+  scenarios.run(
+    () => serve_with_turn_taken(30s),
+    () => {
+      expect say("surge 0\n", 10ms) == span_error
+      expect say("surge\n", 19.9s) == ""
+      expect say("", 200ms) == "error: busy, try again\n"
+      expect say("surge\n", 9s) == ""
+      expect say("", 2s) == empty_surge
+    },
+  )
+}
+
 test "one connection too many is told why it's refused" {
   scenarios.run(
     () => serve_with_turn_taken(0s, max_connections: 1),
@@ -91,14 +113,15 @@ test "a search that panics gets an error and no answer, and the next one is answ
   // No datagram can hold these times, which overflow when the search adds them up.
   usual = report.parse("report ann 1 north e1 tv 720p 10 0 0") else panic("a bad report")
   huge = Report { ..usual, sequence: 2, time: Playtime { watched_ms: Size.largest() } }
+  (command, empty) = each(("why\n", empty_answer), ("surge\n", empty_surge))
   sim.allow_panics(1)
   scenarios.run(
     () => serve_with_turn_taken(0s, reports: [usual, huge]),
     () => {
       wait(290s)
-      expect say("why\n", 1s) == "error: the search failed\n"
+      expect say(command, 1s) == "error: the search failed\n"
       wait(10s)
-      expect say("why\n", 1s) == empty_answer
+      expect say(command, 1s) == empty
     },
   )
 }

@@ -610,6 +610,99 @@ test "earlier groups get the room that the recent ones leave" {
   })
 }
 
+test "surge has why's notes, in the same order" {
+  with_server(() => {
+    send("report ann 1 north e1 laptop 720p 6 4 0")
+    for i in 0..3 { send("report broken {i} north e1 laptop 720p 0 600 0") }
+    send_while_memory_is_short("report bob 1 north e1 laptop 720p 0 10 0")
+    expect ask("surge") == """
+      last 60s: 1 viewer, 1 affected, stalled 4 of 10 s (40.0%)
+         earlier: no viewers: can't tell
+      rest: 1 viewer, 1 affected, stalled 4 of 10 s (40.0%)
+         earlier: no viewers: can't tell
+      note: no group that's large enough stands out in the rest
+      note: left out 1 viewer with impossible times
+      note: reports were dropped for lack of room, so viewers may be missing
+      end
+
+      """
+  })
+}
+
+test "surge goes by the minimum audience that's set" {
+  with_server("--min-audience 101", () => {
+    send_periods([Crowd { size: 100, recent: "8 2 0" }])
+    expect ask("surge 2").lines()[1].ends_with(": can't tell")
+  })
+}
+
+// A line's stalled and total seconds.
+fn seconds_in(line: Str) -> (Int, Int) {
+  counts = line.cut_text("stalled ").1 else return (0, 0)
+  [stalled, "of", total, ..] = counts.words().list()[..] else panic("no seconds in {line}")
+  (stalled.to_int() else panic("not whole"), total.to_int() else panic("not whole"))
+}
+
+fn sum_of(times: [(Int, Int)]) -> (Int, Int) { (times.sum(one => one.0), times.sum(one => one.1)) }
+
+// Twelve viewers send this, and then a second or none passes. A few of these can add up to
+// impossible times.
+data Burst { crowd: Few, traits: [Bool; 4], watched: u8, stalled: u8, is_last_in_second: Bool }
+type Few = Int where 0 <= it <= 3
+type Bursts = List<Burst> where it.size <= 10
+type Span = Int where 1 <= it <= 4
+
+test "surge's lines add up to its periods, and those to why's totals" (bursts: Bursts, span: Span) {
+  with_server("--window 5s", () => {
+    for at, burst in bursts {
+      traits = burst.traits.map(bit => "{Int(bit)}").join(" ")
+      send_together(List.filled_by(12, i => {
+        "report v{burst.crowd}-{i} {at} {traits} {burst.watched} {burst.stalled} 7"
+      }))
+
+      if burst.is_last_in_second { wait(1s) }
+    }
+
+    // Both are asked at once, so that no report leaves the window between them.
+    (why, surge) = ask("why\nsurge {span}").cut_text("end\n")
+    var recent = List<(Int, Int)>(), earlier = List<(Int, Int)>()
+    for line in (surge else panic("one answer")).lines() {
+      if line.contains("compared with") or not line.contains("viewer") or line.starts_with("note") {
+        continue
+      }
+
+      if line.contains(" earlier") {
+        earlier.push(seconds_in(line))
+      } else {
+        recent.push(seconds_in(line))
+      }
+    }
+
+    expect sum_of(recent[1..]) == recent[0] and sum_of(earlier[1..]) == earlier[0]
+    expect sum_of([recent[0], earlier[0]]) == seconds_in(why.lines()[0])
+  })
+}
+
+test "staff can ask surge and why at once, while reports arrive" {
+  with_server(() => {
+    send_periods(three_faults[1..3], gap: 100s)
+    udp_connect_to("other", 9000)
+    commands = ["surge", "why", "surge 200"]
+    before = commands.map(command => ask(command))
+    var replies = List<Text>()
+    simulate(only: [], () => {
+      replies = tasks.map_index(5, i => {
+        if i < 3 { return ask(commands[i], desk: "desk-{i}") }
+        send("report ann 1 north e2 tv 720p 6 4 0", player: ["player", "other"][i - 3])
+        ""
+      })
+    })
+
+    for i, command in commands { expect replies[i] == before[i] or replies[i] == ask(command) }
+    expect ask("surge").starts_with("last 60s: 201 viewers, 101 affected, stalled 404 of 2010 s ")
+  })
+}
+
 const empty_surge = """
   last 60s: no viewers
      earlier: no viewers: can't tell

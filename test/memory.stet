@@ -96,8 +96,10 @@ fn check_recovery(edit clients: Clients, flood: Flood) {
   clients.fill_memory(flood)
 
   // There's no room for a copy of the audience either.
-  refusal = clients.ask("why")
-  if refusal != "error: not enough memory, try again later" { panic("a wrong refusal: {refusal}") }
+  for command in ["why", "surge 5"] {
+    reply = clients.ask(command)
+    if reply != "error: not enough memory, try again later" { panic("a wrong refusal: {reply}") }
+  }
 
   deadline = Clock.monotonic() + 60s
   while count_in(clients.status(), "streams") > 0 {
