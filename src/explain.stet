@@ -36,7 +36,7 @@ fn are_alike(viewers: [Viewer], a: Group, b: Group) -> Bool {
 
 // Whether the finding may be made against these viewers: its counts are true, it has the minimum
 // audience, it's stalled for more of its time than everyone else is, and it stands out on its look.
-spec fn is_fair(finding: Finding, viewers: [Viewer], min_audience: Int) -> Bool {
+pub spec fn is_fair(finding: Finding, viewers: [Viewer], min_audience: Int) -> Bool {
   is_comparison_of(finding.comparison, viewers, finding.group)
     and finding.comparison.inside.viewers >= min_audience
     and is_worse(finding.comparison.inside.time, finding.comparison.others.time)
@@ -117,7 +117,7 @@ spec fn is_left(stream: Stream, findings: [Finding]) -> Bool {
 }
 
 // The viewers, with only the streams that none of these findings describes.
-spec fn left_by(findings: [Finding], viewers: [Viewer]) -> [Viewer] {
+pub spec fn left_by(findings: [Finding], viewers: [Viewer]) -> [Viewer] {
   viewers.map(viewer => Viewer {
     streams: viewer.streams.filter(stream => is_left(stream, findings)),
   })

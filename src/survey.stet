@@ -102,6 +102,7 @@ pub spec fn is_tally_of_all(tally: Tally, viewers: [Viewer]) -> Bool {
 
 pub fn tally_all(viewers: [Viewer]) -> Tally {
   claim is_tally_of_all(result, viewers)
+  claim result.viewers == 0 or result.time.watched_ms + result.time.stalled_ms > 0
 
   average = total_time(viewers)
   var tally = Tally {}
@@ -113,6 +114,7 @@ pub fn tally_all(viewers: [Viewer]) -> Tally {
     invariant tally.spared
       == viewers[..at].count(done => whole_time(done).is_spared(time_of_all(viewers)))
     invariant exact(tally.time) == time_of_all(viewers[..at])
+    invariant tally.viewers == 0 or exact(tally.time).is_some()
 
     tally.add(viewer.time(), average)
   }
@@ -194,7 +196,7 @@ fn move_inside(edit comparisons: Map<Group, Comparison>, viewer: Viewer, everyon
 }
 
 // Whether `tally` has the group's true audience and times.
-spec fn is_tally_of(tally: Tally, viewers: [Viewer], group: Group) -> Bool {
+pub spec fn is_tally_of(tally: Tally, viewers: [Viewer], group: Group) -> Bool {
   tally.viewers == viewers.count(
     viewer => watched_in(viewer.streams, group) + stalled_in(viewer.streams, group) > 0
   )

@@ -1,7 +1,7 @@
 // How the same viewers' stalls have changed from the earlier period to the recent one.
-import ./evidence { Audience }
+import ./evidence { Audience, is_worse }
 import ./report { Playtime }
-import ./survey { Tally, is_noticeable, tally_all }
+import ./survey { Tally, is_noticeable, is_tally_of_all, tally_all }
 import ./viewers { Viewer }
 
 pub table Trend | label: Str {
@@ -13,7 +13,29 @@ pub table Trend | label: Str {
 
 pub data Change { recent: Tally, earlier: Tally, trend: Trend }
 
+// README.md's definitions, which are kept apart from the code's so that one slip can't change both.
+spec fn has_doubled(from: Playtime, to: Playtime) -> Bool {
+  to_ms = to.watched_ms + to.stalled_ms
+  100 * to.stalled_ms >= to_ms
+    and to.stalled_ms * (from.watched_ms + from.stalled_ms) >= 2 * from.stalled_ms * to_ms
+}
+
+pub spec fn has_true_trend(change: Change, min_audience: Int) -> Bool {
+  Change { recent, earlier, trend } = change
+  if recent.viewers < min_audience or earlier.viewers < min_audience {
+    trend is :unknown
+  } else if has_doubled(earlier.time, recent.time) {
+    trend is :worse
+  } else if has_doubled(recent.time, earlier.time) {
+    trend is :better
+  } else {
+    trend is :steady
+  }
+}
+
 fn stalls_twice_as_much(time: Playtime, other: Playtime) -> Bool {
+  claim result == (time.stalled_ms > 0 and has_doubled(other, time))
+
   is_noticeable(time)
     and i128(time.stalled_ms) * other.total_ms() >= i128(other.stalled_ms) * time.total_ms() * 2
 }
@@ -25,6 +47,15 @@ fn trend_of(recent: Tally, earlier: Tally, min_audience: Audience) -> Trend {
 }
 
 pub fn compare_periods(recent: [Viewer], earlier: [Viewer], min_audience: Audience) -> Change {
+  claim is_tally_of_all(result.recent, recent) and is_tally_of_all(result.earlier, earlier)
+  claim has_true_trend(result, min_audience)
+
+  // Staff aren't given a trend on too few viewers, or one that points the wrong way.
+  claim result.trend is :unknown
+    or min(result.recent.viewers, result.earlier.viewers) >= min_audience
+  claim if result.trend is :worse { is_worse(result.recent.time, result.earlier.time) }
+  claim if result.trend is :better { is_worse(result.earlier.time, result.recent.time) }
+
   recent_tally = tally_all(recent)
   earlier_tally = tally_all(earlier)
   trend = trend_of(recent_tally, earlier_tally, min_audience)

@@ -103,6 +103,8 @@ pub fn leave_out_impossible(edit viewers: List<Viewer>, window: Duration) -> Siz
 pub fn without(viewers: [Viewer], group: Group) -> List<Viewer> {
   claim all_stalled(result)
     == all_stalled(viewers) - viewers.sum(viewer => stalled_in(viewer.streams, group))
+  claim all_watched(result)
+    == all_watched(viewers) - viewers.sum(viewer => watched_in(viewer.streams, group))
 
   viewers.map(viewer => Viewer {
     streams: viewer.streams.filter(stream => not group.matches(stream.attributes)),
@@ -111,6 +113,12 @@ pub fn without(viewers: [Viewer], group: Group) -> List<Viewer> {
 
 // Keeps just the streams that `without` takes away.
 pub fn only(viewers: [Viewer], group: Group) -> List<Viewer> {
+  claim result.size == viewers.size
+  claim every at, viewer in viewers {
+    watched_by(result[at]) == watched_in(viewer.streams, group)
+      and stalled_by(result[at]) == stalled_in(viewer.streams, group)
+  }
+
   viewers.map(viewer => Viewer {
     streams: viewer.streams.filter(stream => group.matches(stream.attributes)),
   })

@@ -12,7 +12,7 @@ proof fn one_more_for_streams(findings: [Finding], next: Finding, streams: [Stre
   }
 }
 
-proof fn one_more_finding(
+pub proof fn one_more_finding(
   findings: [Finding],
   next: Finding,
   viewers: [Viewer],
