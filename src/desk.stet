@@ -97,6 +97,19 @@ fn search(min_audience: Audience) -> Text? {
 }
 
 fn search_surge(span: Duration, min_audience: Audience) -> Text? {
+  // As for `why`, just those with impossible times are kept from the search.
+  claim before viewers_during(searched, _) {
+    any State.histories(state, _, _) returned everyone {
+      searched == everyone.filter(one => history.is_possible(one, state.window))
+    }
+  }
+
+  claim before answer.write_surge(_, _, count, _) {
+    any State.histories(state, _, _) returned everyone {
+      count == everyone.count(one => not history.is_possible(one, state.window))
+    }
+  }
+
   now = Clock.monotonic()
   var (histories, window, has_dropped) = shared_state.read(Shared, state => {
     (state.histories(now, span), state.window, state.has_dropped(now))

@@ -22,9 +22,30 @@ fn SplitStream.time_in(self, period: Period) -> Playtime {
 
 pub data History { streams: List<SplitStream> = [] }
 
+spec fn time_during(stream: SplitStream, period: Period) -> Playtime {
+  if period is :recent { stream.recent } else { stream.earlier }
+}
+
+// Whether `viewer` has just the streams with time in the period, each with that time, and as they
+// were reported apart from having the quality of the one that came first.
+spec fn is_part_of(viewer: Viewer, history: History, period: Period) -> Bool {
+  played = history.streams.filter(stream => {
+    time_during(stream, period).watched_ms + time_during(stream, period).stalled_ms > 0
+  })
+
+  viewer.streams.size == played.size and every at, stream in viewer.streams {
+    stream.time == time_during(played[at], period) and any first in history.streams {
+      stream.attributes == Attributes { ..played[at].attributes, quality: first.attributes.quality }
+        and every other in history.streams { first.first_report <= other.first_report }
+    }
+  }
+}
+
 // Players lower their quality after a stall, so all of the time counts under the starting quality.
 // A stream with no time in the period is left out, or its groups would count in the test for luck.
 fn History.during(self, period: Period) -> Viewer {
+  claim is_part_of(result, self, period)
+
   first = @streams.min_by(stream => stream.first_report) else return Viewer {}
   Viewer {
     streams: @streams.filter(stream => stream.time_in(period).total_ms() > 0).map(stream => Stream {
@@ -35,11 +56,29 @@ fn History.during(self, period: Period) -> Viewer {
 }
 
 pub fn viewers_during(histories: [History], period: Period) -> List<Viewer> {
+  claim result.size == histories.size
+  claim every at, history in histories { is_part_of(result[at], history, period) }
+
   histories.map(history => history.during(period))
+}
+
+// README.md's limit on a viewer's time, as `viewers.is_possible` has it.
+pub spec fn is_possible(history: History, window: Duration) -> Bool {
+  whole_ms = history.streams.sum(stream => {
+    stream.recent.watched_ms
+      + stream.recent.stalled_ms
+      + stream.earlier.watched_ms
+      + stream.earlier.stalled_ms
+  })
+
+  1000 * whole_ms <= 2 * window.micros() + 600_000_000
 }
 
 // Removes those whose time in the whole window is impossible, and returns how many they were.
 pub fn leave_out_impossible(edit histories: List<History>, window: Duration) -> Size {
+  claim histories == (old histories).filter(history => is_possible(history, window))
+  claim result == (old histories).count(history => not is_possible(history, window))
+
   max_ms = max_possible_ms(window)
   reported = histories.size
   histories.retain(history => {

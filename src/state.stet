@@ -26,6 +26,7 @@ pub type State {
   last_dropped: MonotonicTime? = none,
 }
   claim every method except [note] { @last_dropped == old @last_dropped }
+  claim every method except [record] { @next_number == old @next_number }
 
 fn State.visit_tables(edit self, edit visitor: Visitor) { @streams.visit(edit visitor) }
 
@@ -70,6 +71,8 @@ pub fn State.record(edit self, report: Report, now: MonotonicTime) -> Outcome {
     other == own or @streams.get(other) == (old @streams).get(other)
   }
 
+  // Each accepted report gets a higher number than all those before it.
+  claim @next_number == old @next_number + Int(result == :accepted)
   claim @window == old @window
 
   key = StreamKey { viewer: report.viewer, attributes: report.attributes }
@@ -199,27 +202,122 @@ pub fn State.viewers(self, now: MonotonicTime) -> List<Viewer> {
   viewers.values()
 }
 
+// Whether `stream` has exactly the time of these reports in each period, and the number of the
+// first that has any.
+spec fn is_split(
+  stream: SplitStream,
+  entries: [Entry],
+  now: MonotonicTime,
+  span: Duration,
+) -> Bool {
+  first = entries.first_where(entry => entry.time.watched_ms + entry.time.stalled_ms > 0)
+  first?.number == stream.first_report
+    and is_total_of(stream.recent, entries.filter(entry => now - entry.arrived < span))
+    and is_total_of(stream.earlier, entries.filter(entry => now - entry.arrived >= span))
+}
+
+spec fn State.is_split_of(
+  self,
+  name: Name,
+  stream: SplitStream,
+  now: MonotonicTime,
+  span: Duration,
+) -> Bool {
+  is_split(
+    stream,
+    @in_window(StreamKey { viewer: name, attributes: stream.attributes }, now),
+    now,
+    span,
+  )
+}
+
+// Returns none if there's no time in the window.
+fn split_stream(
+  attributes: Attributes,
+  entries: [Entry],
+  now: MonotonicTime,
+  window: Duration,
+  span: Duration,
+) -> SplitStream? {
+  spec counted = entries.filter(entry => now - entry.arrived < window)
+  claim if result is some(stream) {
+    stream.attributes == attributes and is_split(stream, counted, now, span)
+  } else {
+    not counted.any(entry => entry.time.watched_ms + entry.time.stalled_ms > 0)
+  }
+
+  var recent = Playtime {}, earlier = Playtime {}, first: Int? = none
+  for at, entry in entries {
+    spec done = entries[..at].filter(one => now - one.arrived < window)
+
+    invariant first
+      == done.first_where(one => one.time.watched_ms + one.time.stalled_ms > 0)?.number
+    invariant is_total_of(recent, done.filter(one => now - one.arrived < span))
+    invariant is_total_of(earlier, done.filter(one => now - one.arrived >= span))
+
+    if not entry.is_recent(now, window) { continue }
+    if first is none and entry.time.total_ms() > 0 { first = entry.number }
+    if entry.is_recent(now, span) {
+      recent = recent.plus(entry.time)
+    } else {
+      earlier = earlier.plus(entry.time)
+    }
+  }
+
+  first_report = try first
+  SplitStream { attributes, recent, earlier, first_report }
+}
+
+// Whether `histories` are of the people in `names`, each listed once, and with all of their
+// streams.
+spec fn State.are_histories(
+  self,
+  histories: [History],
+  names: [Name],
+  now: MonotonicTime,
+  span: Duration,
+) -> Bool {
+  histories.size == names.size
+    and (every name in names { names.count_of(name) == 1 })
+    and (every at, history in histories {
+      history.streams.size > 0
+        and every stream in history.streams { @is_split_of(names[at], stream, now, span) }
+    })
+    and every key: StreamKey {
+      if @in_window(key, now).any(entry => entry.time.watched_ms + entry.time.stalled_ms > 0) {
+        any at, history in histories {
+          names[at] == key.viewer
+            and history.streams.any(stream => stream.attributes == key.attributes)
+        }
+      }
+    }
+}
+
 // The same people as `viewers`, with the reports that arrived less than `span` ago counted apart.
 pub fn State.histories(self, now: MonotonicTime, span: Duration) -> List<History> {
-  require span <= @window
+  claim any names: List<Name> { @are_histories(result, names, now, span) }
 
   var histories = Map<Name, History>()
   @streams.each((key, entries) => {
-    first = entries.first_where(entry => {
-      entry.is_recent(now, @window) and entry.time.total_ms() > 0
-    }) else return
-
-    recent = recent_time(entries, now, span)
-    earlier = recent_time(entries, now, @window).minus(recent)
-    edit history = histories.get_or_insert(key.viewer, History {})
-    history.streams.push(SplitStream {
-      attributes: key.attributes,
-      recent,
-      earlier,
-      first_report: first.number,
-    })
+    if split_stream(key.attributes, entries, now, @window, span) is some(stream) {
+      edit history = histories.get_or_insert(key.viewer, History {})
+      history.streams.push(stream)
+    }
   })
 
+  prove every name, history in histories {
+    history.streams.size > 0
+      and every stream in history.streams { @is_split_of(name, stream, now, span) }
+  }
+
+  prove every key: StreamKey {
+    if @in_window(key, now).any(entry => entry.time.watched_ms + entry.time.stalled_ms > 0) {
+      histories.get(key.viewer) is some(history)
+        and history.streams.any(stream => stream.attributes == key.attributes)
+    }
+  }
+
+  prove @are_histories(histories.values(), histories.keys(), now, span)
   histories.values()
 }
 
