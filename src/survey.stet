@@ -102,7 +102,6 @@ pub spec fn is_tally_of_all(tally: Tally, viewers: [Viewer]) -> Bool {
 
 pub fn tally_all(viewers: [Viewer]) -> Tally {
   claim is_tally_of_all(result, viewers)
-  claim result.viewers == 0 or result.time.watched_ms + result.time.stalled_ms > 0
 
   average = total_time(viewers)
   var tally = Tally {}
@@ -114,7 +113,6 @@ pub fn tally_all(viewers: [Viewer]) -> Tally {
     invariant tally.spared
       == viewers[..at].count(done => whole_time(done).is_spared(time_of_all(viewers)))
     invariant exact(tally.time) == time_of_all(viewers[..at])
-    invariant tally.viewers == 0 or exact(tally.time).is_some()
 
     tally.add(viewer.time(), average)
   }

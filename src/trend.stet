@@ -1,7 +1,7 @@
 // How the same viewers' stalls have changed from the earlier period to the recent one.
 import ./evidence { Audience, is_worse }
 import ./report { Playtime }
-import ./survey { Tally, is_noticeable, is_tally_of_all, tally_all }
+import ./survey { Tally, an_audience_has_time, is_noticeable, is_tally_of_all, tally_all }
 import ./viewers { Viewer }
 
 pub table Trend | label: Str {
@@ -58,6 +58,8 @@ pub fn compare_periods(recent: [Viewer], earlier: [Viewer], min_audience: Audien
 
   recent_tally = tally_all(recent)
   earlier_tally = tally_all(earlier)
+  proof an_audience_has_time(recent)
+  proof an_audience_has_time(earlier)
   trend = trend_of(recent_tally, earlier_tally, min_audience)
   Change { recent: recent_tally, earlier: earlier_tally, trend }
 }

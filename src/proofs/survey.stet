@@ -1,4 +1,4 @@
-// How one viewer changes the two sides of a group's comparison.
+// How one viewer changes the two sides of a group's comparison, and a fact about tallies.
 part of survey
 
 spec fn inside_of(comparisons: Map<Group, Comparison>, group: Group) -> Tally {
@@ -24,4 +24,10 @@ spec fn has_lost(after: Tally, before: Tally, whole: Time, part: Time, average: 
     and after.affected
       == before.affected - Int(whole.is_affected(average)) + Int(left.is_affected(average))
     and after.spared == before.spared - Int(whole.is_spared(average)) + Int(left.is_spared(average))
+}
+
+pub proof fn an_audience_has_time(viewers: [Viewer]) {
+  claim viewers.count(viewer => whole_time(viewer).is_some()) == 0 or time_of_all(viewers).is_some()
+
+  if viewers.size > 0 { an_audience_has_time(viewers[..viewers.size - 1]) }
 }
