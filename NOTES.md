@@ -1,7 +1,10 @@
 # Notes
 
 ## Open questions
-None.
+- **Should `surge`'s note about the rest cover a group that stands out only at the end?** The recent
+  time isn't searched again after an earlier group is set aside, as the ticket says. If that group
+  had been hiding a recent fault, the fault stays in the rest, under the note that no group stands
+  out there. src/surge.tests has such a case.
 
 ## Rules that must always hold
 1. Each stalled second is credited to at most one explanation, and none goes missing: the

@@ -45,8 +45,15 @@ Send one datagram every ten seconds or so. There's no reply.
 
 ## For staff
 Connect over TCP, and send a command on each line. `status` counts the datagrams that were accepted,
-repeated, malformed or dropped for lack of room. `why` lists up to five groups, strongest first.
+repeated, malformed or dropped for lack of room. `why` and `surge` each list up to five groups.
 
+- Ask `surge` when complaints have just begun, or to see whether a mend worked. It tells what has
+  just gone wrong from what was already bad and what is over.
+- Ask `why` for who had the worst of the whole window, strongest first. It has more reports to go
+  on, so it's better at a small or fitful fault, and it can blame a quality that players switched
+  to.
+
+### `why`
 A viewer is left out of the whole answer, totals included, while their watched and stalled time in
 the window, over all of their streams, is more than twice the window plus 600 s. The answer then has
 `note: left out 1 viewer with impossible times`. Their reports are still accepted, and `status`
@@ -99,8 +106,68 @@ An empty list doesn't show that everyone is hit alike. Both looks can still miss
 - A fault that's outweighed by false times, from a player who stays within the limit on a viewer's
   time or from a forger who makes up viewers.
 
+### `surge`
+`surge N` splits the window in two periods. A report is *recent* if it arrived less than N seconds
+ago, and otherwise *earlier*. N is digits only, at least 1 and less than the window, and plain
+`surge` means `surge 60`. An N that's shorter than the time between a player's reports misses some
+viewers.
+
+To try it, start a fresh server. Here one server fails, one is mended and one network is always
+poor:
+
+    play() {  # VIEWER SEQUENCE NETWORK SERVER WATCHED STALLED
+      for i in {1..20}; do
+        echo "report $1$i $2 $3 $4 laptop 720p $5 $6 0" >/dev/udp/127.0.0.1/9000
+      done
+    }
+    play a 1 north e1 10 0; play b 1 mobile e1 9 1; play c 1 north e2 10 0; play d 1 north e3 8 2
+    sleep 10
+    play a 2 north e1 10 0; play b 2 mobile e1 9 1; play c 2 north e2 7 3; play d 2 north e3 10 0
+    exec 3<>/dev/tcp/127.0.0.1/9001; echo surge 5 >&3; sed '/^end$/q' <&3
+
+The answer is:
+
+    last 5s: 80 viewers, 40 affected, stalled 80 of 800 s (10.0%)
+       earlier: 80 viewers, stalled 60 of 800 s (7.5%): steady
+    1. server=e2: 20 viewers, 20 affected, stalled 60 of 200 s (30.0%)
+       compared with: 60 viewers, 20 affected, stalled 20 of 600 s (3.3%)
+       earlier: 20 viewers, stalled 0 of 200 s (0.0%): worse
+    2. network=mobile: 20 viewers, 20 affected, stalled 20 of 200 s (10.0%)
+       compared with: 40 viewers, 0 affected, stalled 0 of 400 s (0.0%)
+       earlier: 20 viewers, stalled 20 of 200 s (10.0%): steady
+    3. earlier server=e3: 20 viewers, 20 affected, stalled 40 of 200 s (20.0%)
+       compared with: 20 viewers, 0 affected, stalled 0 of 200 s (0.0%)
+       since: 20 viewers, stalled 0 of 200 s (0.0%): better
+    rest: 20 viewers, 0 affected, stalled 0 of 200 s (0.0%)
+       earlier: 20 viewers, stalled 0 of 200 s (0.0%): steady
+    end
+
+The recent time is searched first, just as `why` searches the window. While there's room in the
+list, what remains of the earlier time is searched next, and those groups are marked `earlier`. The
+recent time isn't searched again after that. Each group sets aside its remaining time in both
+periods. Its usual lines are about the period in which it was found, and its last line, `earlier:`
+or `since:`, is about the other. The first line and `rest` are about recent time, and each has an
+`earlier:` line.
+
+Each of those added lines ends with the first *trend* that fits the exact shares of stalled time:
+
+- `can't tell`: either period has less than the minimum audience.
+- `worse`: the recent share is at least 1%, and at least twice the earlier one.
+- `better`: the earlier share is at least 1%, and at least twice the recent one.
+- `steady`.
+
+Players lower their quality after a stall. So all of a viewer's time counts under their *starting
+quality*, which is that of their first report to arrive, among those in the window with any watched
+or stalled time. Their other attributes stay as reported. This misses two things:
+
+- A step down from before the window. Those viewers start at the lower quality, which can be blamed.
+- A switch to a broken quality. Its stalls count under the quality that the viewer started with.
+
+The same viewers are left out as for `why`, judged on the whole window, and the notes are the same.
+The note about the list or the rest goes by the rest's recent time.
+
 ## What's proved, and what's tested
-Each of three stages is proved for any input. A proof is about the calls that return. Arithmetic is
+Each of these stages is proved for any input. A proof is about the calls that return. Arithmetic is
 checked for overflow at run time, where a failure would lose one datagram or one answer.
 
 **Reading a datagram**
@@ -138,11 +205,31 @@ checked for overflow at run time, where a failure would lose one datagram or one
   That those follow the formulas above is only tested.
 - A group's description has the whole of each of its names, and only visible ASCII and spaces.
 
-**Only tested** are the code that joins those stages, the options, `status`, the staff's connections
-and time limits, the order of ties, naming the groups that look alike, and writing the answer. So is
-whether these rules find the real fault and aren't fooled by luck, which is tried on made-up
-lectures with known faults. The window, the counts and the whole search are compared with plain
-models, and each threshold for blame is tried on both sides of its limit.
+**`surge`**
+- Each stream has exactly the time of its recent reports and of its earlier ones, so each report in
+  the window is in one period. The people and streams are those with any time in the window. As
+  above, it's only tested that a stream isn't given twice.
+- Those with impossible times in the whole window are left out, and the answer is given their
+  number.
+- Accepted reports are numbered in order. All of a viewer's time is under the quality of the stream
+  whose first report with any time in the window has the lowest number, and no time or other
+  attribute is changed.
+- In each period, a group is credited with exactly the watched and stalled time that fits it and no
+  group above it, and the groups and the rest add up to the total. The counts that are shown are
+  exact. That the two totals add up to `why`'s is only tested.
+- Each group is the one that `why`'s search picks in what's left of its period. So there it has the
+  minimum audience, and stalled for a larger share of its time than everyone else in the remainder.
+- The recent groups come first, and the search leaves a period only when it finds no more there or
+  the list has five.
+- Each trend follows the rule above, so it's `can't tell` without the minimum audience in both
+  periods.
+
+**Only tested** are the code that joins those stages, the options, reading a command and its N,
+`status`, the staff's connections and time limits, the order of ties, naming the groups that look
+alike, and writing the answers. So is whether these rules find the real fault and aren't fooled by
+luck, which is tried on made-up lectures with known faults. The window, its two periods, the counts
+and both whole searches are compared with plain models, and each threshold for blame or for a trend
+is tried on both sides of its limit.
 
 test/memory.stet floods servers that have 24 MB, and checks that they refuse reports, still reply to
 staff, never go over the limit, and find room again as reports leave the window.
@@ -151,11 +238,13 @@ test/sweep.stet has a sweep refused for lack of memory, and checks that the coll
 `status` and that a later sweep frees the old report.
 
 test/run.stet fills the built server to its limit of 200,000 streams, where a stream is one viewer
-with one set of attributes. Measured by hand at that size, with 30 reports in each stream, `why` took
-about a second and the server peaked at 380 MB. If every name is different, as in a flood of
-forgeries, it took up to 4 s and 1.2 GB. Reports may fill half of a smaller memory limit. That
-can still leave too little for the search, and `why` is then refused until enough streams end.
+with one set of attributes, and checks both answers. Measured by hand at that size, with 30 reports
+in each stream, each took one or two seconds. The server peaked at 425 MB for `why`, and 480 MB for
+`surge`. If every name is different, as in a flood of forgeries, `why` took up to 7 s and 1.2 GB,
+and `surge` took up to 11 s and about 100 MB more than `why` did. Reports may fill half of a smaller
+memory limit. That can still leave too little for the search, and both are then refused until enough
+streams end.
 
-No reports are read while `why` copies the audience. At 200,000 streams and 20,000 reports a second,
-the system dropped about 200 of them for each `why`, and neither `status` nor the answer's warning
-can know of those.
+No reports are read while `why` or `surge` copies the audience. At 200,000 streams and 20,000
+reports a second, the system dropped about 200 of them for each `why`, and neither `status` nor the
+answer's warning can know of those.

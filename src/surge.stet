@@ -114,7 +114,7 @@ pub fn explain_surge(
     strongest(left_after(result.listings[..at], searched), min_audience) == listing.finding
   }
 
-  // The recent groups come first, and each period's end only when it has no more or the list is
+  // The recent groups come first, and a period is left only when it has no more or the list is
   // full.
   spec recent_count = result.listings.count(listing => listing.period is :recent)
   claim result.listings.size <= 5
