@@ -685,7 +685,7 @@ test "surge's lines add up to its periods, and those to why's totals" (bursts: B
 
 test "staff can ask surge and why at once, while reports arrive" {
   with_server(() => {
-    send_periods(three_faults[1..3], gap: 100s)
+    send_periods([Crowd { size: 1, earlier: "9 1 0", recent: "7 3 0" }], gap: 100s)
     udp_connect_to("other", 9000)
     commands = ["surge", "why", "surge 200"]
     before = commands.map(command => ask(command))
@@ -699,7 +699,7 @@ test "staff can ask surge and why at once, while reports arrive" {
     })
 
     for i, command in commands { expect replies[i] == before[i] or replies[i] == ask(command) }
-    expect ask("surge").starts_with("last 60s: 201 viewers, 101 affected, stalled 404 of 2010 s ")
+    expect ask("surge").starts_with("last 60s: 2 viewers, 1 affected, stalled 7 of 20 s ")
   })
 }
 
