@@ -1,16 +1,16 @@
 # Notes
 
 ## Open questions
-- **Should `surge`'s note about the rest cover a group that stands out only at the end?** The recent
-  time isn't searched again after an earlier group is set aside, as the ticket says. If that group
-  had been hiding a recent fault, the fault stays in the rest, under the note that no group stands
-  out there. src/surge.tests has such a case.
+- **May a `mostly` line blame a part with less than the minimum audience?** The ticket's three
+  conditions would let it, even for one viewer, but SPEC.md and rule 2 say that so few are never
+  blamed. The rule is kept. Such a part is passed over, and the line goes to the worst part that
+  qualifies and has the minimum audience, if there is one.
 
 ## Rules that must always hold
 1. Each stalled second is credited to at most one explanation, and none goes missing: the
    explanations and the rest add up to the total.
-2. A group below the minimum audience is never blamed, on either look. An audience is different
-   viewers, however many reports each of them sends.
+2. A group below the minimum audience is never blamed, on either look, and nor is such a part of a
+   group. An audience is different viewers, however many reports each of them sends.
 3. Time spent deliberately paused counts as neither watching nor stalling.
 4. Nobody is blamed who isn't doing worse than everyone else, on either look.
 5. A report that the network delivers twice counts once, and a stall that's over drops out of the
@@ -27,6 +27,8 @@
 11. A group that `surge` lists has the minimum audience and is doing worse than everyone else, in
     the period in which it was found.
 12. Nothing is called worse, better or steady without the minimum audience in both periods.
+13. A part's counts are exact, and hold only time that was credited to its group. Blaming a part
+    sets no time aside, and changes no other line of the answer.
 
 ## Other rules that a user would notice
 - Anyone who can reach an address may use it, so reports can be forged.
@@ -48,6 +50,8 @@
   one with bad Wi-Fi can get their server blamed, though its other 99 viewers are fine.
 - Groups of equal strength are listed in the alphabetical order of their descriptions, with capitals
   first.
+- A `mostly` line has no test for luck, and the group's time outside the part needs no minimum
+  audience. If two parts cover the same playback, only the first in alphabetical order is named.
 - The answer has a note if the list is full while others are still affected, or if the rest
   stalls for 1% of its time and no group accounts for that. In `surge`, that goes by the rest's
   recent time, after every listed group has been set aside.
