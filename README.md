@@ -163,6 +163,10 @@ or stalled time. Their other attributes stay as reported. This misses two things
 - A step down from before the window. Those viewers start at the lower quality, which can be blamed.
 - A switch to a broken quality. Its stalls count under the quality that the viewer started with.
 
+`surge` also misses a recent fault that was hidden by a group that's listed as `earlier`, since the
+recent time isn't searched again once that group is set aside. The fault stays in the rest, even
+where the note says that no group stands out there.
+
 The same viewers are left out as for `why`, judged on the whole window, and the notes are the same.
 The note about the list or the rest goes by the rest's recent time.
 
