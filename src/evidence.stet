@@ -40,7 +40,7 @@ pub spec fn stands_out(comparison: Comparison, look: Look, min_audience: Int) ->
   }
 }
 
-fn stalls_more(inside: Playtime, others: Playtime) -> Bool {
+pub fn stalls_more(inside: Playtime, others: Playtime) -> Bool {
   i128(inside.stalled_ms) * others.total_ms() > i128(others.stalled_ms) * inside.total_ms()
 }
 

@@ -18,7 +18,11 @@ fn name_of(attributes: Attributes, kind: Kind) -> Str {
   }
 }
 
-fn Trait.matches(self, attributes: Attributes) -> Bool { name_of(attributes, @kind) == @name }
+pub fn trait_of(attributes: Attributes, kind: Kind) -> Trait {
+  Trait { kind, name: name_of(attributes, kind) }
+}
+
+pub fn Trait.matches(self, attributes: Attributes) -> Bool { name_of(attributes, @kind) == @name }
 
 pub fn Group.matches(self, attributes: Attributes) -> Bool {
   @first.matches(attributes)
