@@ -95,6 +95,24 @@ takes in healthy viewers, or leaves out stalling ones. A pair's strength is divi
 listed only if it's a tenth stronger than every single attribute that could be blamed on that look.
 If another description is as short and covers exactly the same playback, it's named too.
 
+A description has two attributes at most, so one more line can narrow the blame within a group:
+
+    1. network=north server=e2: 100 viewers, 60 affected, stalled 240 of 1000 s (24.0%)
+       compared with: 600 viewers, 0 affected, stalled 0 of 6000 s (0.0%)
+       mostly device=tv: 60 viewers, stalled 240 of 600 s (40.0%)
+
+A *part* is the time credited to the group that has one further attribute, and its viewers are those
+who watched or stalled in it. It may be blamed only if all of these hold, on the exact times:
+
+- It has more than half of the group's stalled time.
+- At least a fifth of the group's watched and stalled time is outside it.
+- Its share of stalled time is at least three times that of the group's other time.
+- It has the minimum audience, as anything that's blamed must.
+
+The `mostly` line names the one of those with the highest share of stalled time, or on a tie the
+first in alphabetical order. If there's none, there's no line. It follows the group's other lines,
+and its seconds are among the group's own. It takes no place in the list, and `rest` never has one.
+
 An empty list doesn't show that everyone is hit alike. Both looks can still miss:
 
 - An outage that spares too few viewers to rule out luck. Two campuses of 400 that stall for 30% are
@@ -145,9 +163,9 @@ The answer is:
 The recent time is searched first, just as `why` searches the window. While there's room in the
 list, what remains of the earlier time is searched next, and those groups are marked `earlier`. The
 recent time isn't searched again after that. Each group sets aside its remaining time in both
-periods. Its usual lines are about the period in which it was found, and its last line, `earlier:`
-or `since:`, is about the other. The first line and `rest` are about recent time, and each has an
-`earlier:` line.
+periods. Its usual lines, `mostly` included, are about the period in which it was found, and its
+last line, `earlier:` or `since:`, is about the other. The first line and `rest` are about recent
+time, and each has an `earlier:` line.
 
 Each of those added lines ends with the first *trend* that fits the exact shares of stalled time:
 
@@ -158,7 +176,8 @@ Each of those added lines ends with the first *trend* that fits the exact shares
 
 Players lower their quality after a stall. So all of a viewer's time counts under their *starting
 quality*, which is that of their first report to arrive, among those in the window with any watched
-or stalled time. Their other attributes stay as reported. This misses two things:
+or stalled time. That goes for a `mostly` line too. Their other attributes stay as reported. This
+misses two things:
 
 - A step down from before the window. Those viewers start at the lower quality, which can be blamed.
 - A switch to a broken quality. Its stalls count under the quality that the viewer started with.

@@ -38,7 +38,12 @@ fn finding_lines(heading: Str, finding: Finding) -> List<Text> {
     lines.push("   spared: {inside.spared} of these viewers, {others.spared} of the others")
   }
 
-  lines + finding.lookalikes.map(group => "   can't be told apart from: {group.label()}")
+  lines.append(finding.lookalikes.map(group => "   can't be told apart from: {group.label()}"))
+  if finding.mostly is some(part) {
+    lines.push("   mostly {part.label()}: {viewer_count(part.viewers)}, {stalls(part.time)}")
+  }
+
+  lines
 }
 
 fn remark(listed: Size, rest: Tally) -> Text? {

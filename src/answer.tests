@@ -1,3 +1,5 @@
+import ./groups
+import ./parts
 import ./samples { crowd, stream }
 import ./viewers { Viewer }
 
@@ -106,6 +108,27 @@ test "the trend comes after all of a group's usual lines" {
     "   spared: 0 of these viewers, 90 of the others",
     "   can't be told apart from: server=e1",
     "   since: 1 viewer, stalled 0 of 100 s (0.0%): can't tell",
+  ]
+}
+
+test "the part comes after the spared viewers and the groups that look alike" {
+  viewers = crowd(1, "annex e2 tv 720p", 90)
+    + crowd(19, "annex e2 pc 720p", 0)
+    + crowd(80, "north e1 pc 720p", 0)
+  group = groups.Group { first: groups.Trait { kind: :network, name: "annex" } }
+  comparison = survey.compare_groups(viewers)[group]
+  finding = Finding {
+    group,
+    look: :second,
+    comparison,
+    lookalikes: [groups.Group { first: groups.Trait { kind: :server, name: "e2" } }],
+    mostly: parts.worst_part(viewers, group, comparison.inside.time, 1),
+  }
+
+  expect finding_lines("1.", finding)[2..] == [
+    "   spared: 19 of these viewers, 80 of the others",
+    "   can't be told apart from: server=e2",
+    "   mostly device=tv: 1 viewer, stalled 90 of 100 s (90.0%)",
   ]
 }
 

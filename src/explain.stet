@@ -3,13 +3,20 @@ part proofs/explain
 
 import ./evidence { Audience, Look, is_worse, may_blame, stands_out, strength }
 import ./groups { Group, groups_of }
+import ./parts { Part, worst_part }
 import ./survey { Comparison, Tally, compare_groups, is_comparison_of, is_tally_of_all, tally_all }
 import ./viewers { Stream, Viewer, all_stalled, without }
 
 pub const max_findings = 5
 
-// Both sides of the comparison leave out the streams that earlier findings took.
-pub data Finding { group: Group, look: Look, comparison: Comparison, lookalikes: List<Group> }
+// The part and both sides of the comparison leave out the streams that earlier findings took.
+pub data Finding {
+  group: Group,
+  look: Look,
+  comparison: Comparison,
+  lookalikes: List<Group>,
+  mostly: Part?,
+}
 
 pub data Explanation { everyone: Tally, findings: List<Finding>, rest: Tally }
 
@@ -106,7 +113,8 @@ pub fn strongest(viewers: [Viewer], min_audience: Audience) -> Finding? {
   for look in [Look.first, :second] {
     group = strongest_on(look, comparisons, min_audience) else continue
     comparison = comparisons[group]
-    return Finding { group, look, comparison, lookalikes: lookalikes(viewers, group) }
+    mostly = worst_part(viewers, group, comparison.inside.time, min_audience)
+    return Finding { group, look, comparison, lookalikes: lookalikes(viewers, group), mostly }
   }
 
   none

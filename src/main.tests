@@ -636,6 +636,153 @@ test "surge goes by the minimum audience that's set" {
   })
 }
 
+// `size` viewers who each send one report of 10 s, with these four attributes.
+fn reports(
+  size: Int,
+  attributes: Str,
+  stalled: F64,
+  sequence: Int = 1,
+  who: Str = "",
+) -> List<Text> {
+  name = if who.is_empty() { attributes.replace(" ", "-") } else { Text(who) }
+  times = "{(10.0 - stalled).to_fixed(3)} {stalled.to_fixed(3)} 0"
+  List.filled_by(size, i => "report {name}-{i} {sequence} {attributes} {times}")
+}
+
+// 600 viewers who never stall, everywhere but on north and e2.
+fn healthy_reports(sequence: Int = 1) -> List<Text> {
+  var datagrams = List<Text>()
+  for place in ["north e1", "south e1", "south e2"] {
+    for player in ["laptop 720p", "laptop 1080p", "tv 720p", "tv 1080p"] {
+      datagrams.append(reports(50, "{place} {player}", 0.0, sequence))
+    }
+  }
+
+  datagrams
+}
+
+fn why_beside_healthy(datagrams: [Text], options: Str = "") -> Text {
+  var answer = ""
+  with_server(options, () => {
+    send_together(healthy_reports() + datagrams)
+    answer = ask("why")
+  })
+
+  answer
+}
+
+// 100 viewers on north and e2. Those who aren't on TVs are on laptops.
+fn tvs_and_laptops(
+  tvs: Int,
+  tv_stalled: F64,
+  laptop_stalled: F64,
+  sequence: Int = 1,
+) -> List<Text> {
+  reports(tvs, "north e2 tv 720p", tv_stalled, sequence)
+    + reports(100 - tvs, "north e2 laptop 720p", laptop_stalled, sequence)
+}
+
+// The lines between the only group's comparison and the rest.
+fn added_lines(answer: Str) -> Text {
+  lines = answer.cut_text("rest: ").0.lines()
+  expect lines[1].starts_with("1. network=north server=e2: ")
+  expect lines[2].starts_with("   compared with: ")
+  lines[3..].join("\n")
+}
+
+const mostly_tv = "   mostly device=tv: 60 viewers, stalled 240 of 600 s (40.0%)"
+
+test "when only a group's TVs freeze, staff are told so" {
+  expect why_beside_healthy(tvs_and_laptops(60, 4.0, 0.0)) == """
+    last 300s: 700 viewers, 60 affected, stalled 240 of 7000 s (3.4%)
+    1. network=north server=e2: 100 viewers, 60 affected, stalled 240 of 1000 s (24.0%)
+       compared with: 600 viewers, 0 affected, stalled 0 of 6000 s (0.0%)
+       mostly device=tv: 60 viewers, stalled 240 of 600 s (40.0%)
+    rest: 600 viewers, 0 affected, stalled 0 of 6000 s (0.0%)
+    end
+
+    """
+}
+
+test "a part is blamed right up to each of its three limits" {
+  (tvs, tv_stalled, laptop_stalled, line) = each(
+    (60, 3.0, 1.0, "   mostly device=tv: 60 viewers, stalled 180 of 600 s (30.0%)"),
+    (60, 2.999, 1.0, ""),
+    (80, 4.0, 0.0, "   mostly device=tv: 80 viewers, stalled 320 of 800 s (40.0%)"),
+    (81, 4.0, 0.0, ""),
+    (25, 6.001, 2.0, "   mostly device=tv: 25 viewers, stalled 150.025 of 250 s (60.0%)"),
+    (25, 6.0, 2.0, ""),
+  )
+  expect added_lines(why_beside_healthy(tvs_and_laptops(tvs, tv_stalled, laptop_stalled))) == line
+}
+
+test "of two parts that qualify, the worse is blamed, or on a tie the first in the alphabet" {
+  laptops = reports(40, "north e2 laptop 720p", 0.0)
+  tvs = reports(40, "north e2 tv 1080p", 6.0) + reports(20, "north e2 tv 720p", 3.0)
+  expect added_lines(why_beside_healthy(tvs + laptops))
+    == "   mostly quality=1080p: 40 viewers, stalled 240 of 400 s (60.0%)"
+  expect added_lines(why_beside_healthy(reports(60, "north e2 tv 1080p", 4.0) + laptops))
+    == mostly_tv
+}
+
+test "a part has none of the time that an earlier group took" {
+  phones = ["north e1", "north e2", "south e1", "south e2"].flat_map(place => {
+    reports(100, "{place} phone 720p", 9.0)
+  })
+
+  answer = why_beside_healthy(tvs_and_laptops(60, 4.0, 0.0) + phones)
+  expect answer.cut_text("rest: ").0.lines()[1..] == [
+    "1. device=phone: 400 viewers, 400 affected, stalled 3600 of 4000 s (90.0%)",
+    "   compared with: 700 viewers, 60 affected, stalled 240 of 7000 s (3.4%)",
+    "2. network=north server=e2: 100 viewers, 60 affected, stalled 240 of 1000 s (24.0%)",
+    "   compared with: 600 viewers, 0 affected, stalled 0 of 6000 s (0.0%)",
+    mostly_tv,
+  ]
+}
+
+test "a part needs the minimum audience that's set" {
+  (minimum, line) = each((60, mostly_tv), (61, ""))
+  answer = why_beside_healthy(tvs_and_laptops(60, 4.0, 0.0), "--min-audience {minimum}")
+  expect added_lines(answer) == line
+}
+
+fn surge_beside_healthy(earlier: [Text], recent: [Text]) -> List<Text> {
+  var answer = ""
+  with_server(() => {
+    start = Clock.monotonic()
+    send_together(healthy_reports(1) + earlier)
+    wait(start + 3s - Clock.monotonic())
+    send_together(healthy_reports(2) + recent)
+    answer = ask("surge 2")
+  })
+
+  list_in(answer)
+}
+
+test "surge's part goes by the starting quality" {
+  earlier = reports(60, "north e2 laptop 1080p", 0.0, 1, who: "dropped")
+    + reports(40, "north e2 laptop 720p", 0.0, 1)
+  recent = reports(60, "north e2 laptop 360p", 4.0, 2, who: "dropped")
+    + reports(40, "north e2 laptop 720p", 0.0, 2)
+  expect surge_beside_healthy(earlier, recent) == [
+    "1. network=north server=e2: 100 viewers, 60 affected, stalled 240 of 1000 s (24.0%)",
+    "   compared with: 600 viewers, 0 affected, stalled 0 of 6000 s (0.0%)",
+    "   mostly quality=1080p: 60 viewers, stalled 240 of 600 s (40.0%)",
+    "   earlier: 100 viewers, stalled 0 of 1000 s (0.0%): worse",
+  ]
+}
+
+test "an earlier group's part is about the earlier time" {
+  earlier = tvs_and_laptops(60, 4.0, 0.0, sequence: 1)
+  recent = tvs_and_laptops(60, 0.0, 0.0, sequence: 2)
+  expect surge_beside_healthy(earlier, recent) == [
+    "1. earlier network=north server=e2: 100 viewers, 60 affected, stalled 240 of 1000 s (24.0%)",
+    "   compared with: 600 viewers, 0 affected, stalled 0 of 6000 s (0.0%)",
+    mostly_tv,
+    "   since: 100 viewers, stalled 0 of 1000 s (0.0%): better",
+  ]
+}
+
 // A line's stalled and total seconds.
 fn seconds_in(line: Str) -> (Int, Int) {
   counts = line.cut_text("stalled ").1 else return (0, 0)
@@ -667,6 +814,7 @@ test "surge's lines add up to its periods, and those to why's totals" (bursts: B
     (why, surge) = ask("why\nsurge {span}").cut_text("end\n")
     var recent = List<(Int, Int)>(), earlier = List<(Int, Int)>()
     for line in (surge else panic("one answer")).lines() {
+      if line.starts_with("   mostly ") { continue }  // Its seconds are in its group's line too.
       if line.contains("compared with") or not line.contains("viewer") or line.starts_with("note") {
         continue
       }
