@@ -225,6 +225,14 @@ test "the audiences that are compared with the plain search reach every kind of 
     })
   }
 
+  // Each kind of attribute narrows some group, and so does a part of a pair or of a later group.
+  for kind in ["network=", "server=", "device=", "quality="] {
+    expect blames.any(blame => blame.mostly is some(part) and part.label.starts_with(kind))
+  }
+
+  expect blames.any(blame => blame.mostly is not none and blame.label.has(' '))
+  expect answers.any(answer => answer.blames.get(1)?.mostly is not none)
+
   // A second look can come at any point in the list, and be followed by either kind.
   looks = answers.map(answer => {
     answer.blames.map(blame => if blame.spared is none { "1" } else { "2" }).join("")

@@ -9,6 +9,8 @@ pub data Cohort { size: Int, plays: List<Play> }
 
 pub data Counts { viewers: Int = 0, affected: Int = 0, time: Int = 0, stalled: Int = 0 }
 
+pub data Part { label: Text, viewers: Int, time: Int, stalled: Int }
+
 // `spared` is only given on the second look, for the group and then for everyone else.
 pub data Blame {
   label: Text,
@@ -16,6 +18,7 @@ pub data Blame {
   others: Counts,
   spared: (Int, Int)? = none,
   lookalikes: List<Text> = [],
+  mostly: Part? = none,
 }
 
 pub data Answer { everyone: Counts, blames: List<Blame>, rest: Counts }
@@ -105,6 +108,23 @@ fn is_stronger(a: Blame, b: Blame) -> Bool {
   strength(a).0 * strength(b).1 > strength(b).0 * strength(a).1
 }
 
+// `labels` is in alphabetical order.
+fn part_to_blame(cohorts: [Cohort], blame: Blame, labels: [Text], min_audience: Int) -> Part? {
+  allowed = labels.filter(label => not label.has(' ')).filter_map(label => {
+    inside = count(cohorts, play => fits(play, blame.label) and fits(play, label))
+    outside = count(cohorts, play => fits(play, blame.label) and not fits(play, label))
+    if 2 * inside.stalled <= blame.inside.stalled { return none }
+    if 5 * outside.time < blame.inside.time { return none }
+    if inside.stalled * outside.time < 3 * outside.stalled * inside.time { return none }
+    if inside.viewers < min_audience { return none }
+    Part { label, viewers: inside.viewers, time: inside.time, stalled: inside.stalled }
+  })
+
+  allowed.first_where(part => {
+    allowed.all(other => part.stalled * other.time >= other.stalled * part.time)
+  })
+}
+
 fn next_blame(cohorts: [Cohort], min_audience: Int, is_second_look: Bool) -> Blame? {
   plays = cohorts.flat_map(cohort => copy cohort.plays)
   labels = Set.of(plays.flat_map(play => labels_of(play))).keys().sorted()
@@ -130,7 +150,7 @@ fn next_blame(cohorts: [Cohort], min_audience: Int, is_second_look: Bool) -> Bla
       and plays.all(play => fits(play, label) == fits(play, best.label))
   })
 
-  Blame { ..best, lookalikes }
+  Blame { ..best, lookalikes, mostly: part_to_blame(cohorts, best, labels, min_audience) }
 }
 
 pub fn search(cohorts: [Cohort], min_audience: Int) -> Answer {

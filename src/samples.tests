@@ -83,5 +83,11 @@ pub fn plain_blame(finding: Finding) -> plain.Blame {
       none
     },
     lookalikes: finding.lookalikes.map(group => group.label()).sorted(),
+    mostly: finding.mostly.map(part => plain.Part {
+      label: part.label(),
+      viewers: part.viewers,
+      time: part.time.watched_ms + part.time.stalled_ms,
+      stalled: part.time.stalled_ms,
+    }),
   }
 }

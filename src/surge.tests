@@ -100,6 +100,7 @@ test "the audiences that are compared with the plain surge reach every kind of a
     found = blames.filter(one => one.is_earlier == is_earlier)
     expect found.any(one => one.blame.spared is not none)
     expect found.any(one => not one.blame.lookalikes.is_empty())
+    expect found.any(one => one.blame.mostly is not none)
   }
 
   for trend in ["can't tell", "worse", "better", "steady"] {
