@@ -44,11 +44,12 @@ fn send(socket: net.Socket, datagram: Str) {
 }
 
 // Five campuses have trouble with one server, each to its own degree. Only the worst two still do
-// in the second round of reports.
+// in the second round of reports. The fifth has all of its stalls at 720p.
 fn report(viewer: Int, quality: Str, round: Int = 1) -> Text {
   network = viewer % 50
   server = viewer / 50 % 10
-  stalled = if server == 3 and network < (if round == 1 { 5 } else { 2 }) { 9 - network } else { 0 }
+  usual = if server == 3 and network < (if round == 1 { 5 } else { 2 }) { 9 - network } else { 0 }
+  stalled = if network == 4 { 2 * usual * Int(quality == "720p") } else { usual }
   "report v{viewer} {round} n{network} s{server} d{viewer % 7} {quality} {10 - stalled} {stalled} 0"
 }
 
@@ -60,6 +61,7 @@ fn expected_answer() -> List<Text> {
     "3. network=n2 server=s3: 200 viewers, 200 affected, stalled 2800 of 4000 s (70.0%)",
     "4. network=n3 server=s3: 200 viewers, 200 affected, stalled 2400 of 4000 s (60.0%)",
     "5. network=n4 server=s3: 200 viewers, 200 affected, stalled 2000 of 4000 s (50.0%)",
+    "   mostly quality=720p: 200 viewers, stalled 2000 of 2000 s (100.0%)",
     "rest: 99000 viewers, 0 affected, stalled 0 of 1980000 s (0.0%)",
     "note: reports were dropped for lack of room, so viewers may be missing",
   ]
