@@ -226,7 +226,13 @@ checked for overflow at run time, where a failure would lose one datagram or one
   same look's is stronger than the one that's listed, and the list stops short of five only if no
   group meets either's. This takes the likelihood ratio and the strength as the code works them out.
   That those follow the formulas above is only tested.
-- A group's description has the whole of each of its names, and only visible ASCII and spaces.
+- A part that's blamed has exact viewers and times, from just the time credited to its group. It
+  meets the four conditions above, and stalled for a larger share of its time than its group did,
+  and than those whom the group is compared with.
+- No part that meets those conditions has a higher share, and a group has no part blamed only if
+  none meets them. This holds in `surge` too, for the period in which the group was found.
+- A group's or a part's description has the whole of each of its names, and only visible ASCII and
+  spaces.
 
 **`surge`**
 - Each stream has exactly the time of its recent reports and of its earlier ones, so each report in
@@ -251,8 +257,8 @@ checked for overflow at run time, where a failure would lose one datagram or one
 `status`, the staff's connections and time limits, the order of ties, naming the groups that look
 alike, and writing the answers. So is whether these rules find the real fault and aren't fooled by
 luck, which is tried on made-up lectures with known faults. The window, its two periods, the counts
-and both whole searches are compared with plain models, and each threshold for blame or for a trend
-is tried on both sides of its limit.
+and both whole searches, with their parts, are compared with plain models, and each threshold for
+blame or for a trend is tried on both sides of its limit.
 
 test/memory.stet floods servers that have 24 MB, and checks that they refuse reports, still reply to
 staff, never go over the limit, and find room again as reports leave the window.
@@ -266,7 +272,7 @@ in each stream, each took one or two seconds. The server peaked at 425 MB for `w
 `surge`. If every name is different, as in a flood of forgeries, `why` took up to 7 s and 1.2 GB,
 and `surge` took up to 11 s and about 100 MB more than `why` did. Reports may fill half of a smaller
 memory limit. That can still leave too little for the search, and both are then refused until enough
-streams end.
+streams end. Looking for parts adds up to 0.4 s to those times, and nothing to the peaks.
 
 No reports are read while `why` or `surge` copies the audience. At 200,000 streams and 20,000
 reports a second, the system dropped about 200 of them for each `why`, and neither `status` nor the

@@ -3,7 +3,7 @@ part proofs/explain
 
 import ./evidence { Audience, Look, is_worse, may_blame, stands_out, strength }
 import ./groups { Group, groups_of }
-import ./parts { Part, worst_part }
+import ./parts { Part, is_worst_part, worst_part }
 import ./survey { Comparison, Tally, compare_groups, is_comparison_of, is_tally_of_all, tally_all }
 import ./viewers { Stream, Viewer, all_stalled, without }
 
@@ -85,6 +85,17 @@ fn strongest_on(look: Look, comparisons: Map<Group, Comparison>, min_audience: A
 
 pub fn strongest(viewers: [Viewer], min_audience: Audience) -> Finding? {
   claim if result is some(finding) { is_fair(finding, viewers, min_audience) }
+
+  claim if result is some(finding) {
+    is_worst_part(
+      finding.mostly, viewers, finding.group, finding.comparison.inside.time, min_audience,
+    )
+  }
+
+  // A part that's blamed is doing worse than those whom its group is compared with.
+  claim if result is some(finding) and finding.mostly is some(part) {
+    is_worse(part.time, finding.comparison.others.time)
+  }
 
   spec all = compare_groups(viewers)
   claim if result is some(finding) {
