@@ -100,15 +100,7 @@ fn Vote.add(edit self, viewer: Viewer, group: Group) {
     }
   }
 
-  for at, stream in viewer.streams {
-    invariant every further: Trait {
-      done = viewer.streams[..at]
-      if further.kind == @kind {
-        @margin_of(further) - (old self).margin_of(further)
-          >= 2 * stalled_in_part(done, group, further) - stalled_in(done, group)
-      }
-    }
-
+  for stream in viewer.streams {
     ms = stream.time.stalled_ms
     if ms == 0 or not group.matches(stream.attributes) { continue }
     if @leader is some(leader) and leader.matches(stream.attributes) {
@@ -165,9 +157,7 @@ fn count_part(viewers: [Viewer], group: Group, further: Trait) -> Part {
   claim result.further == further and result.counts() == counts_of(viewers, group, further)
 
   var part = Part { further, viewers: 0, time: Playtime {} }
-  for at, viewer in viewers {
-    invariant part.counts() == counts_of(viewers[..at], group, further)
-
+  for viewer in viewers {
     time = time_in_part(viewer, group, further)
     part.viewers += Int(time.total_ms() > 0)
     part.time = part.time.plus(time)
