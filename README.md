@@ -190,75 +190,83 @@ The same viewers are left out as for `why`, judged on the whole window, and the 
 The note about the list or the rest goes by the rest's recent time.
 
 ## What's proved, and what's tested
-Each of these stages is proved for any input. A proof is about the calls that return. Arithmetic is
-checked for overflow at run time, where a failure would lose one datagram or one answer.
+The proofs show that the counts are right and that the rules above are followed. They don't show
+that a blamed group is really at fault. When everyone stalls alike, a group can still be blamed if
+the others have watched for much less time, as REVIEWS.md shows.
+
+Each stage below is proved for any input, provided that it finishes. Overflow is checked at run
+time, where a failure would lose one datagram or one answer. A *stream* is one viewer with one set
+of attributes.
 
 **Reading a datagram**
 - It's read as a report exactly when it has the format above, and reading it never panics.
 - Each field is what the player sent, to the millisecond. So a pause adds to neither time.
-- The window is given the report in a datagram, and nothing else, exactly when the check for memory
-  passes.
+- Each report that's read is passed on to the window unchanged, unless memory is short. Nothing else
+  is passed on.
 
 **The window**
-- A repeat of a report in the window changes no count. Any other report is added once, with its own
-  times, unless the limit on streams or on a stream's reports has been reached.
-- The audience has each person once, and only if they watched or stalled in the window. Each of
+- A repeat of a report in the window adds no viewer and no time. Any other report is added once,
+  with its own times, unless the limit on streams or on a stream's reports has been reached.
+- The audience has each viewer once, and only if they watched or stalled in the window. Each of
   their streams is there, with exactly the time of its reports in the window.
-- The search is given exactly those of the audience whose times are possible. The answer is given
-  the exact number of the others. That they leave no other trace in it is only tested.
-- A datagram is noted as dropped exactly when it's a report that found no room. The latest drop is
-  remembered for one window from the time that it's noted with, and no other datagram or sweep
-  changes that. That this is when it arrived, and that the answer has its warning, is only tested.
-- Sweeping a stream leaves exactly its reports in the window, and changes no other stream. That a
-  sweep gets to every stream with an old report is only tested.
-- It's only tested that a stream isn't given twice, which depends on a loop inside Stet's `Table`.
+- Just the viewers with impossible times are kept out of the search, and they're counted exactly.
+  That they leave no other trace in the answer is only tested.
+- A datagram that the collector reads is counted as dropped exactly when it's a report that found no
+  room. The latest drop is remembered for one window. That the answer then warns of it is only
+  tested.
+- Clearing out a stream's old reports keeps exactly those in the window, and changes no other
+  stream. That every old report gets cleared out is only tested.
 
 **The search**
-- A group is credited with exactly the stalled time that fits it and no earlier group. The groups
+- A group is credited with exactly the stalled time that fits it and no group above it. The groups
   and the rest add up to the total.
 - Every count is exact: the viewers, the affected and spared viewers and the times, for everyone,
   each group, those it's compared with, and the rest.
 - A blamed group has at least the minimum audience, counting only viewers who watched or stalled in
-  it, and stalled for a larger share of its time than everyone else in the remainder.
+  it. It stalled for a larger share of its time than those it's compared with, taken together. On
+  the second look, the difference may be tiny.
 - It meets the other conditions of its look, apart from the likelihood ratio. So it has a larger
   share of affected viewers than everyone else, or on the second look a smaller one of spared ones.
-- The second look is used only if no group meets the first's conditions. No group that meets the
-  same look's is stronger than the one that's listed, and the list stops short of five only if no
-  group meets either's. This takes the likelihood ratio and the strength as the code works them out.
-  That those follow the formulas above is only tested.
-- A part that's blamed has exact viewers and times, from just the time credited to its group. It
-  meets the four conditions above, and stalled for a larger share of its time than its group did,
+- The listed group is the strongest that passes its look. The second look is used only if no group
+  passes the first, and the list stops short of five only if none passes either. This relies on the
+  likelihood ratio and the strength, and it's only tested that those follow the formulas above.
+- The part on a `mostly` line has exact viewers and times, from just the time credited to its group.
+  It meets the four conditions above, and stalled for a larger share of its time than its group did,
   and than those whom the group is compared with.
-- No part that meets those conditions has a higher share, and a group has no part blamed only if
-  none meets them. This holds in `surge` too, for the period in which the group was found.
+- No other part that meets those conditions has a higher share, and a group has no part blamed only
+  if none meets them. This holds in `surge` too, for the period in which the group was found.
 - A group's or a part's description has the whole of each of its names, and only visible ASCII and
   spaces.
 
 **`surge`**
-- Each stream has exactly the time of its recent reports and of its earlier ones, so each report in
-  the window is in one period. The people and streams are those with any time in the window. As
-  above, it's only tested that a stream isn't given twice.
-- Those with impossible times in the whole window are left out, and the answer is given their
-  number.
-- Accepted reports are numbered in order. All of a viewer's time is under the quality of the stream
-  whose first report with any time in the window has the lowest number, and no time or other
-  attribute is changed.
+- Each report in the window counts in exactly one period, with its own times. The audience is
+  everyone who watched or stalled in the window.
+- Just the viewers with impossible times in the whole window are left out, and they're counted
+  exactly.
+- All of a viewer's time counts under their starting quality, and no time or other attribute is
+  changed.
 - In each period, a group is credited with exactly the watched and stalled time that fits it and no
-  group above it, and the groups and the rest add up to the total. The counts that are shown are
-  exact. That the two totals add up to `why`'s is only tested.
-- Each group is the one that `why`'s search picks in what's left of its period. So there it has the
-  minimum audience, and stalled for a larger share of its time than everyone else in the remainder.
+  group above it, and the groups and the rest add up to the total. The counts are exact. That the
+  two totals add up to `why`'s is only tested.
+- Each group is the one that `why`'s search picks in what's left of its period. So all that's proved
+  of a blamed group holds for it, in that period.
 - The recent groups come first, and the search leaves a period only when it finds no more there or
   the list has five.
 - Each trend follows the rule above, so it's `can't tell` without the minimum audience in both
   periods.
 
-**Only tested** are the code that joins those stages, the options, reading a command and its N,
-`status`, the staff's connections and time limits, the order of ties, naming the groups that look
-alike, and writing the answers. So is whether these rules find the real fault and aren't fooled by
-luck, which is tried on made-up lectures with known faults. The window, its two periods, the counts
-and both whole searches, with their parts, are compared with plain models, and each threshold for
-blame or for a trend is tried on both sides of its limit.
+**Only tested**
+- That `why` and `surge` count no stream twice when they copy the audience. The exact counts above
+  rely on that.
+- The code that joins the stages, including which time it takes for a report's arrival and for the
+  end of the window.
+- The options, reading a command and its N, `status`, and the staff's connections and time limits.
+- The order of ties, naming the groups that look alike, and writing the answers.
+- Whether the rules find the real fault, which is tried on made-up lectures with known faults.
+
+The tests also compare the window, its two periods, the counts and both whole searches, with their
+parts, against plain models. Each threshold for blame or for a trend is tried on both sides of its
+limit.
 
 test/memory.stet floods servers that have 24 MB, and checks that they refuse reports, still reply to
 staff, never go over the limit, and find room again as reports leave the window.
@@ -266,14 +274,15 @@ staff, never go over the limit, and find room again as reports leave the window.
 test/sweep.stet has a sweep refused for lack of memory, and checks that the collector still answers
 `status` and that a later sweep frees the old report.
 
-test/run.stet fills the built server to its limit of 200,000 streams, where a stream is one viewer
-with one set of attributes, and checks both answers. Measured by hand at that size, with 30 reports
-in each stream, each took one or two seconds. The server peaked at 425 MB for `why`, and 480 MB for
-`surge`. If every name is different, as in a flood of forgeries, `why` took up to 7 s and 1.2 GB,
-and `surge` took up to 11 s and about 100 MB more than `why` did. Reports may fill half of a smaller
-memory limit. That can still leave too little for the search, and both are then refused until enough
-streams end. Looking for parts adds up to 0.4 s to those times, and nothing to the peaks.
+test/run.stet fills the built server to its limit of 200,000 streams, and checks both answers.
+Measured by hand at that size, with 30 reports in each stream, each took one or two seconds. The
+server peaked at 425 MB for `why`, and 480 MB for `surge`. If every name is different, as in a flood
+of forgeries, `why` took up to 7 s and 1.2 GB, and `surge` took up to 11 s and about 100 MB more
+than `why` did. Reports may fill half of a smaller memory limit. That can still leave too little for
+the search, and both are then refused until enough streams end. Looking for parts adds up to 0.4 s
+to those times, and nothing to the peaks.
 
-No reports are read while `why` or `surge` copies the audience. At 200,000 streams and 20,000
-reports a second, the system dropped about 200 of them for each `why`, and neither `status` nor the
-answer's warning can know of those.
+The system can drop reports before the collector reads them, and neither `status` nor the answer's
+warning can know of those. No reports are read while `why` or `surge` copies the audience, so at
+200,000 streams and 20,000 reports a second, each `why` lost about 200. A burst can lose some at any
+time: of 2,000 reports sent within 7 ms, up to a quarter were lost.
