@@ -78,3 +78,90 @@ The first is wider than README.md said. README.md or NOTES.md already names the 
    empty list. So did a server at 22% beside one at 20%.
 10. **With little memory, staff get no answer.** With 64 MB and 45,000 viewers, most `surge`s and a
     quarter of the `why`s were refused, though every report was accepted.
+
+## 2027-01-07, at 10242f0
+A second look at the same code, in places that the first didn't try. One new bug was found, and the
+one above is still open. Everything below was seen in the built server.
+
+### What was tried
+- 760 random lectures: players who hop between servers, fail over or step down after a stall,
+  several faults at once, and a bad fault among ordinary short stalls.
+- Running past the window, so that reports expire under load: 200,000 streams for seven minutes, and
+  smaller audiences with 64 and 256 MB. Memory leveled off, and no report was refused. A window of
+  1h with 30,000 viewers and about 360 reports each was answered in 0.2 s.
+- Staff who never read, half-close or hang up in the queue, and 300 connections with 128 files.
+- A shutdown with four `surge`s under way, a restart on the same ports, a second collector on a port
+  that's taken, and the edges of the options.
+- An empty datagram, one from source port 0, and a stream's 4,001st report.
+
+### Bug: a campus with half of its viewers frozen isn't named, if many others have brief stalls
+**Input.** On a fresh server with the default options, 20 of the annex's 40 viewers are wholly
+frozen. Of 1,000 on `north`, 400 stall for 0.4 s. Everyone has played for the same 10 s.
+
+    send() { echo "report $1 1 $2 e1 laptop 720p $3 $4 0" >/dev/udp/127.0.0.1/9000; }
+    for v in {1..600}; do send n$v north 10 0; done
+    for v in {601..1000}; do send n$v north 9.6 0.4; done
+    for v in {1..20}; do send a$v annex 10 0; send frozen$v annex 0 10; done
+    exec 3<>/dev/tcp/127.0.0.1/9001; echo why >&3; sed '/^end$/q' <&3
+
+**The right answer** lists `network=annex` first. It has four times the minimum audience, and stalls
+for 50% of its time against 1.6%. With 4% of the viewers, it has 56% of the stalled time and every
+frozen viewer, which can't be luck. SPEC.md asks for the descriptions that account for the stalls,
+and this is none of the four cases that README.md says both looks can miss.
+
+**The program** names nobody, and nor does `surge`. With 0.3 s in place of 0.4, both name the annex.
+
+    last 300s: 1040 viewers, 420 affected, stalled 360 of 10400 s (3.5%)
+    rest: 1040 viewers, 420 affected, stalled 360 of 10400 s (3.5%)
+    note: no group that's large enough stands out in the rest
+    end
+
+- If the same reports came 3 s before, but with the annex healthy, `surge 2` lists only
+  `earlier network=north`, as `steady`. The annex, which has just gone from 0% to 50%, isn't named.
+- Beside 10,000 on `north`, of whom 4,000 stall for 0.15 s, `why` has no group and no note either.
+
+**It's common.** These lectures had 3,000 viewers besides the annex, and everyone sent 30 reports.
+The frozen viewers stalled for all five minutes, and all the others had the same chance of an
+ordinary stall. Each row is 20 lectures, and `why` was asked.
+
+| Ordinary stalls | Frozen in the annex | Nobody was named |
+|-|-|-|
+| None | 20 of 40 | 0 |
+| 1 s, in one report of 10 | 20 of 40 | 0 |
+| 2 s, in one report of 10 | 20 of 40 | 14 |
+| 3 s, in one report of 10 | 25 of 100 | 18 |
+| 4 s, in one report of 50 | 12 of 40 | 19 |
+| 4 s, in one report of 50 | 15 of 100 | 20 |
+
+The answers do follow README.md's test for luck, so mending this will change that too.
+
+### More cases of the earlier bug
+It doesn't need anyone to have joined late. Here 400 viewers sent 30 or 12 reports each, and every
+report had the same one chance in ten of a 3 s stall.
+
+- Players start at `1080p`, and drop to `360p` at their first stall. `why` blamed a group in 18 of
+  40 lectures, mostly `quality=1080p`, once at 3.1% against 3.0%. `surge` blamed none.
+- Each report comes from `e1` nine times in ten, and otherwise from `e2`. Both commands blamed a
+  group in 23 of 30 lectures.
+
+Unequal watching times can also hide a fault. 300 viewers who had just joined stalled for 32% of
+their time, beside 1,000 who had stalled for 1% of five minutes, and `why` named nobody.
+
+### More gaps for the owner to decide
+The numbers go on from the list above. Each follows from rules that README.md gives.
+
+11. **A whole campus can be missing with no note.** 100 stalling viewers on `Zürich` were refused
+    for the name, and `why` showed a healthy lecture. Only `status` told of them. A time such as
+    `1e-7` or `0,5` is refused in the same way.
+12. **Players that count from 1 again after a reload lose their stalls.** A server's 100 viewers did
+    so, and stalled for 80% of the next six reports. Those were taken for repeats, though their
+    times differed, and `why` said `0 affected`.
+13. **`surge` says `better` when the viewers who stalled give up.** Half of a server's 100 viewers
+    stalled for 80% and then stopped reporting. The line was `since: 50 viewers, stalled 0 of 500 s
+    (0.0%): better`, just as if it had been mended.
+14. **One person can be an audience.** A stalling player that took a new VIEWER on each of ten
+    reloads got its campus blamed, where the other 20 viewers were fine.
+15. **One stray report removes `can't be told apart from`.** `south` had `e2` to itself, and both
+    were named. After one more millisecond was watched on `north e2`, only `network=south` was.
+16. **After a restart, `why` still says `last 300s`,** though it has only the moments since. Nothing
+    tells staff that the rest of the window is missing.
