@@ -106,3 +106,31 @@ test "a campus with 15 frozen viewers of 100 comes first among ordinary stalls" 
 
   expect named >= 18
 }
+
+fn one_of(edit rng: random.Rng, choices: [Int]) -> Int { choices[rng.below(choices.size)] }
+
+// Everyone has the ordinary stalls, which take up to 3% of the time. Between 15% and 60% of the
+// annex stall all along instead, for at least three times as long in each report.
+fn lecture_with_bad_annex(edit rng: random.Rng) -> List<Viewer> {
+  bad_ms = one_of(edit rng, [2000, 4000, 8000, 10_000])
+  ms = 100 + rng.below(bad_ms / 3 - 100)
+  ordinary = Stalls { one_in: max(one_of(edit rng, [2, 3, 10, 50]), ms.ceil_div(300)), ms }
+  north_size = 500 + rng.below(2500)
+  north_reports = one_of(edit rng, [1, 6, 30])
+  annex_reports = one_of(edit rng, [1, 6, 30])
+  bad = 15 + rng.below(30)
+  others = bad * 100 / (15 + rng.below(46)) - bad
+  ordinary.crowd(edit rng, north_size, north, north_reports)
+    + ordinary.crowd(edit rng, others, annex, annex_reports)
+    + alike(bad, annex, annex_reports, annex_reports * bad_ms)
+}
+
+test "a campus with many viewers far worse off than the rest is named, whatever else stalls" {
+  set_time_limit(120s)
+  command = each(Command.all)
+  named = count_lectures(100, rng => {
+    listed(command, lecture_with_bad_annex(edit rng)) == ["network=annex"]
+  })
+
+  expect named >= 95
+}
