@@ -9,10 +9,10 @@
 ## Rules that must always hold
 1. Each stalled second is credited to at most one explanation, and none goes missing: the
    explanations and the rest add up to the total.
-2. A group below the minimum audience is never blamed, on either look, and nor is such a part of a
+2. A group below the minimum audience is never blamed, on any look, and nor is such a part of a
    group. An audience is different viewers, however many reports each of them sends.
 3. Time spent deliberately paused counts as neither watching nor stalling.
-4. Nobody is blamed who isn't doing worse than everyone else, on either look.
+4. Nobody is blamed who isn't doing worse than everyone else, on any look.
 5. A report that the network delivers twice counts once, and a stall that's over drops out of the
    answer when its report leaves the window.
 6. No datagram, however broken, stops the collector or puts control characters on a staff screen.
@@ -48,6 +48,8 @@
 - When a group is too small to blame, a wider one that contains it can still be blamed on its own
   counts, such as a campus where half of the viewers are affected. So nine viewers in an annex and
   one with bad Wi-Fi can get their server blamed, though its other 99 viewers are fine.
+- A group that only a later look finds is listed after weaker ones that an earlier look finds, and
+  five of those leave it no room.
 - Groups of equal strength are listed in the alphabetical order of their descriptions, with capitals
   first.
 - A `mostly` line has no test for luck, and the group's time outside the part needs no minimum

@@ -49,9 +49,9 @@ repeated, malformed or dropped for lack of room. `why` and `surge` each list up 
 
 - Ask `surge` when complaints have just begun, or to see whether a mend worked. It tells what has
   just gone wrong from what was already bad and what is over.
-- Ask `why` for who had the worst of the whole window, strongest first. It has more reports to go
-  on, so it's better at a small or fitful fault, and it can blame a quality that players switched
-  to.
+- Ask `why` for who had the worst of the whole window, strongest first within each look. It has more
+  reports to go on, so it's better at a small or fitful fault, and it can blame a quality that
+  players switched to.
 
 ### `why`
 A viewer is left out of the whole answer, totals included, while their watched and stalled time in
@@ -87,13 +87,30 @@ second look blames a group only if all of these hold:
 - It passes the test for luck, with "not spared" in place of "affected".
 
 Such a group has a line like `spared: 0 of these viewers, 90 of the others` under `compared with`.
-The next round starts with the first look again.
+
+If that finds no group either, there's a *third look*, for viewers who are far worse off than the
+many with brief stalls. A viewer is *badly hit* if they stalled for at least 50% of their time on
+that side. If no group is found at that bar, it's lowered to 25%, and then to 10%. The third look
+blames a group only if both of these hold:
+
+- It meets the first look's four conditions, with "badly hit" in place of "affected".
+- Its *clearness*, as defined below, is at least twice `ln(100 × groups)`, where `groups` is the
+  number of groups in the remainder.
+
+Such a group has a line like `stalling for 50% or more: 20 of these viewers, 0 of the others` under
+`compared with`. After any look, the next round starts with the first look again.
 
 A group's *strength* is `gap² × a × b / (a + b)`, where `gap` is its share of stalled time less
 everyone else's, and `a` and `b` are the two sides' watched and stalled time. So it falls if a group
 takes in healthy viewers, or leaves out stalling ones. A pair's strength is divided by 1.1, so it's
 listed only if it's a tenth stronger than every single attribute that could be blamed on that look.
 If another description is as short and covers exactly the same playback, it's named too.
+
+A group's *clearness* is its strength, never divided by 1.1, over the remainder's *noise*. It's the
+square of the gap in standard errors. For the noise, take each *stream*, which is one viewer with
+one set of reported attributes, and square the difference between its stalled time and what it would
+have at the remainder's share. Add those up, and divide by the remainder's watched and stalled time.
+With no noise, any gap is clear enough.
 
 A description has two attributes at most, so one more line can narrow the blame within a group:
 
@@ -113,7 +130,7 @@ The `mostly` line names the one of those with the highest share of stalled time,
 first in alphabetical order. If there's none, there's no line. It follows the group's other lines,
 and its seconds are among the group's own. It takes no place in the list, and `rest` never has one.
 
-An empty list doesn't show that everyone is hit alike. Both looks can still miss:
+An empty list doesn't show that everyone is hit alike. The three looks can still miss:
 
 - An outage that spares too few viewers to rule out luck. Two campuses of 400 that stall for 30% are
   named beside 11 healthy viewers, and not beside 10.
@@ -121,6 +138,9 @@ An empty list doesn't show that everyone is hit alike. Both looks can still miss
   20%.
 - A group that's no worse than everyone else, because a few of those are far worse. A server's 100
   viewers at 10% are missed beside 90 who are fine and 10 who are wholly frozen.
+- A group whose worst viewers are on the same side of every bar as many ordinary ones, such as half
+  of a campus at 9% beside many others at 4%, or at 45% beside many at 25%.
+- A group with too few badly hit viewers, such as 9 frozen ones of 40.
 - A fault that's outweighed by false times, from a player who stays within the limit on a viewer's
   time or from a forger who makes up viewers.
 
@@ -195,8 +215,7 @@ that a blamed group is really at fault. When everyone stalls alike, a group can 
 the others have watched for much less time, as REVIEWS.md shows.
 
 Each stage below is proved for any input, provided that it finishes. Overflow is checked at run
-time, where a failure would lose one datagram or one answer. A *stream* is one viewer with one set
-of attributes.
+time, where a failure would lose one datagram or one answer.
 
 **Reading a datagram**
 - It's read as a report exactly when it has the format above, and reading it never panics.
@@ -220,16 +239,17 @@ of attributes.
 **The search**
 - A group is credited with exactly the stalled time that fits it and no group above it. The groups
   and the rest add up to the total.
-- Every count is exact: the viewers, the affected and spared viewers and the times, for everyone,
-  each group, those it's compared with, and the rest.
+- Every count is exact: the viewers, the affected, spared and badly hit viewers and the times, for
+  everyone, each group, those it's compared with, and the rest.
 - A blamed group has at least the minimum audience, counting only viewers who watched or stalled in
   it. It stalled for a larger share of its time than those it's compared with, taken together. On
   the second look, the difference may be tiny.
-- It meets the other conditions of its look, apart from the likelihood ratio. So it has a larger
-  share of affected viewers than everyone else, or on the second look a smaller one of spared ones.
-- The listed group is the strongest that passes its look. The second look is used only if no group
-  passes the first, and the list stops short of five only if none passes either. This relies on the
-  likelihood ratio and the strength, and it's only tested that those follow the formulas above.
+- It meets the other conditions of its look, apart from the likelihood ratio and the clearness. So
+  it has a larger share of affected, not spared or badly hit viewers than everyone else.
+- The listed group is the strongest that passes its look. A look or a bar is used only if no group
+  passes those before it, and the list stops short of five only if none passes any. This relies on
+  the likelihood ratio, the clearness and the strength, and it's only tested that those follow the
+  formulas above.
 - The part on a `mostly` line has exact viewers and times, from just the time credited to its group.
   It meets the four conditions above, and stalled for a larger share of its time than its group did,
   and than those whom the group is compared with.

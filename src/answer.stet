@@ -28,14 +28,22 @@ fn counts(tally: Tally) -> Text {
   "{viewer_count(tally.viewers)}, {tally.affected} affected, {stalls(tally.time)}"
 }
 
+fn support(what: Str, inside: Int, others: Int) -> Text {
+  "   {what}: {inside} of these viewers, {others} of the others"
+}
+
 fn finding_lines(heading: Str, finding: Finding) -> List<Text> {
   Comparison { inside, others } = finding.comparison
   var lines: List<Text> = [
     "{heading} {finding.group.label()}: {counts(inside)}",
     "   compared with: {counts(others)}",
   ]
-  if finding.look is :second {
-    lines.push("   spared: {inside.spared} of these viewers, {others.spared} of the others")
+  match finding.look {
+    :first => {}
+    :second => lines.push(support("spared", inside.spared, others.spared))
+    :third(bar) => lines.push(
+      support("stalling for {bar.percent}% or more", inside.badly_hit(bar), others.badly_hit(bar))
+    )
   }
 
   lines.append(finding.lookalikes.map(group => "   can't be told apart from: {group.label()}"))

@@ -2,11 +2,12 @@
 import big { Integer }
 import ./groups { Group }
 import ./report { Playtime }
-import ./survey { Comparison, Tally, is_noticeable }
+import ./survey { Bar, Comparison, Tally, is_noticeable }
+import ./viewers { Viewer, total_time }
 
-// On the first look, a group's share of stalled time has to be at least this much of everyone
-// else's. It's kept low because everyone else may be in trouble too, as when three servers of four
-// fail.
+// On the first and third looks, a group's share of stalled time has to be at least this much of
+// everyone else's. It's kept low because everyone else may be in trouble too, as when three servers
+// of four fail.
 const min_excess_percent = 125
 
 // Among all the groups that are compared, luck should put one forward less than once in this many.
@@ -18,8 +19,32 @@ const pair_handicap_percent = 110
 pub type Audience = Int where it >= 1, "has to be at least 1"
 
 // The first look asks who is worse off than most. That finds nobody if most are in trouble, or if a
-// few frozen viewers raise the average, so the second asks who is spared.
-pub type Look = first | second
+// few frozen viewers raise the average, so the second asks who is spared. Neither tells a frozen
+// viewer from one with a brief stall, so the third asks who is badly hit.
+pub type Look = first | second | third(Bar)
+
+// In the order that they're taken.
+pub const looks: [Look; 5] = [:first, :second, :third(:half), :third(:quarter), :third(:tenth)]
+
+// What luck could do in an audience. More groups give it more tries, and more noise gives it wider
+// gaps between their shares.
+pub data Luck { group_count: Size, noise: F64 }
+
+// The noise is the variance of the stalled time in each millisecond of playback, going by how far
+// the streams are from the average share.
+pub fn luck_among(viewers: [Viewer], group_count: Size) -> Luck {
+  total = total_time(viewers)
+  if total.total_ms() == 0 { return Luck { group_count, noise: 0.0 } }
+  average = total.share()
+  squares = viewers.sum(viewer => viewer.streams.sum(stream => {
+    (F64(stream.time.stalled_ms) - average * F64(stream.time.total_ms())).powi(2)
+  }))
+
+  Luck { group_count, noise: squares / F64(total.total_ms()) }
+}
+
+// The log of the odds that evidence has to reach.
+fn Luck.threshold(self) -> F64 { (luck_odds * F64(@group_count)).ln() }
 
 // Whether `a` is stalled for a larger share of its time than `b` is.
 pub spec fn is_worse(a: Playtime, b: Playtime) -> Bool {
@@ -37,6 +62,9 @@ pub spec fn stands_out(comparison: Comparison, look: Look, min_audience: Int) ->
       and inside.affected * others.viewers > others.affected * inside.viewers
     :second => 2 * inside.spared <= inside.viewers
       and inside.spared * others.viewers < others.spared * inside.viewers
+    :third(bar) => 4 * inside.time.stalled_ms * others_ms >= 5 * others.time.stalled_ms * inside_ms
+      and (2 * inside.badly_hit(bar) >= inside.viewers or inside.badly_hit(bar) >= min_audience)
+      and inside.badly_hit(bar) * others.viewers > others.badly_hit(bar) * inside.viewers
   }
 }
 
@@ -51,8 +79,8 @@ fn stalls_much_more(inside: Playtime, others: Playtime) -> Bool {
 
 // Without this, a handful of viewers who are too few to be blamed themselves would get their whole
 // server or device type blamed.
-fn is_shared(inside: Tally, min_audience: Audience) -> Bool {
-  inside.affected >= min_audience or inside.affected * 2 >= inside.viewers
+fn is_shared(inside: Tally, look: Look, min_audience: Audience) -> Bool {
+  hit(inside, look) >= min_audience or hit(inside, look) * 2 >= inside.viewers
 }
 
 // The viewers who count as evidence of a fault.
@@ -60,6 +88,7 @@ fn hit(side: Tally, look: Look) -> Int {
   match look {
     :first => side.affected
     :second => side.viewers - side.spared
+    :third(bar) => side.badly_hit(bar)
   }
 }
 
@@ -71,23 +100,33 @@ fn log_likelihood(hit_count: Int, viewers: Int) -> F64 {
 }
 
 // A likelihood-ratio test. It counts viewers and not seconds, since one viewer's bad Wi-Fi makes
-// many stalled seconds and is still one piece of evidence. More groups give luck more tries.
-fn is_beyond_luck(comparison: Comparison, look: Look, group_count: Size) -> Bool {
+// many stalled seconds and is still one piece of evidence.
+fn has_too_many_hit(comparison: Comparison, look: Look, luck: Luck) -> Bool {
   Comparison { inside, others } = comparison
   hit_inside = hit(inside, look)
   hit_others = hit(others, look)
   apart = log_likelihood(hit_inside, inside.viewers) + log_likelihood(hit_others, others.viewers)
   alike = log_likelihood(hit_inside + hit_others, inside.viewers + others.viewers)
-  hit_inside * others.viewers > hit_others * inside.viewers
-    and apart - alike >= (luck_odds * F64(group_count)).ln()
+  hit_inside * others.viewers > hit_others * inside.viewers and apart - alike >= luck.threshold()
 }
 
-pub fn may_blame(
-  comparison: Comparison,
-  look: Look,
-  min_audience: Audience,
-  group_count: Size,
-) -> Bool {
+// Whether the gap between the two sides' shares is at least `sqrt(threshold)` standard errors. How
+// long a viewer has watched changes their chance of being hit, but it favors neither side's share.
+fn has_clear_gap(comparison: Comparison, noise: F64, threshold: F64) -> Bool {
+  (inside, others) = (comparison.inside.time, comparison.others.time)
+  variance = noise * (1.0 / F64(inside.total_ms()) + 1.0 / F64(others.total_ms()))
+  (inside.share() - others.share()).powi(2) >= threshold * variance
+}
+
+fn is_beyond_luck(comparison: Comparison, look: Look, luck: Luck) -> Bool {
+  has_too_many_hit(comparison, look, luck) and match look {
+    :first | :second => true
+    // One ordinary stall is enough for someone who has just joined to be badly hit.
+    :third(_) => has_clear_gap(comparison, luck.noise, 2.0 * luck.threshold())
+  }
+}
+
+pub fn may_blame(comparison: Comparison, look: Look, min_audience: Audience, luck: Luck) -> Bool {
   claim if result { comparison.inside.viewers >= min_audience }
   claim if result { is_worse(comparison.inside.time, comparison.others.time) }
   claim if result { stands_out(comparison, look, min_audience) }
@@ -96,12 +135,13 @@ pub fn may_blame(
   claim if comparison.inside.viewers >= min_audience
       and is_worse(comparison.inside.time, comparison.others.time)
       and stands_out(comparison, look, min_audience) {
-    result == is_beyond_luck(comparison, look, group_count)
+    result == is_beyond_luck(comparison, look, luck)
   }
 
   Comparison { inside, others } = comparison
   fits_look = match look {
-    :first => stalls_much_more(inside.time, others.time) and is_shared(inside, min_audience)
+    :first | :third(_) =>
+      stalls_much_more(inside.time, others.time) and is_shared(inside, look, min_audience)
     :second => inside.spared * 2 <= inside.viewers
   }
 
@@ -109,7 +149,7 @@ pub fn may_blame(
     and is_noticeable(inside.time)
     and stalls_more(inside.time, others.time)
     and fits_look
-    and is_beyond_luck(comparison, look, group_count)
+    and is_beyond_luck(comparison, look, luck)
 }
 
 // How much of the variation in stalling is accounted for by setting this group apart (the sum of

@@ -1,5 +1,6 @@
 // Each condition for blame is tried at its limit, while the others hold with room to spare.
 import ./groups { Trait }
+import ./samples { stream }
 
 // Viewers who together stalled for `stalled_ms` of 1,000 seconds.
 fn side(viewers: Int, affected: Int, stalled_ms: Int) -> Tally {
@@ -7,7 +8,10 @@ fn side(viewers: Int, affected: Int, stalled_ms: Int) -> Tally {
 }
 
 fn blames(inside: Tally, others: Tally, min_audience: Audience = 10, groups: Size = 20) -> Bool {
-  may_blame(Comparison { inside, others }, :first, min_audience, groups)
+  may_blame(Comparison { inside, others }, :first, min_audience, Luck {
+    group_count: groups,
+    noise: 0.0,
+  })
 }
 
 test "a group has to stall for 1% of its time" {
@@ -49,7 +53,7 @@ fn sparing(viewers: Int, spared: Int, stalled_ms: Int) -> Tally {
 }
 
 fn blames_on_second_look(inside: Tally, others: Tally, groups: Size = 20) -> Bool {
-  may_blame(Comparison { inside, others }, :second, 10, groups)
+  may_blame(Comparison { inside, others }, :second, 10, Luck { group_count: groups, noise: 0.0 })
 }
 
 test "the second look also needs the minimum audience, and stalls for 1% of the time" {
@@ -72,6 +76,44 @@ test "on the second look, the odds against luck are about who is spared" {
   expect blames_on_second_look(sparing(40, 10, 300_000), sparing(40, 30, 100_000), groups: 350)
   expect not blames_on_second_look(sparing(40, 10, 300_000), sparing(40, 30, 100_000), groups: 351)
   expect not blames_on_second_look(sparing(200, 100, 300_000), sparing(200, 0, 100_000))
+}
+
+// None of these viewers is affected or spared, and the bar that they're over is a quarter.
+fn badly(viewers: Int, badly_hit: Int, stalled_ms: Int) -> Tally {
+  Tally { ..side(viewers, 0, stalled_ms), by_bar: [0, badly_hit, 0] }
+}
+
+fn blames_on_third_look(inside: Tally, others: Tally, groups: Size = 20, noise: F64 = 0.0) -> Bool {
+  may_blame(Comparison { inside, others }, :third(:quarter), 10, Luck {
+    group_count: groups,
+    noise,
+  })
+}
+
+test "the third look has the first one's conditions, for viewers who are badly hit" {
+  healthy = badly(5000, 0, 0)
+  expect blames_on_third_look(badly(10, 5, 10_000), healthy)
+  expect not blames_on_third_look(badly(9, 5, 10_000), healthy)
+  expect not blames_on_third_look(badly(11, 5, 10_000), healthy)
+  expect not blames_on_third_look(badly(10, 5, 9999), healthy)
+  expect blames_on_third_look(badly(90, 10, 125_000), badly(5000, 0, 100_000))
+  expect not blames_on_third_look(badly(90, 9, 125_000), badly(5000, 0, 100_000))
+  expect not blames_on_third_look(badly(90, 10, 124_999), badly(5000, 0, 100_000))
+  expect blames_on_third_look(badly(40, 30, 300_000), badly(40, 10, 100_000), groups: 350)
+  expect not blames_on_third_look(badly(40, 30, 300_000), badly(40, 10, 100_000), groups: 351)
+}
+
+test "on the third look, the gap has to be doubly clear of the noise" {
+  // 0.2^2 * 500,000 / (2 * ln 2,000) is about 1,315.6.
+  expect blames_on_third_look(badly(50, 50, 300_000), badly(500, 0, 100_000), noise: 1315.0)
+  expect not blames_on_third_look(badly(50, 50, 300_000), badly(500, 0, 100_000), noise: 1316.0)
+}
+
+test "the noise goes by each stream, and not by a viewer's whole time" {
+  viewer = Viewer { streams: [stream("north e1 tv 720p", 0, 2), stream("north e2 tv 720p", 6, 0)] }
+
+  // At a quarter, each stream is 1,500 ms from the average.
+  expect luck_among([viewer], 1).noise == 2.0 * 1500.0 * 1500.0 / 8000.0
 }
 
 test "strength is the squared gap between the shares, weighted by both sides' time" {

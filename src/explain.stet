@@ -1,7 +1,9 @@
 // Picks the strongest explanation of the stalls, and repeats on what it leaves.
 part proofs/explain
 
-import ./evidence { Audience, Look, is_worse, may_blame, stands_out, strength }
+import ./evidence {
+  Audience, Look, Luck, is_worse, looks, luck_among, may_blame, stands_out, strength,
+}
 import ./groups { Group, groups_of }
 import ./parts { Part, is_worst_part, worst_part }
 import ./survey { Comparison, Tally, compare_groups, is_comparison_of, is_tally_of_all, tally_all }
@@ -50,14 +52,18 @@ pub spec fn is_fair(finding: Finding, viewers: [Viewer], min_audience: Int) -> B
     and stands_out(finding.comparison, finding.look, min_audience)
 }
 
-fn strongest_on(look: Look, comparisons: Map<Group, Comparison>, min_audience: Audience) -> Group? {
+fn strongest_on(
+  look: Look,
+  comparisons: Map<Group, Comparison>,
+  min_audience: Audience,
+  luck: Luck,
+) -> Group? {
   claim if result is some(chosen) {
-    comparisons.get(chosen) is some(sides)
-      and may_blame(sides, look, min_audience, comparisons.size)
+    comparisons.get(chosen) is some(sides) and may_blame(sides, look, min_audience, luck)
   }
 
   claim every group, sides in comparisons {
-    if may_blame(sides, look, min_audience, comparisons.size) {
+    if may_blame(sides, look, min_audience, luck) {
       result is some(chosen)
         and not (strength(group, sides) > strength(chosen, comparisons[chosen]))
     }
@@ -66,21 +72,29 @@ fn strongest_on(look: Look, comparisons: Map<Group, Comparison>, min_audience: A
   var candidates = List<Group>()
   for group, comparison in comparisons {
     invariant every candidate in candidates {
-      comparisons.get(candidate) is some(sides)
-        and may_blame(sides, look, min_audience, comparisons.size)
+      comparisons.get(candidate) is some(sides) and may_blame(sides, look, min_audience, luck)
     }
 
     invariant every other, sides in comparisons {
-      _rest.has(other)
-        or candidates.has(other)
-        or not may_blame(sides, look, min_audience, comparisons.size)
+      _rest.has(other) or candidates.has(other) or not may_blame(sides, look, min_audience, luck)
     }
 
-    if may_blame(comparison, look, min_audience, comparisons.size) { candidates.push(group) }
+    if may_blame(comparison, look, min_audience, luck) { candidates.push(group) }
   }
 
   // The label settles a tie, so that the order in which reports arrived doesn't.
   candidates.min_by(group => (-strength(group, comparisons[group]), group.label()))
+}
+
+// README.md's order of the looks.
+spec fn turn_of(look: Look) -> Int {
+  match look {
+    :first => 1
+    :second => 2
+    :third(:half) => 3
+    :third(:quarter) => 4
+    :third(:tenth) => 5
+  }
 }
 
 pub fn strongest(viewers: [Viewer], min_audience: Audience) -> Finding? {
@@ -98,31 +112,28 @@ pub fn strongest(viewers: [Viewer], min_audience: Audience) -> Finding? {
   }
 
   spec all = compare_groups(viewers)
+  spec all_luck = luck_among(viewers, all.size)
   claim if result is some(finding) {
-    may_blame(finding.comparison, finding.look, min_audience, all.size)
+    may_blame(finding.comparison, finding.look, min_audience, all_luck)
   }
 
-  // If any group may be blamed on the first look, one is, and none that may be is stronger.
-  claim every group, sides in all {
-    if may_blame(sides, :first, min_audience, all.size) {
-      result is some(finding)
-        and finding.look is :first
-        and not (strength(group, sides) > strength(finding.group, finding.comparison))
-    }
-  }
-
-  // Failing that, the same goes for the second look.
-  claim every group, sides in all {
-    if may_blame(sides, :second, min_audience, all.size) {
-      result is some(finding)
-        and (finding.look is :first
-          or not (strength(group, sides) > strength(finding.group, finding.comparison)))
+  // If a group may be blamed on some look, one is blamed on an earlier look, or else on that one
+  // and none that may be is stronger.
+  claim every look: Look {
+    every group, sides in all {
+      if may_blame(sides, look, min_audience, all_luck) {
+        result is some(finding)
+          and (turn_of(finding.look) < turn_of(look)
+            or finding.look == look
+              and not (strength(group, sides) > strength(finding.group, finding.comparison)))
+      }
     }
   }
 
   comparisons = compare_groups(viewers)
-  for look in [Look.first, :second] {
-    group = strongest_on(look, comparisons, min_audience) else continue
+  luck = luck_among(viewers, comparisons.size)
+  for look in looks {
+    group = strongest_on(look, comparisons, min_audience, luck) else continue
     comparison = comparisons[group]
     mostly = worst_part(viewers, group, comparison.inside.time, min_audience)
     return Finding { group, look, comparison, lookalikes: lookalikes(viewers, group), mostly }

@@ -201,9 +201,9 @@ fn real_answer(cohorts: [plain.Cohort], min_audience: Audience) -> plain.Answer 
 }
 
 // Returns the answer that both gave.
-fn compare_with_plain_search(seed: u64) -> plain.Answer {
+fn compare_with_plain_search(seed: u64, beside: [plain.Cohort] = []) -> plain.Answer {
   var rng = random.new(seed)
-  cohorts = draw_cohorts(edit rng)
+  cohorts = draw_cohorts(edit rng) + beside
   min_audience = 1 + rng.below(40)
   answer = plain.search(cohorts, min_audience)
   expect real_answer(cohorts, min_audience) == answer
@@ -212,6 +212,10 @@ fn compare_with_plain_search(seed: u64) -> plain.Answer {
 
 test "a drawn audience gets the same answer as from a plain search" (seed: u64) {
   _ = compare_with_plain_search(seed)
+}
+
+fn look_of(blame: plain.Blame) -> Text {
+  if blame.spared is not none { "2" } else if blame.badly_hit is not none { "3" } else { "1" }
 }
 
 test "the audiences that are compared with the plain search reach every kind of answer" {
@@ -234,9 +238,25 @@ test "the audiences that are compared with the plain search reach every kind of 
   expect answers.any(answer => answer.blames.get(1)?.mostly is not none)
 
   // A second look can come at any point in the list, and be followed by either kind.
-  looks = answers.map(answer => {
-    answer.blames.map(blame => if blame.spared is none { "1" } else { "2" }).join("")
-  })
+  orders = answers.map(answer => answer.blames.map(blame => look_of(blame)).join(""))
+  for order in ["12", "21", "22"] { expect orders.any(taken => taken.contains(order)) }
+}
 
-  for order in ["12", "21", "22"] { expect looks.any(taken => taken.contains(order)) }
+// Half of this crowd is affected, so the first two looks miss many of the groups beside it.
+fn brief_stalls() -> List<plain.Cohort> {
+  traits: List<Text> = ["network=big", "server=0", "device=0", "quality=0"]
+  [0, 9].map(stalled => plain.Cohort {
+    size: 400,
+    plays: [plain.Play { traits, watched: 100 - stalled, stalled }],
+  })
+}
+
+test "among many brief stalls, the third look agrees with the plain search at each of its bars" {
+  set_time_limit(120s)
+  blames = List
+    .filled_by(100, seed => compare_with_plain_search(u64(seed), brief_stalls()).blames)
+    .flatten()
+  for percent in [50, 25, 10] {
+    expect blames.any(blame => blame.badly_hit is some((bar, _, _)) and bar == percent)
+  }
 }

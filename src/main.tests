@@ -200,6 +200,22 @@ test "a server that's a little worse isn't blamed for an outage that spares nobo
   })
 }
 
+test "a campus with half of its viewers frozen is named, with the counts that show it" {
+  with_server(() => {
+    send_crowd(600, "north e1", 0.0)
+    send_crowd(400, "north e1", 0.4)
+    send_crowd(20, "annex e1", 10.0)
+    send_crowd(20, "annex e1", 0.0)
+    group = """
+      1. network=annex: 40 viewers, 20 affected, stalled 200 of 400 s (50.0%)
+         compared with: 1000 viewers, 400 affected, stalled 160 of 10000 s (1.6%)
+         stalling for 50% or more: 20 of these viewers, 0 of the others
+      """
+    expect ask("why").contains("\n{group}\nrest: ")
+    expect ask("surge").contains("\n{group}\n   earlier: no viewers: can't tell\nrest: ")
+  })
+}
+
 const answer_without_x = """
   last 300s: 1000 viewers, 100 affected, stalled 300 of 10000 s (3.0%)
   1. server=e1: 100 viewers, 100 affected, stalled 300 of 1000 s (30.0%)

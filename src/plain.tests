@@ -11,12 +11,14 @@ pub data Counts { viewers: Int = 0, affected: Int = 0, time: Int = 0, stalled: I
 
 pub data Part { label: Text, viewers: Int, time: Int, stalled: Int }
 
-// `spared` is only given on the second look, for the group and then for everyone else.
+// `spared` is only given on the second look, for the group and then for everyone else. `badly_hit`
+// is only given on the third, and has the bar's percentage before those two.
 pub data Blame {
   label: Text,
   inside: Counts,
   others: Counts,
   spared: (Int, Int)? = none,
+  badly_hit: (Int, Int, Int)? = none,
   lookalikes: List<Text> = [],
   mostly: Part? = none,
 }
@@ -61,6 +63,31 @@ fn count_spared(cohorts: [Cohort], is_chosen: fn(Play) -> Bool) -> Int {
   })
 }
 
+fn count_badly_hit(cohorts: [Cohort], percent: Int, is_chosen: fn(Play) -> Bool) -> Int {
+  cohorts.sum(cohort => {
+    own = count([cohort], is_chosen)
+    if 100 * own.stalled >= percent * own.time { own.viewers } else { 0 }
+  })
+}
+
+fn noise_of(cohorts: [Cohort]) -> F64 {
+  all = count(cohorts, _ => true)
+  squares = cohorts.sum(
+    cohort => cohort.size * cohort.plays.sum(play => {
+      excess = i128(play.stalled * all.time - all.stalled * (play.watched + play.stalled))
+      excess * excess
+    })
+  )
+
+  F64(squares) / F64(all.time).powi(3)
+}
+
+fn clearness(blame: Blame, noise: F64) -> F64 {
+  (a, b) = (F64(blame.inside.time), F64(blame.others.time))
+  gap = F64(blame.inside.stalled) / a - F64(blame.others.stalled) / b
+  gap * gap * a * b / (a + b) / noise
+}
+
 // The log of how much likelier one side's counts are by its own chance than by `shared_chance`.
 fn surprise(hit: Int, viewers: Int, shared_chance: F64) -> F64 {
   own_chance = F64(hit) / F64(viewers)
@@ -82,7 +109,7 @@ fn beats_luck(blame: Blame, hit_inside: Int, hit_others: Int, group_count: Int) 
   odds.exp() >= 100.0 * F64(group_count)
 }
 
-fn is_allowed(blame: Blame, min_audience: Int, group_count: Int) -> Bool {
+fn is_allowed(blame: Blame, min_audience: Int, group_count: Int, noise: F64) -> Bool {
   Blame { inside, others, .. } = blame
   if inside.viewers < min_audience or others.viewers == 0 { return false }
   if inside.stalled * 100 < inside.time { return false }
@@ -90,6 +117,11 @@ fn is_allowed(blame: Blame, min_audience: Int, group_count: Int) -> Bool {
     if inside.stalled * others.time <= others.stalled * inside.time { return false }
     if 2 * spared_inside > inside.viewers { return false }
     beats_luck(blame, inside.viewers - spared_inside, others.viewers - spared_others, group_count)
+  } else if blame.badly_hit is some((_, bad_inside, bad_others)) {
+    if 4 * inside.stalled * others.time < 5 * others.stalled * inside.time { return false }
+    if 2 * bad_inside < inside.viewers and bad_inside < min_audience { return false }
+    beats_luck(blame, bad_inside, bad_others, group_count)
+      and clearness(blame, noise) >= 2.0 * (100.0 * F64(group_count)).ln()
   } else {
     if 4 * inside.stalled * others.time < 5 * others.stalled * inside.time { return false }
     if 2 * inside.affected < inside.viewers and inside.affected < min_audience { return false }
@@ -125,7 +157,11 @@ fn part_to_blame(cohorts: [Cohort], blame: Blame, labels: [Text], min_audience: 
   })
 }
 
-fn next_blame(cohorts: [Cohort], min_audience: Int, is_second_look: Bool) -> Blame? {
+// The third look has its bar's percentage.
+type Look = first | second | third(Int)
+
+fn next_blame(cohorts: [Cohort], min_audience: Int, look: Look) -> Blame? {
+  noise = noise_of(cohorts)
   plays = cohorts.flat_map(cohort => copy cohort.plays)
   labels = Set.of(plays.flat_map(play => labels_of(play))).keys().sorted()
   allowed = labels
@@ -133,7 +169,7 @@ fn next_blame(cohorts: [Cohort], min_audience: Int, is_second_look: Bool) -> Bla
       label,
       inside: count(cohorts, play => fits(play, label)),
       others: count(cohorts, play => not fits(play, label)),
-      spared: if is_second_look {
+      spared: if look is :second {
         (
           count_spared(cohorts, play => fits(play, label)),
           count_spared(cohorts, play => not fits(play, label)),
@@ -141,8 +177,17 @@ fn next_blame(cohorts: [Cohort], min_audience: Int, is_second_look: Bool) -> Bla
       } else {
         none
       },
+      badly_hit: if look is :third(percent) {
+        (
+          percent,
+          count_badly_hit(cohorts, percent, play => fits(play, label)),
+          count_badly_hit(cohorts, percent, play => not fits(play, label)),
+        )
+      } else {
+        none
+      },
     })
-    .filter(blame => is_allowed(blame, min_audience, labels.size))
+    .filter(blame => is_allowed(blame, min_audience, labels.size, noise))
   best = try allowed.first_where(blame => not allowed.any(other => is_stronger(other, blame)))
   lookalikes = labels.filter(label => {
     label != best.label
@@ -156,8 +201,11 @@ fn next_blame(cohorts: [Cohort], min_audience: Int, is_second_look: Bool) -> Bla
 pub fn search(cohorts: [Cohort], min_audience: Int) -> Answer {
   var left = copy cohorts, blames = List<Blame>()
   while blames.size < 5 {
-    blame = next_blame(left, min_audience, is_second_look: false)
-      else next_blame(left, min_audience, is_second_look: true)
+    blame = next_blame(left, min_audience, :first)
+      else next_blame(left, min_audience, :second)
+      else next_blame(left, min_audience, :third(50))
+      else next_blame(left, min_audience, :third(25))
+      else next_blame(left, min_audience, :third(10))
       else break
     for edit cohort in left { cohort.plays.retain(play => not fits(play, blame.label)) }
     blames.push(blame)

@@ -15,6 +15,9 @@ pub data Playtime { watched_ms: Size = 0, stalled_ms: Size = 0 }
 
 pub fn Playtime.total_ms(self) -> Int { @watched_ms + @stalled_ms }
 
+// The share of the time that was stalled. There has to be some time.
+pub fn Playtime.share(self) -> F64 { F64(@stalled_ms) / F64(@total_ms()) }
+
 pub fn Playtime.plus(self, other: Playtime) -> Playtime {
   Playtime {
     watched_ms: @watched_ms + other.watched_ms,

@@ -82,6 +82,15 @@ pub fn plain_blame(finding: Finding) -> plain.Blame {
     } else {
       none
     },
+    badly_hit: if finding.look is :third(bar) {
+      (
+        bar.percent,
+        finding.comparison.inside.badly_hit(bar),
+        finding.comparison.others.badly_hit(bar),
+      )
+    } else {
+      none
+    },
     lookalikes: finding.lookalikes.map(group => group.label()).sorted(),
     mostly: finding.mostly.map(part => plain.Part {
       label: part.label(),

@@ -29,6 +29,19 @@ fn is_spared(time: Playtime, average: Playtime) -> Bool {
   i128(time.stalled_ms) * average.total_ms() * 2 < i128(average.stalled_ms) * time.total_ms()
 }
 
+// The shares of stalled time at which a viewer can be counted as badly hit.
+pub table Bar | percent: Int {
+  half        | 50
+  quarter     | 25
+  tenth       | 10
+}
+
+fn is_badly_hit(time: Playtime, bar: Bar) -> Bool {
+  claim result == exact(time).is_badly_hit(bar)
+
+  time.stalled_ms > 0 and i128(time.stalled_ms) * 100 >= i128(time.total_ms()) * bar.percent
+}
+
 // Watched and stalled milliseconds, for the claims.
 spec data Time { watched: Int, stalled: Int }
 
@@ -44,6 +57,14 @@ spec fn Time.is_affected(self, average: Time) -> Bool {
 spec fn Time.is_spared(self, average: Time) -> Bool {
   @is_some()
     and 2 * @stalled * (average.watched + average.stalled) < average.stalled * (@watched + @stalled)
+}
+
+spec fn Time.is_badly_hit(self, bar: Bar) -> Bool {
+  @is_some() and match bar {
+    :half => @stalled >= @watched
+    :quarter => 3 * @stalled >= @watched
+    :tenth => 9 * @stalled >= @watched
+  }
 }
 
 spec fn exact(time: Playtime) -> Time {
@@ -73,21 +94,30 @@ pub data Tally {
   viewers: Int = 0,
   affected: Int = 0,
   spared: Int = 0,
+  by_bar: [Int; 3] = [0; 3],
   time: Playtime = Playtime {},
 }
 
+pub fn Tally.badly_hit(self, bar: Bar) -> Int { @by_bar[Int(bar)] }
+
 // Adds one viewer, unless they have no time here.
 fn Tally.add(edit self, time: Playtime, average: Playtime) {
+  claim has_gained(self, old self, exact(time), exact(average))
+
   @viewers += Int(time.total_ms() > 0)
   @affected += Int(is_affected(time, average))
   @spared += Int(is_spared(time, average))
+  for bar in Bar.all { @by_bar[Int(bar)] += Int(is_badly_hit(time, bar)) }
   @time = @time.plus(time)
 }
 
 fn Tally.remove(edit self, time: Playtime, average: Playtime) {
+  claim has_gained(old self, self, exact(time), exact(average))
+
   @viewers -= Int(time.total_ms() > 0)
   @affected -= Int(is_affected(time, average))
   @spared -= Int(is_spared(time, average))
+  for bar in Bar.all { @by_bar[Int(bar)] -= Int(is_badly_hit(time, bar)) }
   @time = @time.minus(time)
 }
 
@@ -98,6 +128,9 @@ pub spec fn is_tally_of_all(tally: Tally, viewers: [Viewer]) -> Bool {
       == viewers.count(viewer => whole_time(viewer).is_affected(time_of_all(viewers)))
     and tally.spared == viewers.count(viewer => whole_time(viewer).is_spared(time_of_all(viewers)))
     and exact(tally.time) == time_of_all(viewers)
+    and every bar: Bar {
+      tally.badly_hit(bar) == viewers.count(viewer => whole_time(viewer).is_badly_hit(bar))
+    }
 }
 
 pub fn tally_all(viewers: [Viewer]) -> Tally {
@@ -113,6 +146,9 @@ pub fn tally_all(viewers: [Viewer]) -> Tally {
     invariant tally.spared
       == viewers[..at].count(done => whole_time(done).is_spared(time_of_all(viewers)))
     invariant exact(tally.time) == time_of_all(viewers[..at])
+    invariant every bar: Bar {
+      tally.badly_hit(bar) == viewers[..at].count(done => whole_time(done).is_badly_hit(bar))
+    }
 
     tally.add(viewer.time(), average)
   }
@@ -202,7 +238,7 @@ pub spec fn is_tally_of(tally: Tally, viewers: [Viewer], group: Group) -> Bool {
     and tally.time.stalled_ms == viewers.sum(viewer => stalled_in(viewer.streams, group))
 }
 
-// Whether both sides have their true viewers, affected and spared viewers, and times.
+// Whether both sides have their true viewers, affected, spared and badly hit viewers, and times.
 pub spec fn is_comparison_of(sides: Comparison, viewers: [Viewer], group: Group) -> Bool {
   average = time_of_all(viewers)
   is_tally_of(sides.inside, viewers, group)
@@ -216,6 +252,12 @@ pub spec fn is_comparison_of(sides: Comparison, viewers: [Viewer], group: Group)
     and sides.others.spared
       == viewers.count(viewer => time_outside(viewer, group).is_spared(average))
     and sides.adds_up_to(all_watched(viewers), all_stalled(viewers))
+    and every bar: Bar {
+      sides.inside.badly_hit(bar)
+          == viewers.count(viewer => time_inside(viewer, group).is_badly_hit(bar))
+        and sides.others.badly_hit(bar)
+          == viewers.count(viewer => time_outside(viewer, group).is_badly_hit(bar))
+    }
 }
 
 pub fn compare_groups(viewers: [Viewer]) -> Map<Group, Comparison> {
@@ -263,6 +305,18 @@ pub fn compare_groups(viewers: [Viewer]) -> Map<Group, Comparison> {
         == everyone.spared
           - viewers[..at].count(done => whole_time(done).is_spared(average))
           + viewers[..at].count(done => time_outside(done, group).is_spared(average))
+    }
+
+    invariant every group: Group, bar: Bar {
+      inside_of(comparisons, group).badly_hit(bar)
+        == viewers[..at].count(done => time_inside(done, group).is_badly_hit(bar))
+    }
+
+    invariant every group: Group, bar: Bar {
+      others_of(comparisons, group, everyone).badly_hit(bar)
+        == everyone.badly_hit(bar)
+          - viewers[..at].count(done => whole_time(done).is_badly_hit(bar))
+          + viewers[..at].count(done => time_outside(done, group).is_badly_hit(bar))
     }
 
     move_inside(edit comparisons, viewer, everyone)

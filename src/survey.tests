@@ -5,11 +5,19 @@ fn by_label(viewers: [Viewer]) -> Map<Text, Comparison> {
   Map.of_pairs(compare_groups(viewers).map((group, counts) => (group.label(), copy counts)))
 }
 
-fn tally(viewers: Int, affected: Int, spared: Int, watched: Int, stalled: Int) -> Tally {
+fn tally(
+  viewers: Int,
+  affected: Int,
+  spared: Int,
+  by_bar: [Int; 3],
+  watched: Int,
+  stalled: Int,
+) -> Tally {
   Tally {
     viewers,
     affected,
     spared,
+    by_bar,
     time: Playtime { watched_ms: watched * 1000, stalled_ms: stalled * 1000 },
   }
 }
@@ -19,12 +27,18 @@ test "a viewer who changed quality is one viewer of the network, and on both sid
     Viewer { streams: [stream("north e1 tv 1080p", 10, 10), stream("north e1 tv 480p", 80, 0)] },
     Viewer { streams: [stream("south e1 tv 480p", 99, 1)] },
   ])
-  expect groups["network=north"]
-    == Comparison { inside: tally(1, 1, 0, 90, 10), others: tally(1, 0, 1, 99, 1) }
-  expect groups["quality=1080p"]
-    == Comparison { inside: tally(1, 1, 0, 10, 10), others: tally(2, 0, 2, 179, 1) }
+  expect groups["network=north"] == Comparison {
+    inside: tally(1, 1, 0, [0, 0, 1], 90, 10),
+    others: tally(1, 0, 1, [0, 0, 0], 99, 1),
+  }
+
+  expect groups["quality=1080p"] == Comparison {
+    inside: tally(1, 1, 0, [1, 1, 1], 10, 10),
+    others: tally(2, 0, 2, [0, 0, 0], 179, 1),
+  }
+
   expect groups["server=e1 device=tv"]
-    == Comparison { inside: tally(2, 1, 1, 189, 11), others: Tally {} }
+    == Comparison { inside: tally(2, 1, 1, [0, 0, 1], 189, 11), others: Tally {} }
 }
 
 test "a viewer is spared below half of the average share, and not at it" {
@@ -32,7 +46,15 @@ test "a viewer is spared below half of the average share, and not at it" {
     streams: [stream("north e1 tv 720p", 100 - stalled, stalled)],
   })
 
-  expect tally_all(viewers) == tally(3, 1, 1, 240, 60)
+  expect tally_all(viewers) == tally(3, 1, 1, [0, 1, 2], 240, 60)
+}
+
+test "a viewer is badly hit at each bar, and not just under it" {
+  viewers = [9, 10, 24, 25, 49, 50].map(stalled => Viewer {
+    streams: [stream("north e1 tv 720p", 100 - stalled, stalled)],
+  })
+
+  expect Bar.all.map(bar => tally_all(viewers).badly_hit(bar)) == [1, 3, 5]
 }
 
 // Counts the chosen streams directly, from the words of README.md.
@@ -50,6 +72,10 @@ fn plain_tally(viewers: [Viewer], is_chosen: fn(Stream) -> Bool) -> Tally {
     counts.viewers += 1
     if stalled * 100 >= time and stalled * all_time >= all_stalled * time { counts.affected += 1 }
     if 2 * stalled * all_time < all_stalled * time { counts.spared += 1 }
+    for at, parts in [2, 4, 10] {
+      if stalled * parts >= time { counts.by_bar[at] += 1 }
+    }
+
     counts.time.watched_ms += watched
     counts.time.stalled_ms += stalled
   }

@@ -15,6 +15,9 @@ spec fn has_gained(after: Tally, before: Tally, time: Time, average: Time) -> Bo
     and after.spared == before.spared + Int(time.is_spared(average))
     and after.time.watched_ms == before.time.watched_ms + time.watched
     and after.time.stalled_ms == before.time.stalled_ms + time.stalled
+    and every bar: Bar {
+      after.badly_hit(bar) == before.badly_hit(bar) + Int(time.is_badly_hit(bar))
+    }
 }
 
 // Whether a viewer who was counted by their `whole` time is now counted without `part` of it.
@@ -24,6 +27,10 @@ spec fn has_lost(after: Tally, before: Tally, whole: Time, part: Time, average: 
     and after.affected
       == before.affected - Int(whole.is_affected(average)) + Int(left.is_affected(average))
     and after.spared == before.spared - Int(whole.is_spared(average)) + Int(left.is_spared(average))
+    and every bar: Bar {
+      after.badly_hit(bar)
+        == before.badly_hit(bar) - Int(whole.is_badly_hit(bar)) + Int(left.is_badly_hit(bar))
+    }
 }
 
 pub proof fn an_audience_has_time(viewers: [Viewer]) {
