@@ -1,6 +1,7 @@
 // Made-up lectures whose faults are known, and whom `why` and plain `surge` list for them. Every
 // report covers 10 s, and all of them are recent.
 import random
+import ./answer
 import ./explain { explain }
 import ./history { History, SplitStream, viewers_during }
 import ./report { Playtime }
@@ -133,4 +134,85 @@ test "a campus with many viewers far worse off than the rest is named, whatever 
   })
 
   expect named >= 95
+}
+
+const usual = Stalls { one_in: 10, ms: 3000 }
+
+test "a campus isn't blamed for having watched longer" {
+  viewers = alike(200, north, 30, 9000) + alike(10, south, 1, 3000) + alike(91, south, 1, 0)
+  expect answer.write(explain(viewers, 10), 5m, left_out: 0, has_dropped: false) == """
+    last 300s: 301 viewers, 210 affected, stalled 1830 of 61010 s (3.0%)
+    rest: 301 viewers, 210 affected, stalled 1830 of 61010 s (3.0%)
+    note: no group that's large enough stands out in the rest
+    end
+
+    """
+  expect listed(:surge, viewers).is_empty()
+}
+
+// The player is at `first` until its first stall, and then at `then`.
+fn Stalls.switching(self, edit rng: random.Rng, first: Str, then: Str, reports: Int) -> Viewer {
+  for sent in 1..reports {
+    if rng.below(@one_in) == 0 {
+      return Viewer { streams: [played(first, sent, @ms), @draw(edit rng, then, reports - sent)] }
+    }
+  }
+
+  Viewer { streams: [played(first, reports, @draw(edit rng, first, 1).time.stalled_ms)] }
+}
+
+// Each report has one chance in ten of coming from e2.
+fn Stalls.hopping(self, edit rng: random.Rng, reports: Int) -> Viewer {
+  on_e2 = List.filled_by(reports, _ => Int(rng.below(10) == 0)).sum()
+  streams: List<Stream> = [
+    @draw(edit rng, north, reports - on_e2),
+    @draw(edit rng, "north e2 laptop 720p", on_e2),
+  ]
+  Viewer { streams: streams.filter(one => one.time.total_ms() > 0) }
+}
+
+type Habit = joins_late(Int) | starts_low | hops | steps_down
+
+fn faultless_lecture(edit rng: random.Rng, habit: Habit) -> List<Viewer> {
+  low = "north e1 laptop 360p"
+  match habit {
+    :joins_late(reports) =>
+      usual.crowd(edit rng, 200, north, 30) + usual.crowd(edit rng, 100, south, reports)
+    :starts_low => List.filled_by(200, _ => Viewer {
+      streams: [usual.draw(edit rng, low, 1), usual.draw(edit rng, north, 29)],
+    })
+    :hops => List.filled_by(400, _ => usual.hopping(edit rng, 30))
+    :steps_down =>
+      List.filled_by(400, _ => usual.switching(edit rng, "north e1 laptop 1080p", low, 12))
+  }
+}
+
+test "when everyone stalls alike, a group is listed in at most 5 lectures of 100" {
+  set_time_limit(120s)
+  habit: Habit =
+    each(:joins_late(6), :joins_late(3), :joins_late(1), :starts_low, :hops, :steps_down)
+  command = each(Command.all)
+  blamed =
+    count_lectures(100, rng => not listed(command, faultless_lecture(edit rng, habit)).is_empty())
+  expect blamed <= 5
+}
+
+test "a server that stalls five times as often is the only group, though it has just 25 viewers" {
+  command = each(Command.all)
+  named = count_lectures(20, rng => {
+    var viewers = Stalls { one_in: 2, ms: 3000 }.crowd(edit rng, 25, "north e2 laptop 720p", 12)
+    for server in [1, 3, 4] {
+      viewers.append(usual.crowd(edit rng, 25, "north e{server} laptop 720p", 12))
+    }
+
+    listed(command, viewers) == ["server=e2"]
+  })
+
+  expect named >= 18
+}
+
+test "nine frozen viewers don't hide a failing server from either command" {
+  e2 = "north e2 laptop 720p"
+  viewers = alike(100, north, 1, 1000) + alike(100, e2, 1, 0) + alike(9, e2, 1, 10_000)
+  expect listed(each(Command.all), viewers) == ["server=e1"]
 }
