@@ -216,3 +216,43 @@ test "nine frozen viewers don't hide a failing server from either command" {
   viewers = alike(100, north, 1, 1000) + alike(100, e2, 1, 0) + alike(9, e2, 1, 10_000)
   expect listed(each(Command.all), viewers) == ["server=e1"]
 }
+
+// Each campus has its own length of stay, and players switch server or quality at random or after a
+// stall. None of that changes a report's chance of stalling.
+fn restless_lecture(edit rng: random.Rng) -> List<Viewer> {
+  stalls = Stalls {
+    one_in: one_of(edit rng, [3, 10, 30]),
+    ms: one_of(edit rng, [1000, 3000, 8000]),
+  }
+
+  var viewers = List<Viewer>()
+  for campus in 0..2 + rng.below(3) {
+    reports = one_of(edit rng, [1, 2, 3, 6, 12, 30])
+    words = "n{campus} e1 laptop 720p"
+    moved = ["n{campus} e2 laptop 720p", "n{campus} e1 laptop 360p"][rng.below(2)]
+    habit = rng.below(4)
+    for _ in 0..20 + rng.below(300) {
+      sent = if habit == 0 { 1 + rng.below(reports) } else { reports }
+      before = 1 + rng.below(sent)
+      viewers.push(match habit {
+        1 => stalls.switching(edit rng, words, moved, sent)
+        2 if before < sent => Viewer {
+          streams: [
+            stalls.draw(edit rng, words, before),
+            stalls.draw(edit rng, moved, sent - before),
+          ],
+        }
+        else => Viewer { streams: [stalls.draw(edit rng, words, sent)] }
+      })
+    }
+  }
+
+  viewers
+}
+
+test "when and where viewers watch seldom gets a group blamed, if it doesn't change their stalls" {
+  set_time_limit(120s)
+  command = each(Command.all)
+  blamed = count_lectures(200, rng => not listed(command, restless_lecture(edit rng)).is_empty())
+  expect blamed <= 10
+}
