@@ -34,7 +34,7 @@
 - Anyone who can reach an address may use it, so reports can be forged.
 - A collector serves one lecture. Reports don't name one, so all of its viewers are one audience.
 - `why` compares groups within the window only. So a group that has always been bad is listed too,
-  and an outage that hits everyone alike is blamed on no group.
+  and an outage that hits everyone alike is blamed on no group, except by rare luck.
 - A report counts whole, for one window from when it arrives. Parts of a millisecond are dropped.
   In `surge` it's wholly in one period, and one that arrived exactly N seconds ago is earlier.
 - Reports that arrive in the same tick of the clock still have an order, which settles a viewer's

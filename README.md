@@ -75,6 +75,11 @@ among those being compared. On the *first look*, a group is blamed only if all o
   than of everyone else's, and those counts are far likelier if each side has its own chance of
   being affected than if they have the same one. That likelihood ratio has to be at least 100 times
   the number of groups in the remainder, whatever their size.
+- That isn't down to *unequal times*, since how long someone watched changes their chance of being
+  affected. Either its *clearness*, as defined below, is at least `ln(100 × groups)`, where `groups`
+  is that number of groups. Or else it still passes the test for luck when its count of affected
+  viewers is divided by `2 × longer` and rounded down. `longer` is its time per viewer over everyone
+  else's time per viewer, or 1 if that's less than 1.
 
 If no group in the remainder meets those, there's a *second look*, for an outage that hits most
 viewers. A viewer is *spared* if their share of stalled time is less than half of the whole
@@ -84,7 +89,7 @@ second look blames a group only if all of these hold:
 - It has the minimum audience, and stalled for at least 1% of its time.
 - It stalled for a larger share of its time than everyone else.
 - At most half of its viewers are spared.
-- It passes the test for luck, with "not spared" in place of "affected".
+- It passes the tests for luck and for unequal times, with "not spared" in place of "affected".
 
 Such a group has a line like `spared: 0 of these viewers, 90 of the others` under `compared with`.
 
@@ -93,9 +98,8 @@ many with brief stalls. A viewer is *badly hit* if they stalled for at least 50%
 that side. If no group is found at that bar, it's lowered to 25%, and then to 10%. The third look
 blames a group only if both of these hold:
 
-- It meets the first look's four conditions, with "badly hit" in place of "affected".
-- Its *clearness*, as defined below, is at least twice `ln(100 × groups)`, where `groups` is the
-  number of groups in the remainder.
+- It meets the first look's first four conditions, with "badly hit" in place of "affected".
+- Its clearness is at least twice `ln(100 × groups)`.
 
 Such a group has a line like `stalling for 50% or more: 20 of these viewers, 0 of the others` under
 `compared with`. After any look, the next round starts with the first look again.
@@ -141,8 +145,13 @@ An empty list doesn't show that everyone is hit alike. The three looks can still
 - A group whose worst viewers are on the same side of every bar as many ordinary ones, such as half
   of a campus at 9% beside many others at 4%, or at 45% beside many at 25%.
 - A group with too few badly hit viewers, such as 9 frozen ones of 40.
+- A mild fault, when everyone else has only just joined or a few frozen viewers add to the noise.
 - A fault that's outweighed by false times, from a player who stays within the limit on a viewer's
   time or from a forger who makes up viewers.
+
+And counts can't always settle luck. When everyone stalled alike, a group was still listed in about
+1 made-up lecture in 100, and in 5 with 30 campuses of which half had just joined. It can be more
+often if viewers' times are spread very differently in a group than outside it.
 
 ### `surge`
 `surge N` splits the window in two periods. A report is *recent* if it arrived less than N seconds
@@ -211,8 +220,7 @@ The note about the list or the rest goes by the rest's recent time.
 
 ## What's proved, and what's tested
 The proofs show that the counts are right and that the rules above are followed. They don't show
-that a blamed group is really at fault. When everyone stalls alike, a group can still be blamed if
-the others have watched for much less time, as REVIEWS.md shows.
+that a blamed group is really at fault.
 
 Each stage below is proved for any input, provided that it finishes. Overflow is checked at run
 time, where a failure would lose one datagram or one answer.
@@ -244,12 +252,13 @@ time, where a failure would lose one datagram or one answer.
 - A blamed group has at least the minimum audience, counting only viewers who watched or stalled in
   it. It stalled for a larger share of its time than those it's compared with, taken together. On
   the second look, the difference may be tiny.
-- It meets the other conditions of its look, apart from the likelihood ratio and the clearness. So
-  it has a larger share of affected, not spared or badly hit viewers than everyone else.
+- It meets the other conditions of its look, apart from the likelihood ratio and unequal times or
+  clearness. So it has a larger share of affected, not spared or badly hit viewers than everyone
+  else.
 - The listed group is the strongest that passes its look. A look or a bar is used only if no group
   passes those before it, and the list stops short of five only if none passes any. This relies on
-  the likelihood ratio, the clearness and the strength, and it's only tested that those follow the
-  formulas above.
+  the tests for luck and unequal times, the clearness and the strength, and it's only tested that
+  those follow the formulas above.
 - The part on a `mostly` line has exact viewers and times, from just the time credited to its group.
   It meets the four conditions above, and stalled for a larger share of its time than its group did,
   and than those whom the group is compared with.
@@ -282,7 +291,8 @@ time, where a failure would lose one datagram or one answer.
   end of the window.
 - The options, reading a command and its N, `status`, and the staff's connections and time limits.
 - The order of ties, naming the groups that look alike, and writing the answers.
-- Whether the rules find the real fault, which is tried on made-up lectures with known faults.
+- Whether the rules find the real fault, which is tried on made-up lectures with known faults, and
+  with none.
 
 The tests also compare the window, its two periods, the counts and both whole searches, with their
 parts, against plain models. Each threshold for blame or for a trend is tried on both sides of its

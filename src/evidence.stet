@@ -101,9 +101,8 @@ fn log_likelihood(hit_count: Int, viewers: Int) -> F64 {
 
 // A likelihood-ratio test. It counts viewers and not seconds, since one viewer's bad Wi-Fi makes
 // many stalled seconds and is still one piece of evidence.
-fn has_too_many_hit(comparison: Comparison, look: Look, luck: Luck) -> Bool {
+fn are_too_many(hit_inside: Int, comparison: Comparison, look: Look, luck: Luck) -> Bool {
   Comparison { inside, others } = comparison
-  hit_inside = hit(inside, look)
   hit_others = hit(others, look)
   apart = log_likelihood(hit_inside, inside.viewers) + log_likelihood(hit_others, others.viewers)
   alike = log_likelihood(hit_inside + hit_others, inside.viewers + others.viewers)
@@ -118,9 +117,24 @@ fn has_clear_gap(comparison: Comparison, noise: F64, threshold: F64) -> Bool {
   (inside.share() - others.share()).powi(2) >= threshold * variance
 }
 
+// How many of the group's hit viewers count as evidence, after allowing for unequal times.
+// Watching twice as long can double a viewer's chance. The count is also halved, since two sides
+// with the same average time may have it spread differently.
+fn discounted_hit(comparison: Comparison, look: Look) -> Int {
+  Comparison { inside, others } = comparison
+
+  // Each side's average time, multiplied by both audiences.
+  own_time = i128(inside.time.total_ms()) * others.viewers
+  other_time = i128(others.time.total_ms()) * inside.viewers
+  Int(hit(inside, look) * min(own_time, other_time) / (2 * own_time))
+}
+
+// Counting viewers supposes that they all had the same chance of being hit, so it isn't enough.
 fn is_beyond_luck(comparison: Comparison, look: Look, luck: Luck) -> Bool {
-  has_too_many_hit(comparison, look, luck) and match look {
-    :first | :second => true
+  are_too_many(hit(comparison.inside, look), comparison, look, luck) and match look {
+    // A few frozen viewers elsewhere can blur the gap, and then the counts have to decide.
+    :first | :second => has_clear_gap(comparison, luck.noise, luck.threshold())
+      or are_too_many(discounted_hit(comparison, look), comparison, look, luck)
     // One ordinary stall is enough for someone who has just joined to be badly hit.
     :third(_) => has_clear_gap(comparison, luck.noise, 2.0 * luck.threshold())
   }

@@ -78,6 +78,30 @@ test "on the second look, the odds against luck are about who is spared" {
   expect not blames_on_second_look(sparing(200, 100, 300_000), sparing(200, 0, 100_000))
 }
 
+// Those who are hit are both affected and not spared.
+fn blames_in_noise(inside: Tally, others: Tally, noise: F64) -> Bool {
+  comparison = Comparison {
+    inside: Tally { ..inside, spared: inside.viewers - inside.affected },
+    others: Tally { ..others, spared: others.viewers - others.affected },
+  }
+
+  may_blame(comparison, each(Look.first, :second), 10, Luck { group_count: 20, noise })
+}
+
+test "counts that unequal times could explain need a gap that's clear of the noise" {
+  // 0.2^2 * 500,000 / ln 2,000 is about 2,631.3.
+  expect blames_in_noise(side(50, 50, 300_000), side(500, 250, 100_000), noise: 2631.0)
+  expect not blames_in_noise(side(50, 50, 300_000), side(500, 250, 100_000), noise: 2632.0)
+}
+
+test "without a clear gap, the hit viewers are halved, and divided by how much longer they watched" {
+  // After the discount, it takes 10 to beat none of 40, 16 for none of 20, and 6 for none of 120.
+  // Both sides have the same total time, so those 120 each watched a third as long as these 40.
+  (others, enough) = each((40, 20), (20, 32), (120, 36))
+  expect blames_in_noise(side(40, enough, 300_000), side(others, 0, 100_000), noise: 1e9)
+  expect not blames_in_noise(side(40, enough - 1, 300_000), side(others, 0, 100_000), noise: 1e9)
+}
+
 // None of these viewers is affected or spared, and the bar that they're over is a quarter.
 fn badly(viewers: Int, badly_hit: Int, stalled_ms: Int) -> Tally {
   Tally { ..side(viewers, 0, stalled_ms), by_bar: [0, badly_hit, 0] }

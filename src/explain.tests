@@ -220,7 +220,7 @@ fn look_of(blame: plain.Blame) -> Text {
 
 test "the audiences that are compared with the plain search reach every kind of answer" {
   set_time_limit(120s)
-  answers = List.filled_by(200, seed => compare_with_plain_search(u64(seed)))
+  answers = List.filled_by(400, seed => compare_with_plain_search(u64(seed)))
   for size in 0..=5 { expect answers.any(answer => answer.blames.size == size) }
   blames = answers.flat_map(answer => copy answer.blames)
   for is_pair in [false, true] {

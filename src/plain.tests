@@ -109,6 +109,24 @@ fn beats_luck(blame: Blame, hit_inside: Int, hit_others: Int, group_count: Int) 
   odds.exp() >= 100.0 * F64(group_count)
 }
 
+fn beats_unequal_times(
+  blame: Blame,
+  hit_inside: Int,
+  hit_others: Int,
+  group_count: Int,
+  noise: F64,
+) -> Bool {
+  Blame { inside, others, .. } = blame
+  discounted = if inside.time * others.viewers > others.time * inside.viewers {
+    hit_inside * others.time * inside.viewers / (inside.time * others.viewers) / 2
+  } else {
+    hit_inside / 2
+  }
+
+  clearness(blame, noise) >= (100.0 * F64(group_count)).ln()
+    or beats_luck(blame, discounted, hit_others, group_count)
+}
+
 fn is_allowed(blame: Blame, min_audience: Int, group_count: Int, noise: F64) -> Bool {
   Blame { inside, others, .. } = blame
   if inside.viewers < min_audience or others.viewers == 0 { return false }
@@ -116,7 +134,9 @@ fn is_allowed(blame: Blame, min_audience: Int, group_count: Int, noise: F64) -> 
   if blame.spared is some((spared_inside, spared_others)) {
     if inside.stalled * others.time <= others.stalled * inside.time { return false }
     if 2 * spared_inside > inside.viewers { return false }
-    beats_luck(blame, inside.viewers - spared_inside, others.viewers - spared_others, group_count)
+    (hit_inside, hit_others) = (inside.viewers - spared_inside, others.viewers - spared_others)
+    beats_luck(blame, hit_inside, hit_others, group_count)
+      and beats_unequal_times(blame, hit_inside, hit_others, group_count, noise)
   } else if blame.badly_hit is some((_, bad_inside, bad_others)) {
     if 4 * inside.stalled * others.time < 5 * others.stalled * inside.time { return false }
     if 2 * bad_inside < inside.viewers and bad_inside < min_audience { return false }
@@ -126,6 +146,7 @@ fn is_allowed(blame: Blame, min_audience: Int, group_count: Int, noise: F64) -> 
     if 4 * inside.stalled * others.time < 5 * others.stalled * inside.time { return false }
     if 2 * inside.affected < inside.viewers and inside.affected < min_audience { return false }
     beats_luck(blame, inside.affected, others.affected, group_count)
+      and beats_unequal_times(blame, inside.affected, others.affected, group_count, noise)
   }
 }
 
