@@ -586,6 +586,55 @@ test "a group isn't called better until the minimum audience has played since" {
   })
 }
 
+// Half of e2's viewers stall for 80%. Three seconds later, `back` of them report again from
+// `server` with no stall, and so does everyone else.
+fn surge_after_giving_up(back: Int, server: Str) -> Text {
+  on_e2 = "north e2 laptop 720p"
+  var answer = ""
+  with_server(() => {
+    start = Clock.monotonic()
+    send_together(
+      reports(100, "north e1 laptop 720p", 0.0)
+        + reports(50, on_e2, 0.0)
+        + reports(50, on_e2, 8.0, who: "stuck")
+    )
+    wait(start + 3s - Clock.monotonic())
+    send_together(
+      reports(100, "north e1 laptop 720p", 0.0, 2)
+        + reports(50, on_e2, 0.0, 2)
+        + reports(back, "north {server} laptop 720p", 0.0, 2, who: "stuck")
+    )
+    answer = ask("surge 2")
+  })
+
+  answer
+}
+
+test "nothing is called better when those who stalled have given up" {
+  expect surge_after_giving_up(0, "e2") == """
+    last 2s: 150 viewers, 0 affected, stalled 0 of 1500 s (0.0%)
+       earlier: 200 viewers, stalled 400 of 2000 s (20.0%): can't tell
+    1. earlier server=e2: 100 viewers, 50 affected, stalled 400 of 1000 s (40.0%)
+       compared with: 100 viewers, 0 affected, stalled 0 of 1000 s (0.0%)
+       since: 50 viewers, stalled 0 of 500 s (0.0%): can't tell
+    rest: 100 viewers, 0 affected, stalled 0 of 1000 s (0.0%)
+       earlier: 100 viewers, stalled 0 of 1000 s (0.0%): steady
+    end
+
+    """
+}
+
+test "a line is better once those who stayed in it have half of its earlier stalls" {
+  (back, server, overall, since) = each(
+    (24, "e2", "can't tell", "74 viewers, stalled 0 of 740 s (0.0%): can't tell"),
+    (25, "e2", "better", "75 viewers, stalled 0 of 750 s (0.0%): better"),
+    (50, "e1", "better", "50 viewers, stalled 0 of 500 s (0.0%): can't tell"),
+  )
+  lines = surge_after_giving_up(back, server).lines()
+  expect lines[1] == "   earlier: 200 viewers, stalled 400 of 2000 s (20.0%): {overall}"
+  expect lines[4] == "   since: {since}"
+}
+
 test "the trend goes by the exact shares, and not by the rounded ones" {
   (earlier, recent, trend) = each(
     ("9.95 0.05 0", "9.9 0.1 0", "worse"),
