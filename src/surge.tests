@@ -107,3 +107,15 @@ test "the audiences that are compared with the plain surge reach every kind of a
     expect blames.any(one => one.shift.trend == trend)
   }
 }
+
+test "whoever leaves, no line is better if everyone else plays just as before" (seed: u64) {
+  var rng = random.new(seed)
+  pasts = draw_cohorts(edit rng).map(cohort => plain.Past {
+    size: cohort.size,
+    earlier: cohort.plays,
+    recent: if rng.below(3) == 0 { [] } else { cohort.plays },
+  })
+
+  plain.SurgeAnswer { everyone, blames, rest } = real_answer(pasts, 1 + rng.below(30))
+  for shift in [everyone, rest] + blames.map(one => one.shift) { expect shift.trend != "better" }
+}

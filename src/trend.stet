@@ -2,7 +2,7 @@
 import ./evidence { Audience, is_worse }
 import ./report { Playtime }
 import ./survey { Tally, an_audience_has_time, is_noticeable, is_tally_of_all, tally_all }
-import ./viewers { Viewer }
+import ./viewers { Viewer, all_stalled, stalled_by, watched_by }
 
 pub table Trend | label: Str {
   unknown       | "can't tell"
@@ -18,6 +18,15 @@ spec fn has_doubled(from: Playtime, to: Playtime) -> Bool {
   to_ms = to.watched_ms + to.stalled_ms
   100 * to.stalled_ms >= to_ms
     and to.stalled_ms * (from.watched_ms + from.stalled_ms) >= 2 * from.stalled_ms * to_ms
+}
+
+// The earlier stalled time of those who have any recent time. A viewer has the same position in
+// both lists.
+pub spec fn stalled_by_stayers(recent: [Viewer], earlier: [Viewer]) -> Int {
+  range_list(0, earlier.size).sum(at => {
+    has_stayed = recent.get(at) is some(viewer) and watched_by(viewer) + stalled_by(viewer) > 0
+    if has_stayed { stalled_by(earlier[at]) } else { 0 }
+  })
 }
 
 pub spec fn has_true_trend(change: Change, min_audience: Int) -> Bool {
@@ -55,6 +64,11 @@ pub fn compare_periods(recent: [Viewer], earlier: [Viewer], min_audience: Audien
     or min(result.recent.viewers, result.earlier.viewers) >= min_audience
   claim if result.trend is :worse { is_worse(result.recent.time, result.earlier.time) }
   claim if result.trend is :better { is_worse(result.earlier.time, result.recent.time) }
+
+  // Nor are they told that it's better when most of the stalls have just left with their viewers.
+  claim if result.trend is :better {
+    2 * stalled_by_stayers(recent, earlier) >= all_stalled(earlier)
+  }
 
   recent_tally = tally_all(recent)
   earlier_tally = tally_all(earlier)
