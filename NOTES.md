@@ -1,10 +1,9 @@
 # Notes
 
 ## Open questions
-- **May a `mostly` line blame a part with less than the minimum audience?** The ticket's three
-  conditions would let it, even for one viewer, but SPEC.md and rule 2 say that so few are never
-  blamed. The rule is kept. Such a part is passed over, and the line goes to the worst part that
-  qualifies and has the minimum audience, if there is one.
+- **Should a viewer who gave up partway through the recent period count as having stayed?** They do,
+  as the rule in README.md says. So if those who stalled each send one recent report and then leave,
+  the line can say `better` until that report is N seconds old.
 
 ## Rules that must always hold
 1. Each stalled second is credited to at most one explanation, and none goes missing: the
@@ -27,6 +26,7 @@
 11. A group that `surge` lists has the minimum audience and is doing worse than everyone else, in
     the period in which it was found.
 12. Nothing is called worse, better or steady without the minimum audience in both periods.
+    Nothing is called better merely because those who stalled have left.
 13. A part's counts are exact, and hold only time that was credited to its group. Blaming a part
     sets no time aside, and changes no other line of the answer.
 
@@ -52,6 +52,8 @@
   five of those leave it no room.
 - Groups of equal strength are listed in the alphabetical order of their descriptions, with capitals
   first.
+- A part with less than the minimum audience is passed over, and the `mostly` line goes to the worst
+  part that has it, if any qualifies.
 - A `mostly` line has no test for luck, and the group's time outside the part needs no minimum
   audience. If two parts cover the same playback, only the first in alphabetical order is named.
 - The answer has a note if the list is full while others are still affected, or if the rest

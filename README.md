@@ -200,8 +200,14 @@ Each of those added lines ends with the first *trend* that fits the exact shares
 
 - `can't tell`: either period has less than the minimum audience.
 - `worse`: the recent share is at least 1%, and at least twice the earlier one.
-- `better`: the earlier share is at least 1%, and at least twice the recent one.
+- `better`: the earlier share is at least 1%, and at least twice the recent one. But it's
+  `can't tell` unless viewers who stayed have at least half of that line's earlier stalled time.
 - `steady`.
+
+A viewer *stayed* if they watched or stalled in the same line's recent time: everyone's, the group's
+or the rest's. So one who moved to another server stayed for the first line, but not for the server
+that they left. One who has only paused didn't stay. One who gave up during the recent period did,
+so ask again with a shorter N if that's in doubt.
 
 Players lower their quality after a stall. So all of a viewer's time counts under their *starting
 quality*, which is that of their first report to arrive, among those in the window with any watched
@@ -282,7 +288,7 @@ time, where a failure would lose one datagram or one answer.
 - The recent groups come first, and the search leaves a period only when it finds no more there or
   the list has five.
 - Each trend follows the rule above, so it's `can't tell` without the minimum audience in both
-  periods.
+  periods. It's `better` only if those who stayed in its line have half of its earlier stalled time.
 
 **Only tested**
 - That `why` and `surge` count no stream twice when they copy the audience. The exact counts above

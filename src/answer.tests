@@ -1,6 +1,6 @@
 import ./groups
 import ./parts
-import ./samples { crowd, stream }
+import ./samples { crowd, padded, stream }
 import ./viewers { Viewer }
 
 expect [0, 5, 50, 1000, 1250, 10_000].map(ms => seconds(ms)).join(" ") == "0 0.005 0.05 1 1.25 10"
@@ -91,7 +91,7 @@ test note_after {
 
 fn surge_for(recent: [Viewer], earlier: [Viewer]) -> Text {
   write_surge(
-    surge.explain_surge(copy recent, copy earlier, 10),
+    surge.explain_surge(padded(recent, earlier.size), copy earlier, 10),
     1m,
     left_out: 0,
     has_dropped: false,

@@ -568,9 +568,23 @@ test "of two reports that arrive together, the first sets the starting quality" 
 }
 
 test "a group isn't called better until the minimum audience has played since" {
+  (playing, trend) = each((9, "can't tell"), (10, "better"))
+  with_server(() => {
+    send_periods([
+      Crowd { size: 100 },
+      Crowd { size: playing, place: "north e2", earlier: "5 5 0" },
+      Crowd { size: 11 - playing, place: "north e2", earlier: "5 5 0", recent: "0 0 10" },
+    ])
+    expect list_in(ask("surge 2"))[2]
+      == "   since: {playing} viewers, stalled 0 of {playing * 10} s (0.0%): {trend}"
+  })
+}
+
+test "a viewer who has only paused since didn't stay" {
   (playing, since) = each(
     (9, "   since: 9 viewers, stalled 0 of 90 s (0.0%): can't tell"),
-    (10, "   since: 10 viewers, stalled 0 of 100 s (0.0%): better"),
+    (10, "   since: 10 viewers, stalled 0 of 100 s (0.0%): can't tell"),
+    (50, "   since: 50 viewers, stalled 0 of 500 s (0.0%): better"),
   )
   with_server(() => {
     send_periods([

@@ -249,12 +249,17 @@ fn has_doubled(from: Counts, to: Counts) -> Bool {
 fn shift_of(recent_left: [Cohort], earlier_left: [Cohort], min_audience: Int) -> Shift {
   recent = count(recent_left, _ => true)
   earlier = count(earlier_left, _ => true)
+  var stayed = 0
+  for at, cohort in earlier_left {
+    if count([recent_left[at]], _ => true).time > 0 { stayed += count([cohort], _ => true).stalled }
+  }
+
   trend = if min(recent.viewers, earlier.viewers) < min_audience {
     "can't tell"
   } else if has_doubled(earlier, recent) {
     "worse"
   } else if has_doubled(recent, earlier) {
-    "better"
+    if 2 * stayed >= earlier.stalled { "better" } else { "can't tell" }
   } else {
     "steady"
   }

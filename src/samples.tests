@@ -20,6 +20,11 @@ pub fn crowd(size: Int, words: Str, stalled: Int) -> List<Viewer> {
   List.filled(size, Viewer { streams: [stream(words, 100 - stalled, stalled)] })
 }
 
+// Fills a period's list up to `size`, with viewers who have no time in it.
+pub fn padded(viewers: [Viewer], size: Int) -> List<Viewer> {
+  viewers + List.filled(size - viewers.size, Viewer {})
+}
+
 // Each attribute has just two values, so that generated streams often share them.
 pub data Drawn { traits: [Bool; 4], watched: u8, stalled: u8 }
 

@@ -5,14 +5,19 @@ import ./groups { Group }
 import ./history { Period }
 import ./report { Playtime }
 import ./survey { is_tally_of, is_tally_of_all }
-import ./trend { Change, compare_periods, has_true_trend }
-import ./viewers { Viewer, all_stalled, all_watched, only, without }
+import ./trend { Change, compare_periods, has_true_trend, stalled_by_stayers }
+import ./viewers { Viewer, all_stalled, all_watched, only, streams_in, without }
 
 // `finding` is about the period in which the group was found, and `change` is about the time that
 // it set aside in both.
 pub data Listing { period: Period, finding: Finding, change: Change }
 
 pub data Surge { everyone: Change, listings: List<Listing>, rest: Change }
+
+// Someone who moved out of the group didn't stay in it.
+spec fn stalled_by_stayers_in(recent: [Viewer], earlier: [Viewer], group: Group) -> Int {
+  stalled_by_stayers(streams_in(recent, group), streams_in(earlier, group))
+}
 
 fn compare_group(
   recent: [Viewer],
@@ -21,7 +26,7 @@ fn compare_group(
   min_audience: Audience,
 ) -> Change {
   claim is_tally_of(result.recent, recent, group) and is_tally_of(result.earlier, earlier, group)
-  claim has_true_trend(result, min_audience)
+  claim has_true_trend(result, stalled_by_stayers_in(recent, earlier, group), min_audience)
 
   compare_periods(only(recent, group), only(earlier, group), min_audience)
 }
@@ -42,7 +47,7 @@ spec fn is_fair_listing(
   is_fair(finding, if period is :recent { recent } else { earlier }, min_audience)
     and is_tally_of(change.recent, recent, finding.group)
     and is_tally_of(change.earlier, earlier, finding.group)
-    and has_true_trend(change, min_audience)
+    and has_true_trend(change, stalled_by_stayers_in(recent, earlier, finding.group), min_audience)
 }
 
 spec fn is_change_of_all(
@@ -53,7 +58,7 @@ spec fn is_change_of_all(
 ) -> Bool {
   is_tally_of_all(change.recent, recent)
     and is_tally_of_all(change.earlier, earlier)
-    and has_true_trend(change, min_audience)
+    and has_true_trend(change, stalled_by_stayers(recent, earlier), min_audience)
 }
 
 // Whether the time that's set aside in one period and the time that's left add up to the whole.
@@ -67,6 +72,7 @@ spec fn adds_up(
     and parts.sum(part => part.stalled_ms) + stalled_left == all_stalled(viewers)
 }
 
+// Both lists have the same viewers in the same order, as `history.viewers_during` gives them.
 pub fn explain_surge(
   take recent: List<Viewer>,
   take earlier: List<Viewer>,

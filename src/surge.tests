@@ -2,7 +2,7 @@ import random
 import ./history { History, SplitStream, viewers_during }
 import ./plain
 import ./report { Playtime }
-import ./samples { crowd, draw_cohorts, plain_blame, plain_counts, stream_of }
+import ./samples { crowd, draw_cohorts, padded, plain_blame, plain_counts, stream_of }
 
 test "the recent time isn't searched again after an earlier group is set aside" {
   // Ten frozen viewers hide the failing server, until the five in the annex are set aside.
@@ -11,7 +11,7 @@ test "the recent time isn't searched again after an earlier group is set aside" 
     + crowd(5, "annex e2 tv 720p", 100)
     + crowd(5, "north e2 tv 720p", 100)
   earlier = crowd(195, "north e2 tv 720p", 0) + crowd(10, "annex e2 tv 720p", 50)
-  [listing] = explain_surge(recent, earlier, 10).listings[..] else panic("one listing")
+  [listing] = explain_surge(padded(recent, 205), earlier, 10).listings[..] else panic("one listing")
   expect listing.period == :earlier and listing.finding.group.label() == "network=annex"
   expect strongest(without(recent, listing.finding.group), 10)?.group.label() == "server=e1"
 }

@@ -20,8 +20,7 @@ spec fn has_doubled(from: Playtime, to: Playtime) -> Bool {
     and to.stalled_ms * (from.watched_ms + from.stalled_ms) >= 2 * from.stalled_ms * to_ms
 }
 
-// The earlier stalled time of those who have any recent time. A viewer has the same position in
-// both lists.
+// The earlier stalled time of those who have any recent time.
 pub spec fn stalled_by_stayers(recent: [Viewer], earlier: [Viewer]) -> Int {
   range_list(0, earlier.size).sum(at => {
     has_stayed = recent.get(at) is some(viewer) and watched_by(viewer) + stalled_by(viewer) > 0
@@ -29,14 +28,14 @@ pub spec fn stalled_by_stayers(recent: [Viewer], earlier: [Viewer]) -> Int {
   })
 }
 
-pub spec fn has_true_trend(change: Change, min_audience: Int) -> Bool {
+pub spec fn has_true_trend(change: Change, stayers_ms: Int, min_audience: Int) -> Bool {
   Change { recent, earlier, trend } = change
   if recent.viewers < min_audience or earlier.viewers < min_audience {
     trend is :unknown
   } else if has_doubled(earlier.time, recent.time) {
     trend is :worse
   } else if has_doubled(recent.time, earlier.time) {
-    trend is :better
+    if 2 * stayers_ms >= earlier.time.stalled_ms { trend is :better } else { trend is :unknown }
   } else {
     trend is :steady
   }
@@ -49,15 +48,33 @@ fn stalls_twice_as_much(time: Playtime, other: Playtime) -> Bool {
     and i128(time.stalled_ms) * other.total_ms() >= i128(other.stalled_ms) * time.total_ms() * 2
 }
 
-fn trend_of(recent: Tally, earlier: Tally, min_audience: Audience) -> Trend {
-  if recent.viewers < min_audience or earlier.viewers < min_audience { return :unknown }
-  if stalls_twice_as_much(recent.time, earlier.time) { return :worse }
-  if stalls_twice_as_much(earlier.time, recent.time) { :better } else { :steady }
+fn stayers_stalled_ms(recent: [Viewer], earlier: [Viewer]) -> Int {
+  claim result == stalled_by_stayers(recent, earlier)
+
+  var stalled_ms = 0
+  for at, viewer in earlier {
+    invariant stalled_ms == stalled_by_stayers(recent, earlier[..at])
+
+    if recent[at].time().total_ms() > 0 { stalled_ms += viewer.time().stalled_ms }
+  }
+
+  stalled_ms
 }
 
+// `stayers_ms` is the earlier stalled time of the viewers who have recent time too.
+fn trend_of(recent: Tally, earlier: Tally, stayers_ms: Int, min_audience: Audience) -> Trend {
+  if recent.viewers < min_audience or earlier.viewers < min_audience { return :unknown }
+  if stalls_twice_as_much(recent.time, earlier.time) { return :worse }
+  if not stalls_twice_as_much(earlier.time, recent.time) { return :steady }
+  if stayers_ms * 2 >= earlier.time.stalled_ms { :better } else { :unknown }
+}
+
+// Both lists have the same viewers in the same order, even those with no time in a period.
 pub fn compare_periods(recent: [Viewer], earlier: [Viewer], min_audience: Audience) -> Change {
+  require recent.size == earlier.size
+
   claim is_tally_of_all(result.recent, recent) and is_tally_of_all(result.earlier, earlier)
-  claim has_true_trend(result, min_audience)
+  claim has_true_trend(result, stalled_by_stayers(recent, earlier), min_audience)
 
   // Staff aren't given a trend on too few viewers, or one that points the wrong way.
   claim result.trend is :unknown
@@ -74,6 +91,6 @@ pub fn compare_periods(recent: [Viewer], earlier: [Viewer], min_audience: Audien
   earlier_tally = tally_all(earlier)
   proof an_audience_has_time(recent)
   proof an_audience_has_time(earlier)
-  trend = trend_of(recent_tally, earlier_tally, min_audience)
+  trend = trend_of(recent_tally, earlier_tally, stayers_stalled_ms(recent, earlier), min_audience)
   Change { recent: recent_tally, earlier: earlier_tally, trend }
 }

@@ -111,9 +111,15 @@ pub fn without(viewers: [Viewer], group: Group) -> List<Viewer> {
   })
 }
 
+pub spec fn streams_in(viewers: [Viewer], group: Group) -> [Viewer] {
+  viewers.map(viewer => Viewer {
+    streams: viewer.streams.filter(stream => group.matches(stream.attributes)),
+  })
+}
+
 // Keeps just the streams that `without` takes away.
 pub fn only(viewers: [Viewer], group: Group) -> List<Viewer> {
-  claim result.size == viewers.size
+  claim result == streams_in(viewers, group)
   claim every at, viewer in viewers {
     watched_by(result[at]) == watched_in(viewer.streams, group)
       and stalled_by(result[at]) == stalled_in(viewer.streams, group)
