@@ -862,6 +862,35 @@ test "an earlier group's part is about the earlier time" {
   ]
 }
 
+test "players who count from 1 again after a reload keep their stalls" {
+  set_time_limit(120s)
+  on_e2 = "north e2 laptop 720p"
+  with_server(() => {
+    for sequence in 1..=12 {
+      send_together(reports(100, "north e1 laptop 720p", 0.0, sequence))
+    }
+
+    for stalled in [0.0, 8.0, 8.0] {
+      for sequence in 1..=6 { send_together(reports(100, on_e2, stalled, sequence)) }
+    }
+
+    expect ask("status").contains(" accepted=2400 duplicate=600 ")
+    for times in ["10 0 0", "2 8 5", "2 8.0004 0"] {
+      send("report north-e2-laptop-720p-0 1 {on_e2} {times}")
+    }
+
+    expect ask("status").contains(" accepted=2400 duplicate=603 ")
+    expect ask("why") == """
+      last 300s: 200 viewers, 100 affected, stalled 4800 of 24000 s (20.0%)
+      1. server=e2: 100 viewers, 100 affected, stalled 4800 of 12000 s (40.0%)
+         compared with: 100 viewers, 0 affected, stalled 0 of 12000 s (0.0%)
+      rest: 100 viewers, 0 affected, stalled 0 of 12000 s (0.0%)
+      end
+
+      """
+  })
+}
+
 // A line's stalled and total seconds.
 fn seconds_in(line: Str) -> (Int, Int) {
   counts = line.cut_text("stalled ").1 else return (0, 0)
