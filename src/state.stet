@@ -47,7 +47,13 @@ pub fn State.record(edit self, report: Report, now: MonotonicTime) -> Outcome {
   spec earlier = (old self).in_window(own, now)
 
   // A repeat is always recognized, and any other report is accepted unless a limit was reached.
-  claim (result == :duplicate) == earlier.any(entry => entry.sequence == report.sequence)
+  // A player may use a sequence again, so a report with other times is never a repeat.
+  claim (result == :duplicate) == earlier.any(entry => {
+    entry.sequence == report.sequence
+      and entry.time.watched_ms == report.time.watched_ms
+      and entry.time.stalled_ms == report.time.stalled_ms
+  })
+
   claim result == :accepted
     or result == :duplicate
     or result == :no_room
