@@ -12,8 +12,8 @@
    group. An audience is different viewers, however many reports each of them sends.
 3. Time spent deliberately paused counts as neither watching nor stalling.
 4. Nobody is blamed who isn't doing worse than everyone else, on any look.
-5. A report that the network delivers twice counts once, and a stall that's over drops out of the
-   answer when its report leaves the window.
+5. A report that the network delivers twice counts once, and one with different times is never taken
+   for a repeat. A stall that's over drops out of the answer when its report leaves the window.
 6. No datagram, however broken, stops the collector or puts control characters on a staff screen.
 7. The collector stays within its memory limit, and a report that has left the window is freed.
 8. Apart from its note, the answer is just what it would be if the viewers who are left out for

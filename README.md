@@ -37,8 +37,10 @@ Send one datagram every ten seconds or so. There's no reply.
 - The five names are 1 to 64 visible ASCII characters, and case matters. Keep VIEWER the same when
   the page is reloaded, or one person becomes several.
 - SEQUENCE is a number under 2^64 that the viewer hasn't used lately, such as the time in
-  milliseconds. A report with the same viewer, sequence and attributes as one in the window is
-  ignored.
+  milliseconds. A report is ignored as a *repeat* if one in the window has the same viewer, sequence
+  and attributes, and the same watched and stalled milliseconds. PAUSED plays no part. So a player
+  that counts from 1 again after a reload is still heard, but a new report that matches in all of
+  those can't be told from a repeat, and is lost.
 - The times are seconds since the previous report, such as `8` or `1.25`, and don't overlap.
   WATCHED and STALLED may add up to 600, and PAUSED has to be under 2^32. If an attribute changed
   meanwhile, send a report for each part, each with its own SEQUENCE.

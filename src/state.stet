@@ -88,7 +88,10 @@ pub fn State.record(edit self, report: Report, now: MonotonicTime) -> Outcome {
   number = @next_number
   edit entries = @streams.get_or_insert(key, [])
   entries.retain(entry => entry.is_recent(now, window))
-  if entries.any(entry => entry.sequence == report.sequence) { return :duplicate }
+  if entries.any(entry => entry.sequence == report.sequence and entry.time == report.time) {
+    return :duplicate
+  }
+
   if entries.size >= max_reports_per_stream { return :no_room }
   entries.push(Entry { arrived: now, number, sequence: report.sequence, time: report.time })
   @next_number += 1
