@@ -399,6 +399,48 @@ test "an answer warns exactly when a report was dropped within the window" (arri
   })
 }
 
+const malformed_note = "note: some reports were malformed, so viewers may be missing\n"
+
+test "staff are warned for one window when a campus's reports are refused" {
+  with_server("--window 3s", () => {
+    send_together(
+      reports(100, "north e1 laptop 720p", 0.0)
+        + reports(100, "Zürich e1 laptop 720p", 5.0, who: "z")
+    )
+    counts = "100 viewers, 0 affected, stalled 0 of 1000 s (0.0%)"
+    expect ask("why") == "last 3s: {counts}\nrest: {counts}\n{malformed_note}end\n"
+    expect ask("surge 1").ends_with("{malformed_note}end\n")
+    wait(4s)
+    expect not ask("why").contains("note") and not ask("surge 1").contains("note")
+    expect ask("status").ends_with(" accepted=100 duplicate=0 malformed=100 no_room=0\n")
+  })
+}
+
+fn is_warned_of(datagram: [u8]) -> Bool {
+  var answer = ""
+  with_server(() => {
+    :ok(socket) = Udp.connect("127.0.0.1", 9000) else panic("there's no socket for the player")
+    expect Udp.write(socket, datagram) is :sent
+    wait(10ms)
+    expect ask("status").contains(" malformed=1 ")
+    answer = ask(each("why", "surge"))
+  })
+
+  answer.ends_with("{malformed_note}end\n")
+}
+
+test "a malformed datagram whose first word is report brings the warning" {
+  expect is_warned_of(each("report ann 1 north e1 laptop 720p 0,5 0 0", "report", " \treport\n"))
+}
+
+test "a report that isn't UTF-8 brings the warning" {
+  expect is_warned_of(concat(["report ann 1 Z", [0xfc], "rich e1 laptop 720p 5 5 0"]))
+}
+
+test "other datagrams bring no warning" {
+  expect not is_warned_of(each("hello", "reports 1 2", "", "Report", "a report", "report\0"))
+}
+
 // `size` viewers who each send an earlier report and a recent one, with these seconds of watching,
 // stalling and pausing. `place` is their network and their server.
 data Crowd {
