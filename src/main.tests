@@ -441,6 +441,49 @@ test "other datagrams bring no warning" {
   expect not is_warned_of(each("hello", "reports 1 2", "", "Report", "a report", "report\0"))
 }
 
+// `garbled` puts any bytes in place of one of a report's nine fields, and `stray` puts them in a
+// datagram that isn't a report.
+type Field = Int where 1 <= it <= 9
+type Delivery = nothing | good | garbled(Field, List<u8>) | stray(List<u8>)
+type Deliveries = List<(Delivery, Bool)> where it.size <= 10
+
+fn datagram_for(delivery: Delivery, sequence: Int) -> List<u8>? {
+  var words = "report ann {sequence} north e1 tv 720p 1 0 0".words().map(word => copy word.bytes)
+  match delivery {
+    :nothing => return none
+    :good => {}
+    :garbled(field, bytes) => words[field] = bytes
+    :stray(bytes) => words[0] = concat(["x", bytes])
+  }
+
+  words.join(" ".bytes)
+}
+
+// One arrives each second, perhaps while memory is short. `status` says which were refused.
+test "an answer warns exactly when a player's report was refused within the window" (
+  deliveries: Deliveries,
+) {
+  with_server("--window 3s", () => {
+    start = Clock.monotonic()
+    var count = "malformed=0", last_refused = -3
+    for second, (delivery, is_short) in deliveries + List.filled(3, (Delivery.nothing, false)) {
+      wait(start + 1s * second - Clock.monotonic())
+      if datagram_for(delivery, second) is some(datagram) {
+        if is_short { send_while_memory_is_short(datagram) } else { send(datagram) }
+      }
+
+      status = ask("status")
+      malformed =
+        status.words().first_where(word => word.starts_with("malformed=")) else panic("no count")
+      if malformed != count and delivery is not :stray(_) { last_refused = second }
+      count = malformed
+      for command in ["why", "surge 1"] {
+        expect ask(command).ends_with("{malformed_note}end\n") == (second - last_refused < 3)
+      }
+    }
+  })
+}
+
 // `size` viewers who each send an earlier report and a recent one, with these seconds of watching,
 // stalling and pausing. `place` is their network and their server.
 data Crowd {
