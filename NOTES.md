@@ -18,9 +18,9 @@
 7. The collector stays within its memory limit, and a report that has left the window is freed.
 8. Apart from its note, the answer is just what it would be if the viewers who are left out for
    impossible times had sent nothing. That's about the reports that were accepted, so a left-out
-   viewer's dropped report still brings rule 9's warning.
+   viewer's dropped or malformed report still brings rule 9's warning.
 9. An answer warns of dropped reports exactly when one was dropped for lack of room within the
-   window.
+   window, and of malformed ones exactly when one whose first word is `report` arrived within it.
 10. In `surge`, each second in the window counts in exactly one period, and there under exactly one
     group or the rest. So the two periods add up to `why`'s totals.
 11. A group that `surge` lists has the minimum audience and is doing worse than everyone else, in

@@ -62,8 +62,10 @@ the window, over all of their streams, is more than twice the window plus 600 s.
 counts them.
 
 While any report that `status` counts as `no_room` arrived less than one window ago, the answer has
-`note: reports were dropped for lack of room, so viewers may be missing`. Notes come just before
-`end`: first any about the list or the rest, then who was left out, then this one.
+`note: reports were dropped for lack of room, so viewers may be missing`. While a malformed datagram
+whose first word is `report` arrived less than one window ago, it has
+`note: some reports were malformed, so viewers may be missing`. Notes come just before `end`: first
+any about the list or the rest, then who was left out, then these two in that order.
 
 Each network, server, device and quality, and each pair of them, is compared with everyone else.
 The strongest group is listed, its time is set aside, and the search repeats on the remainder. A
@@ -249,6 +251,8 @@ time, where a failure would lose one datagram or one answer.
 - A datagram that the collector reads is counted as dropped exactly when it's a report that found no
   room. The latest drop is remembered for one window. That the answer then warns of it is only
   tested.
+- A datagram is noted as a malformed report exactly when it can't be read and its first word is
+  `report`. The latest is remembered for one window, and again the warning is only tested.
 - Clearing out a stream's old reports keeps exactly those in the window, and changes no other
   stream. That every old report gets cleared out is only tested.
 

@@ -2,6 +2,7 @@
 import ./explain { Explanation, Finding, max_findings }
 import ./history { Period }
 import ./report { Playtime }
+import ./state { Losses }
 import ./surge { Surge }
 import ./survey { Comparison, Tally, is_noticeable }
 import ./trend { Change }
@@ -64,30 +65,29 @@ fn remark(listed: Size, rest: Tally) -> Text? {
   }
 }
 
-fn with_notes(take lines: List<Text>, on_rest: Text?, left_out: Size, has_dropped: Bool) -> Text {
+fn with_notes(take lines: List<Text>, on_rest: Text?, left_out: Size, losses: Losses) -> Text {
   if on_rest is some(text) { lines.push("note: {text}") }
   if left_out > 0 {
     lines.push("note: left out {viewer_count(left_out)} with impossible times")
   }
 
-  if has_dropped {
+  if losses.has_dropped {
     lines.push("note: reports were dropped for lack of room, so viewers may be missing")
+  }
+
+  if losses.has_malformed {
+    lines.push("note: some reports were malformed, so viewers may be missing")
   }
 
   "{lines.join("\n")}\nend\n"
 }
 
-pub fn write(
-  explanation: Explanation,
-  window: Duration,
-  left_out: Size,
-  has_dropped: Bool,
-) -> Text {
+pub fn write(explanation: Explanation, window: Duration, left_out: Size, losses: Losses) -> Text {
   Explanation { everyone, findings, rest } = explanation
   var lines: List<Text> = ["last {window}: {counts(everyone)}"]
   for at, finding in findings { lines.append(finding_lines("{at + 1}.", finding)) }
   lines.push("rest: {counts(rest)}")
-  with_notes(lines, remark(findings.size, rest), left_out, has_dropped)
+  with_notes(lines, remark(findings.size, rest), left_out, losses)
 }
 
 // The line about the other period, which follows those about `shown`.
@@ -101,7 +101,7 @@ fn trend_line(change: Change, shown: Period) -> Text {
   "   {word}: {viewer_count(other.viewers)}, {stalls(other.time)}: {change.trend.label}"
 }
 
-pub fn write_surge(surge: Surge, span: Duration, left_out: Size, has_dropped: Bool) -> Text {
+pub fn write_surge(surge: Surge, span: Duration, left_out: Size, losses: Losses) -> Text {
   Surge { everyone, listings, rest } = surge
   var lines: List<Text> = ["last {span}: {counts(everyone.recent)}", trend_line(everyone, :recent)]
   for at, listing in listings {
@@ -112,5 +112,5 @@ pub fn write_surge(surge: Surge, span: Duration, left_out: Size, has_dropped: Bo
 
   lines.push("rest: {counts(rest.recent)}")
   lines.push(trend_line(rest, :recent))
-  with_notes(lines, remark(listings.size, rest.recent), left_out, has_dropped)
+  with_notes(lines, remark(listings.size, rest.recent), left_out, losses)
 }

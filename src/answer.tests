@@ -6,7 +6,7 @@ import ./viewers { Viewer }
 expect [0, 5, 50, 1000, 1250, 10_000].map(ms => seconds(ms)).join(" ") == "0 0.005 0.05 1 1.25 10"
 
 fn answer_for(viewers: [Viewer]) -> Text {
-  write(explain.explain(viewers, 10), 5m, left_out: 0, has_dropped: false)
+  write(explain.explain(viewers, 10), 5m, left_out: 0, losses: Losses {})
 }
 
 test "an outage that hits everyone isn't passed over in silence" {
@@ -94,7 +94,7 @@ fn surge_for(recent: [Viewer], earlier: [Viewer]) -> Text {
     surge.explain_surge(padded(recent, earlier.size), copy earlier, 10),
     1m,
     left_out: 0,
-    has_dropped: false,
+    losses: Losses {},
   )
 }
 

@@ -90,10 +90,10 @@ fn search(min_audience: Audience) -> Text? {
   }
 
   now = Clock.monotonic()
-  var (viewers, window, has_dropped) =
-    shared_state.read(Shared, state => (state.viewers(now), state.window, state.has_dropped(now)))
+  var (viewers, window, losses) =
+    shared_state.read(Shared, state => (state.viewers(now), state.window, state.losses(now)))
   left_out = leave_out_impossible(edit viewers, window)
-  cores.compute(() => answer.write(explain(viewers, min_audience), window, left_out, has_dropped))
+  cores.compute(() => answer.write(explain(viewers, min_audience), window, left_out, losses))
 }
 
 fn search_surge(span: Duration, min_audience: Audience) -> Text? {
@@ -111,15 +111,15 @@ fn search_surge(span: Duration, min_audience: Audience) -> Text? {
   }
 
   now = Clock.monotonic()
-  var (histories, window, has_dropped) = shared_state.read(Shared, state => {
-    (state.histories(now, span), state.window, state.has_dropped(now))
+  var (histories, window, losses) = shared_state.read(Shared, state => {
+    (state.histories(now, span), state.window, state.losses(now))
   })
 
   left_out = history.leave_out_impossible(edit histories, window)
   cores.compute(() => {
     recent = viewers_during(histories, :recent)
     earlier = viewers_during(histories, :earlier)
-    answer.write_surge(explain_surge(recent, earlier, min_audience), span, left_out, has_dropped)
+    answer.write_surge(explain_surge(recent, earlier, min_audience), span, left_out, losses)
   })
 }
 

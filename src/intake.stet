@@ -39,7 +39,12 @@ fn handle_datagram(datagram: [u8]) {
           or last State.record returned :no_room))
   }
 
+  // Staff are warned of each report that can't be read, and of no other datagram.
+  claim (State.note_malformed_report called)
+    == (report.parse(datagram) is none and report.begins_as_report(datagram))
+
   parsed = report.parse(datagram)
+  is_malformed_report = parsed is none and report.begins_as_report(datagram)
   has_memory = config.has_memory_for_growth(spare_memory())
   now = Clock.monotonic()
   shared_state.change(Shared, (state, _) => {
@@ -49,6 +54,7 @@ fn handle_datagram(datagram: [u8]) {
     }
 
     state.note(outcome, now)
+    if is_malformed_report { state.note_malformed_report(now) }
   })
 }
 

@@ -6,6 +6,7 @@ import ./explain { explain }
 import ./history { History, SplitStream, viewers_during }
 import ./report { Playtime }
 import ./samples { stream }
+import ./state { Losses }
 import ./surge { explain_surge }
 import ./viewers { Stream, Viewer }
 
@@ -140,7 +141,7 @@ const usual = Stalls { one_in: 10, ms: 3000 }
 
 test "a campus isn't blamed for having watched longer" {
   viewers = alike(200, north, 30, 9000) + alike(10, south, 1, 3000) + alike(91, south, 1, 0)
-  expect answer.write(explain(viewers, 10), 5m, left_out: 0, has_dropped: false) == """
+  expect answer.write(explain(viewers, 10), 5m, left_out: 0, losses: Losses {}) == """
     last 300s: 301 viewers, 210 affected, stalled 1830 of 61010 s (3.0%)
     rest: 301 viewers, 210 affected, stalled 1830 of 61010 s (3.0%)
     note: no group that's large enough stands out in the rest

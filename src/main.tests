@@ -352,13 +352,14 @@ fn send_while_memory_is_short(datagram: [u8]) {
   runtime.simulate_memory_shortage(false)
 }
 
-test "the notes are about the rest, then those left out, then dropped reports" {
+test "the notes are about the rest, then those left out, then dropped and malformed reports" {
   with_server(() => {
     send("report ann 1 north e1 laptop 720p 6 4 0")
     for i in 0..6 {
       send("report broken{i % 2} {i} north e1 laptop 720p 0 600 0")
     }
 
+    send("report cy 1")
     send_while_memory_is_short("report bob 1 north e1 laptop 720p 0 10 0")
     expect ask("why") == """
       last 300s: 1 viewer, 1 affected, stalled 4 of 10 s (40.0%)
@@ -366,6 +367,7 @@ test "the notes are about the rest, then those left out, then dropped reports" {
       note: no group that's large enough stands out in the rest
       note: left out 2 viewers with impossible times
       note: reports were dropped for lack of room, so viewers may be missing
+      note: some reports were malformed, so viewers may be missing
       end
 
       """
@@ -778,6 +780,7 @@ test "surge has why's notes, in the same order" {
   with_server(() => {
     send("report ann 1 north e1 laptop 720p 6 4 0")
     for i in 0..3 { send("report broken {i} north e1 laptop 720p 0 600 0") }
+    send("report cy 1")
     send_while_memory_is_short("report bob 1 north e1 laptop 720p 0 10 0")
     expect ask("surge") == """
       last 60s: 1 viewer, 1 affected, stalled 4 of 10 s (40.0%)
@@ -787,6 +790,7 @@ test "surge has why's notes, in the same order" {
       note: no group that's large enough stands out in the rest
       note: left out 1 viewer with impossible times
       note: reports were dropped for lack of room, so viewers may be missing
+      note: some reports were malformed, so viewers may be missing
       end
 
       """

@@ -131,3 +131,11 @@ pub fn parse(datagram: [u8]) -> Report? {
     time: try parse_playtime(watched, stalled, paused),
   }
 }
+
+// Whether a player meant this as a report. The rest of it needn't even be UTF-8.
+pub fn begins_as_report(datagram: [u8]) -> Bool {
+  spec words = datagram.word_list()
+  claim result == (words.size > 0 and words[0] == "report")
+
+  datagram.words().first() is some(word) and word == "report"
+}

@@ -18,14 +18,19 @@ data Entry { arrived: MonotonicTime, number: Int, sequence: u64, time: Playtime 
 // What became of a datagram.
 pub type Outcome = accepted | duplicate | malformed | no_room
 
+// The reasons why viewers may be missing from an answer.
+pub data Losses { has_dropped: Bool = false, has_malformed: Bool = false }
+
 pub type State {
   pub readonly window: Duration,
   streams: Table<StreamKey, List<Entry>> = Table(),  // in order of arrival, and never empty
   next_number: Int = 0,
   outcomes: [Int; 4] = [0; 4],
   last_dropped: MonotonicTime? = none,
+  last_malformed: MonotonicTime? = none,
 }
   claim every method except [note] { @last_dropped == old @last_dropped }
+  claim every method except [note_malformed_report] { @last_malformed == old @last_malformed }
   claim every method except [record] { @next_number == old @next_number }
 
 fn State.visit_tables(edit self, edit visitor: Visitor) { @streams.visit(edit visitor) }
@@ -342,8 +347,21 @@ pub fn State.note(edit self, outcome: Outcome, now: MonotonicTime) {
 }
 
 // Whether a report was dropped for lack of room within the window.
-pub fn State.has_dropped(self, now: MonotonicTime) -> Bool {
+fn State.has_dropped(self, now: MonotonicTime) -> Bool {
   @last_dropped is some(dropped) and now - dropped < @window
+}
+
+pub fn State.note_malformed_report(edit self, now: MonotonicTime) {
+  claim every later: MonotonicTime { @losses(later).has_malformed == (later - now < @window) }
+
+  @last_malformed = now
+}
+
+pub fn State.losses(self, now: MonotonicTime) -> Losses {
+  Losses {
+    has_dropped: @has_dropped(now),
+    has_malformed: @last_malformed is some(arrived) and now - arrived < @window,
+  }
 }
 
 pub fn State.count_of(self, outcome: Outcome) -> Int { @outcomes[Int(outcome)] }

@@ -75,6 +75,13 @@ test "a drop is remembered for exactly one window from the latest" {
   expect not state.has_dropped(at(70))
 }
 
+test "a malformed report is remembered for exactly one window from the latest" {
+  var state = State { window: 60s }
+  for second in [0, 10] { state.note_malformed_report(at(second)) }
+  expect state.losses(at(70) - 1us) == Losses { has_malformed: true }
+  expect state.losses(at(70)) == Losses {}
+}
+
 test "a report is recent until exactly the span has passed, and then earlier until it leaves" {
   var state = State { window: 60s }
   _ = state.hear(0, "ann 1 north edge-1 tv 720p 7 3 0")
