@@ -319,7 +319,7 @@ test/sweep.stet has a sweep refused for lack of memory, and checks that the coll
 test/run.stet fills the built server to its limit of 200,000 streams, and checks both answers.
 Measured by hand at that size, with 30 reports in each stream, each took one or two seconds. The
 server peaked at 425 MB for `why`, and 480 MB for `surge`. If every name is different, as in a flood
-of forgeries, `why` took up to 7 s and 1.2 GB, and `surge` took up to 11 s and about 100 MB more
+of forgeries, `why` took up to 8 s and 1.2 GB, and `surge` took up to 11 s and about 100 MB more
 than `why` did. Reports may fill half of a smaller memory limit. That can still leave too little for
 the search, and both are then refused until enough streams end. Looking for parts adds up to 0.4 s
 to those times, and nothing to the peaks.

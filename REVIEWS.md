@@ -1,4 +1,6 @@
 # Reviews
+Both bugs below have since been mended, and so have gaps 11, 12 and 13. The owner has accepted the
+other gaps as limits.
 
 ## 2027-01-07, at 64cb96b
 One bug was found. Everything below was seen in the built server, over UDP and TCP.

@@ -88,6 +88,15 @@ test "three frozen viewers don't get their campus blamed" {
   expect listed(each(Command.all), viewers).is_empty()
 }
 
+test "a campus is missed if no bar sets enough of its viewers apart, as README.md says" {
+  (ordinary_ms, bad, bad_ms) = each((400, 20, 900), (2500, 20, 4500), (400, 9, 10_000))
+  viewers = alike(600, north, 1, 0)
+    + alike(400, north, 1, ordinary_ms)
+    + alike(bad, annex, 1, bad_ms)
+    + alike(40 - bad, annex, 1, 0)
+  expect listed(:why, viewers).is_empty()
+}
+
 test "a campus that stalls badly is named though it has only just joined" {
   viewers = alike(500, north, 30, 6000)
     + alike(500, north, 30, 0)
