@@ -154,8 +154,8 @@ An empty list doesn't show that everyone is hit alike. The three looks can still
   time or from a forger who makes up viewers.
 
 And counts can't always settle luck. When everyone stalled alike, a group was still listed in about
-1 made-up lecture in 100, and in 5 with 30 campuses of which half had just joined. It can be more
-often if viewers' times are spread very differently in a group than outside it.
+1 made-up lecture in 100, and in up to 5 with many campuses, of which some had just joined. It can
+be more often if viewers' times are spread very differently in a group than outside it.
 
 ### `surge`
 `surge N` splits the window in two periods. A report is *recent* if it arrived less than N seconds

@@ -132,7 +132,13 @@ pub fn strongest(viewers: [Viewer], min_audience: Audience) -> Finding? {
 
   comparisons = compare_groups(viewers)
   luck = luck_among(viewers, comparisons.size)
-  for look in looks {
+  for at, look in looks {
+    invariant every other: Look {
+      turn_of(other) > at
+        or every _, sides in comparisons { not may_blame(sides, other, min_audience, luck) }
+    }
+
+    prove every other: Look { (turn_of(other) == at + 1) == (other == look) }
     group = strongest_on(look, comparisons, min_audience, luck) else continue
     comparison = comparisons[group]
     mostly = worst_part(viewers, group, comparison.inside.time, min_audience)
