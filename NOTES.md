@@ -1,34 +1,28 @@
 # Notes
 
-## Open questions
-- **Should a viewer who gave up partway through the recent period count as having stayed?** They do,
-  as the rule in README.md says. So if those who stalled each send one recent report and then leave,
-  the line can say `better` until that report is N seconds old.
-
 ## Rules that must always hold
-1. Each stalled second is credited to at most one explanation, and none goes missing: the
-   explanations and the rest add up to the total.
-2. A group below the minimum audience is never blamed, on any look, and nor is such a part of a
-   group. An audience is different viewers, however many reports each of them sends.
-3. Time spent deliberately paused counts as neither watching nor stalling.
-4. Nobody is blamed who isn't doing worse than everyone else, on any look.
+1. Each second in the window is credited exactly once, to one group or to the rest, and in `surge`
+   to just one period. So the groups and the rest add up to the total, and `surge`'s two periods add
+   up to `why`'s totals.
+2. Whatever is blamed, whether a group or a part of one, has the minimum audience and is doing worse
+   than everyone else. That holds on every look, and in `surge` for the period in which the group
+   was found. An audience is different viewers, however many reports each of them sends.
+3. A part's counts are exact, and hold only time that was credited to its group. Blaming a part
+   sets no time aside, and changes no other line of the answer.
+4. Time spent deliberately paused counts as neither watching nor stalling.
 5. A report that the network delivers twice counts once, and one with different times is never taken
-   for a repeat. A stall that's over drops out of the answer when its report leaves the window.
-6. No datagram, however broken, stops the collector or puts control characters on a staff screen.
-7. The collector stays within its memory limit, and a report that has left the window is freed.
-8. Apart from its note, the answer is just what it would be if the viewers who are left out for
-   impossible times had sent nothing. That's about the reports that were accepted, so a left-out
-   viewer's dropped or malformed report still brings rule 9's warning.
-9. An answer warns of dropped reports exactly when one was dropped for lack of room within the
+   for a repeat.
+6. When a report leaves the window, it drops out of the answer, and its memory is freed. The
+   collector stays within its memory limit.
+7. No datagram, however broken, stops the collector or puts control characters on a staff screen.
+8. An answer warns of dropped reports exactly when one was dropped for lack of room within the
    window, and of malformed ones exactly when one whose first word is `report` arrived within it.
-10. In `surge`, each second in the window counts in exactly one period, and there under exactly one
-    group or the rest. So the two periods add up to `why`'s totals.
-11. A group that `surge` lists has the minimum audience and is doing worse than everyone else, in
-    the period in which it was found.
-12. Nothing is called worse, better or steady without the minimum audience in both periods.
-    Nothing is called better merely because those who stalled have left.
-13. A part's counts are exact, and hold only time that was credited to its group. Blaming a part
-    sets no time aside, and changes no other line of the answer.
+9. Apart from its note, the answer is just what it would be if the viewers who are left out for
+   impossible times had sent nothing. That's about the reports that were accepted, so a left-out
+   viewer's dropped or malformed report still brings rule 8's warning.
+10. Nothing is called worse, better or steady without the minimum audience in both periods. No line
+    is called better unless the viewers with any recent time in it have at least half of its earlier
+    stalled time.
 
 ## Other rules that a user would notice
 - Anyone who can reach an address may use it, so reports can be forged.
@@ -41,7 +35,6 @@
   starting quality. Their sequence numbers play no part in that.
 - `surge`'s N may have leading zeros, and any spaces or tabs before it. A bad N is refused at once,
   without waiting for a turn.
-- A viewer who only paused isn't in any audience.
 - One viewer's streams have no limit of their own, so a broken player can take all 200,000.
 - A viewer who changed an attribute is in several groups, with the time spent in each. So the
   answer's seconds add up, but its viewers may not.
@@ -52,10 +45,8 @@
   five of those leave it no room.
 - Groups of equal strength are listed in the alphabetical order of their descriptions, with capitals
   first.
-- A part with less than the minimum audience is passed over, and the `mostly` line goes to the worst
-  part that has it, if any qualifies.
 - A `mostly` line has no test for luck, and the group's time outside the part needs no minimum
-  audience. If two parts cover the same playback, only the first in alphabetical order is named.
+  audience.
 - The answer has a note if the list is full while others are still affected, or if the rest
   stalls for 1% of its time and no group accounts for that. In `surge`, that goes by the rest's
   recent time, after every listed group has been set aside.
@@ -69,4 +60,5 @@
   again.
 - `why` and `surge` answer with one line of error if there's no memory for the search, or if the
   search fails.
-- A staff connection is closed after a line that isn't a command, or a minute of silence.
+- A staff connection is closed after a line that isn't a command, one with more than 256 bytes
+  before its line feed, or a minute of silence.
