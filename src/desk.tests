@@ -4,11 +4,10 @@ import sim
 import tasks
 import server/scenarios { wait, write_bytes }
 import ./report { Playtime, Report }
+import ./scenes/helpers { empty_surge, empty_why }
 import ./state
 
 with scenarios
-
-const empty_answer = "last 300s: no viewers\nrest: no viewers\nend\n"
 
 fn serve_with_turn_taken(
   time: Duration,
@@ -49,7 +48,7 @@ test "staff wait for their turn at why, and status doesn't" {
     () => {
       expect say("why\n", 17s) == ""
       expect say("status\n", 1s, desk: "other").starts_with("streams=0 ")
-      expect say("", 3s) == empty_answer
+      expect say("", 3s) == empty_why
     },
   )
 }
@@ -61,7 +60,7 @@ test "one who has waited 20 s for a turn is told to try again, and can" {
       expect say("why\n", 19.9s) == ""
       expect say("", 200ms) == "error: busy, try again\n"
       wait(10s)
-      expect say("why\n", 1s) == empty_answer
+      expect say("why\n", 1s) == empty_why
     },
   )
 }
@@ -71,19 +70,10 @@ test "an earlier reply isn't held back while why waits" {
     () => serve_with_turn_taken(10s),
     () => {
       expect say("status\nwhy\n", 1s) == "streams=0 accepted=0 duplicate=0 malformed=0 no_room=0\n"
-      expect say("", 10s) == empty_answer
+      expect say("", 10s) == empty_why
     },
   )
 }
-
-const empty_surge = """
-  last 60s: no viewers
-     earlier: no viewers: can't tell
-  rest: no viewers
-     earlier: no viewers: can't tell
-  end
-
-  """
 
 test "surge waits for the same turn as why, but not to refuse a bad span" {
   scenarios.run(
@@ -102,9 +92,9 @@ test "one connection too many is told why it's refused" {
   scenarios.run(
     () => serve_with_turn_taken(0s, max_connections: 1),
     () => {
-      expect say("why\n", 1s) == empty_answer
+      expect say("why\n", 1s) == empty_why
       expect say("why\n", 10s, desk: "other") == "error: too many connections\n"
-      expect say("why\n", 1s) == empty_answer
+      expect say("why\n", 1s) == empty_why
     },
   )
 }
@@ -113,7 +103,7 @@ test "a search that panics gets an error and no answer, and the next one is answ
   // No datagram can hold these times, which overflow when the search adds them up.
   usual = report.parse("report ann 1 north e1 tv 720p 10 0 0") else panic("a bad report")
   huge = Report { ..usual, sequence: 2, time: Playtime { watched_ms: Size.largest() } }
-  (command, empty) = each(("why\n", empty_answer), ("surge\n", empty_surge))
+  (command, empty) = each(("why\n", empty_why), ("surge\n", empty_surge))
   sim.allow_panics(1)
   scenarios.run(
     () => serve_with_turn_taken(0s, reports: [usual, huge]),

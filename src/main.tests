@@ -1,31 +1,15 @@
 // These tests run the real main on a simulated network and clock.
 import net
-import runtime
 import tasks
 import server/scenarios {
   checkpoint, kill, run_command, send_sigterm, udp_connect_to, wait, write_bytes,
 }
+import ./scenes/helpers {
+  addresses, answer_to, ask, empty_surge, empty_why, list_in, send, send_together,
+  send_while_memory_is_short, with_server,
+}
 
 with scenarios
-
-const addresses = "--reports 127.0.0.1:9000 --staff 127.0.0.1:8090"
-
-fn with_server(options: Str = "", scenario: fn()) {
-  words = "{addresses} {options}"
-  scenarios.run(main, settings: words.words().list(), () => {
-    udp_connect_to("player", 9000)
-    scenario()
-  })
-}
-
-// Sends a datagram, to which the server must never reply.
-fn send(datagram: [u8], player: Str = "player") {
-  expect write_bytes(player, datagram, 10ms).bytes().is_empty()
-}
-
-fn ask(command: Str, desk: Str = "desk") -> Text {
-  write_bytes(desk, "{command}\n", 1s).bytes().utf8_lossy()
-}
 
 test "reports are counted, and broken datagrams do no harm" {
   with_server(() => {
@@ -82,7 +66,7 @@ test "staff are told who shares the stalls, until those leave the window" {
     send_lecture()
     expect ask("why") == lecture_answer
     wait(5m)
-    expect ask("why", desk: "later") == "last 300s: no viewers\nrest: no viewers\nend\n"
+    expect ask("why", desk: "later") == empty_why
   })
 }
 
@@ -330,13 +314,7 @@ const dropped_note = "note: reports were dropped for lack of room, so viewers ma
 test "the answer warns of a dropped report for one window" {
   set_time_limit(120s)
   with_server("--window 10s", () => {
-    // These skip `send`, whose waits for a reply would add up to more than the window.
-    :ok(socket) = Udp.connect("127.0.0.1", 9000) else panic("there's no socket for the player")
-    for i in 0..4001 {
-      expect Udp.write(socket, "report ann {i} north e1 laptop 720p 0.001 0 0") is :sent
-      _ = tasks.sleep(100us)
-    }
-
+    send_together(List.filled_by(4001, i => "report ann {i} north e1 laptop 720p 0.001 0 0".bytes))
     dropped_by = Clock.monotonic()
     counts = "1 viewer, 0 affected, stalled 0 of 4 s (0.0%)"
     expect ask("why") == "last 10s: {counts}\nrest: {counts}\n{dropped_note}end\n"
@@ -344,12 +322,6 @@ test "the answer warns of a dropped report for one window" {
     expect ask("why") == "last 10s: no viewers\nrest: no viewers\nend\n"
     expect ask("status").ends_with(" no_room=1\n")
   })
-}
-
-fn send_while_memory_is_short(datagram: [u8]) {
-  runtime.simulate_memory_shortage(true)
-  send(datagram)
-  runtime.simulate_memory_shortage(false)
 }
 
 test "the notes are about the rest, then those left out, then dropped and malformed reports" {
@@ -419,13 +391,9 @@ test "staff are warned for one window when a campus's reports are refused" {
 }
 
 fn is_warned_of(datagram: [u8]) -> Bool {
-  var answer = ""
-  with_server(() => {
-    :ok(socket) = Udp.connect("127.0.0.1", 9000) else panic("there's no socket for the player")
-    expect Udp.write(socket, datagram) is :sent
-    wait(10ms)
+  answer = answer_to(each("why", "surge"), () => {
+    send_together([datagram], pause: 10ms)
     expect ask("status").contains(" malformed=1 ")
-    answer = ask(each("why", "surge"))
   })
 
   answer.ends_with("{malformed_note}end\n")
@@ -496,15 +464,6 @@ data Crowd {
   recent_quality: Text = "720p",
 }
 
-// This skips `send`, whose waits for a reply would add up to more than the span.
-fn send_together(datagrams: [Text]) {
-  :ok(socket) = Udp.connect("127.0.0.1", 9000) else panic("there's no socket for the players")
-  for datagram in datagrams {
-    expect Udp.write(socket, datagram) is :sent
-    _ = tasks.sleep(100us)
-  }
-}
-
 // The recent reports come `gap` after the earlier ones.
 fn send_periods(crowds: [Crowd], gap: Duration = 3s) {
   var earlier = List<Text>(), recent = List<Text>()
@@ -516,9 +475,9 @@ fn send_periods(crowds: [Crowd], gap: Duration = 3s) {
   }
 
   start = Clock.monotonic()
-  send_together(earlier)
+  send_together(earlier.map(text => copy text.bytes))
   wait(start + gap - Clock.monotonic())
-  send_together(recent)
+  send_together(recent.map(text => copy text.bytes))
 }
 
 const three_faults: List<Crowd> = [
@@ -583,11 +542,6 @@ test "a surge that hits everyone is called worse, though no group is blamed" {
   })
 }
 
-// The lines of a surge's answer from its first group up to the rest.
-fn list_in(answer: Str) -> List<Text> {
-  answer.cut_text("rest: ").0.lines()[2..].map(line => Text(line))
-}
-
 // Those who stall drop to 360p. `earlier` is their earlier report.
 fn step_down(earlier: Str) -> List<Crowd> {
   [
@@ -635,17 +589,14 @@ test "a report that has left the window doesn't set the starting quality" {
 test "of two reports that arrive together, the first sets the starting quality" {
   (first, second) = each(("720p", "360p"), ("360p", "720p"))
   with_server(() => {
-    :ok(socket) = Udp.connect("127.0.0.1", 9000) else panic("there's no socket for the players")
     for i in 0..20 {
       // The second's stream is the older one, and has the lower sequence number.
-      for words in [
+      sent = [
         "1 north e1 tv {second} 0 0 9",
         "3 north e1 tv {first} 4 1 0",
         "2 north e1 tv {second} 1 4 0",
-      ] {
-        expect Udp.write(socket, "report v{i} {words}") is :sent
-      }
-
+      ]
+      send_together(sent.map(words => "report v{i} {words}".bytes), pause: none)
       send("report fine{i} 1 north e1 tv 1080p 10 0 0")
     }
 
@@ -811,15 +762,15 @@ fn reports(
   stalled: F64,
   sequence: Int = 1,
   who: Str = "",
-) -> List<Text> {
+) -> List<List<u8>> {
   name = if who.is_empty() { attributes.replace(" ", "-") } else { Text(who) }
   times = "{(10.0 - stalled).to_fixed(3)} {stalled.to_fixed(3)} 0"
-  List.filled_by(size, i => "report {name}-{i} {sequence} {attributes} {times}")
+  List.filled_by(size, i => "report {name}-{i} {sequence} {attributes} {times}".bytes)
 }
 
 // 600 viewers who never stall, everywhere but on north and e2.
-fn healthy_reports(sequence: Int = 1) -> List<Text> {
-  var datagrams = List<Text>()
+fn healthy_reports(sequence: Int = 1) -> List<List<u8>> {
+  var datagrams = List<List<u8>>()
   for place in ["north e1", "south e1", "south e2"] {
     for player in ["laptop 720p", "laptop 1080p", "tv 720p", "tv 1080p"] {
       datagrams.append(reports(50, "{place} {player}", 0.0, sequence))
@@ -829,14 +780,8 @@ fn healthy_reports(sequence: Int = 1) -> List<Text> {
   datagrams
 }
 
-fn why_beside_healthy(datagrams: [Text], options: Str = "") -> Text {
-  var answer = ""
-  with_server(options, () => {
-    send_together(healthy_reports() + datagrams)
-    answer = ask("why")
-  })
-
-  answer
+fn why_beside_healthy(datagrams: [List<u8>], options: Str = "") -> Text {
+  answer_to("why", options, () => send_together(healthy_reports() + datagrams))
 }
 
 // 100 viewers on north and e2. Those who aren't on TVs are on laptops.
@@ -845,17 +790,17 @@ fn tvs_and_laptops(
   tv_stalled: F64,
   laptop_stalled: F64,
   sequence: Int = 1,
-) -> List<Text> {
+) -> List<List<u8>> {
   reports(tvs, "north e2 tv 720p", tv_stalled, sequence)
     + reports(100 - tvs, "north e2 laptop 720p", laptop_stalled, sequence)
 }
 
 // The lines between the only group's comparison and the rest.
 fn added_lines(answer: Str) -> Text {
-  lines = answer.cut_text("rest: ").0.lines()
-  expect lines[1].starts_with("1. network=north server=e2: ")
-  expect lines[2].starts_with("   compared with: ")
-  lines[3..].join("\n")
+  lines = list_in(answer)
+  expect lines[0].starts_with("1. network=north server=e2: ")
+  expect lines[1].starts_with("   compared with: ")
+  lines[2..].join("\n")
 }
 
 const mostly_tv = "   mostly device=tv: 60 viewers, stalled 240 of 600 s (40.0%)"
@@ -899,7 +844,7 @@ test "a part has none of the time that an earlier group took" {
   })
 
   answer = why_beside_healthy(tvs_and_laptops(60, 4.0, 0.0) + phones)
-  expect answer.cut_text("rest: ").0.lines()[1..] == [
+  expect list_in(answer) == [
     "1. device=phone: 400 viewers, 400 affected, stalled 3600 of 4000 s (90.0%)",
     "   compared with: 700 viewers, 60 affected, stalled 240 of 7000 s (3.4%)",
     "2. network=north server=e2: 100 viewers, 60 affected, stalled 240 of 1000 s (24.0%)",
@@ -914,7 +859,7 @@ test "a part needs the minimum audience that's set" {
   expect added_lines(answer) == line
 }
 
-fn surge_beside_healthy(earlier: [Text], recent: [Text]) -> List<Text> {
+fn surge_beside_healthy(earlier: [List<u8>], recent: [List<u8>]) -> List<Text> {
   var answer = ""
   with_server(() => {
     start = Clock.monotonic()
@@ -1001,7 +946,7 @@ test "surge's lines add up to its periods, and those to why's totals" (bursts: B
     for at, burst in bursts {
       traits = burst.traits.map(bit => "{Int(bit)}").join(" ")
       send_together(List.filled_by(12, i => {
-        "report v{burst.crowd}-{i} {at} {traits} {burst.watched} {burst.stalled} 7"
+        "report v{burst.crowd}-{i} {at} {traits} {burst.watched} {burst.stalled} 7".bytes
       }))
 
       if burst.is_last_in_second { wait(1s) }
@@ -1048,15 +993,6 @@ test "staff can ask surge and why at once, while reports arrive" {
   })
 }
 
-const empty_surge = """
-  last 60s: no viewers
-     earlier: no viewers: can't tell
-  rest: no viewers
-     earlier: no viewers: can't tell
-  end
-
-  """
-
 const span_error = "error: the span must be whole seconds, at least 1 and less than the window\n"
 
 test "a bad span keeps the connection open, and an unknown command doesn't" {
@@ -1083,7 +1019,7 @@ test "plain surge needs a window of more than 60 s" {
 test "players and staff can act at once, and a report that's sent twice counts once" {
   with_server(() => {
     for i in 0..3 { udp_connect_to("player-{i}", 9000) }
-    before = "last 300s: no viewers\nrest: no viewers\nend\n"
+    before = empty_why
     counts = "1 viewer, 1 affected, stalled 4 of 10 s (40.0%)"
     after = "last 300s: {counts}\nrest: {counts}\nnote: no group that's large enough stands out in the rest\nend\n"
     simulate(only: [], () => {
