@@ -5,8 +5,8 @@ import server/scenarios {
   checkpoint, kill, run_command, send_sigterm, udp_connect_to, wait, write_bytes,
 }
 import ./scenes/helpers {
-  addresses, answer_to, ask, empty_surge, empty_why, list_in, send, send_together,
-  send_while_memory_is_short, with_server,
+  Crowd, addresses, answer_to, ask, empty_surge, empty_why, lecture, list_in, send, send_crowds,
+  send_periods, send_together, send_while_memory_is_short, with_server,
 }
 
 with scenarios
@@ -43,15 +43,6 @@ test "one sweep forgets every stream that has ended, however many batches that t
   })
 }
 
-// 40 viewers on two campuses and two servers. The ten on north and edge-2 are stalling.
-fn send_lecture() {
-  for i in 0..40 {
-    network = if i % 2 == 0 { "north" } else { "south" }
-    times = if i % 4 == 2 { "6.5 3.5 0" } else { "10 0 0" }
-    send("report v{i} 1 {network} edge-{i % 4 / 2 + 1} laptop 720p {times}")
-  }
-}
-
 const lecture_answer = """
   last 300s: 40 viewers, 10 affected, stalled 35 of 400 s (8.8%)
   1. network=north server=edge-2: 10 viewers, 10 affected, stalled 35 of 100 s (35.0%)
@@ -63,7 +54,7 @@ const lecture_answer = """
 
 test "staff are told who shares the stalls, until those leave the window" {
   with_server(() => {
-    send_lecture()
+    send_crowds(lecture)
     expect ask("why") == lecture_answer
     wait(5m)
     expect ask("why", desk: "later") == empty_why
@@ -72,9 +63,9 @@ test "staff are told who shares the stalls, until those leave the window" {
 
 test "pauses and repeated datagrams change nothing in the answer" {
   with_server(() => {
-    send_lecture()
-    send_lecture()
-    send("report v2 2 north edge-2 laptop 720p 0 0 120")
+    send_crowds(lecture)
+    send_crowds(lecture)
+    send("report stuck-0 2 north edge-2 laptop 720p 0 0 120")
     send("report idle 1 north edge-2 laptop 720p 0 0 10")
     expect ask("why") == lecture_answer
   })
@@ -82,8 +73,8 @@ test "pauses and repeated datagrams change nothing in the answer" {
 
 test "neither a paused viewer nor more reports make up the minimum audience" {
   with_server("--min-audience 11 --window 1m", () => {
-    send_lecture()
-    send("report v2 2 north edge-2 laptop 720p 0 10 0")
+    send_crowds(lecture)
+    send("report stuck-0 2 north edge-2 laptop 720p 0 10 0")
     send("report idle 1 north edge-2 laptop 720p 0 0 10")
 
     // The pair is one viewer short. Its campus is large enough, and half of it is affected.
@@ -98,19 +89,13 @@ test "neither a paused viewer nor more reports make up the minimum audience" {
   })
 }
 
-// Each of these viewers sends one report of 10 s. `place` is their network and their server.
-fn send_crowd(size: Int, place: Str, stalled: F64) {
-  times = "{(10.0 - stalled).to_fixed(1)} {stalled.to_fixed(1)} 0"
-  for i in 0..size {
-    send("report {place.replace(" ", "-")}-{stalled}-{i} 1 {place} laptop 720p {times}")
-  }
-}
-
 test "an outage on both campuses is blamed on both, though few viewers are left to compare with" {
   with_server(() => {
-    send_crowd(400, "north e1", 3.0)
-    send_crowd(400, "south e1", 3.0)
-    send_crowd(90, "home e1", 0.0)
+    send_crowds([
+      Crowd { size: 400, place: "north e1", stalled: 3.0 },
+      Crowd { size: 400, place: "south e1", stalled: 3.0 },
+      Crowd { size: 90, place: "home e1" },
+    ])
     expect ask("why") == """
       last 300s: 890 viewers, 800 affected, stalled 2400 of 8900 s (27.0%)
       1. network=north: 400 viewers, 400 affected, stalled 1200 of 4000 s (30.0%)
@@ -127,10 +112,11 @@ test "an outage on both campuses is blamed on both, though few viewers are left 
 
 test "six failing servers of seven fill the list, and only the first needs a second look" {
   with_server(() => {
-    for i in 1..=7 {
-      send_crowd(100, "north e{i}", if i < 7 { 3.0 } else { 0.0 })
+    for i in 1..=6 {
+      send_crowds([Crowd { size: 100, place: "north e{i}", stalled: 3.0 }])
     }
 
+    send_crowds([Crowd { size: 100, place: "north e7" }])
     expect ask("why") == """
       last 300s: 700 viewers, 600 affected, stalled 1800 of 7000 s (25.7%)
       1. server=e1: 100 viewers, 100 affected, stalled 300 of 1000 s (30.0%)
@@ -154,9 +140,11 @@ test "six failing servers of seven fill the list, and only the first needs a sec
 
 test "nine frozen viewers don't hide a failing server" {
   with_server(() => {
-    send_crowd(100, "north e1", 1.0)
-    send_crowd(100, "north e2", 0.0)
-    send_crowd(9, "north e2", 10.0)
+    send_crowds([
+      Crowd { size: 100, place: "north e1", stalled: 1.0 },
+      Crowd { size: 100, place: "north e2" },
+      Crowd { name: "frozen", size: 9, place: "north e2", stalled: 10.0 },
+    ])
     expect ask("why") == """
       last 300s: 209 viewers, 109 affected, stalled 190 of 2090 s (9.1%)
       1. server=e1: 100 viewers, 100 affected, stalled 100 of 1000 s (10.0%)
@@ -172,8 +160,10 @@ test "nine frozen viewers don't hide a failing server" {
 
 test "a server that's a little worse isn't blamed for an outage that spares nobody" {
   with_server(() => {
-    send_crowd(400, "north e1", 2.2)
-    send_crowd(400, "north e2", 2.0)
+    send_crowds([
+      Crowd { size: 400, place: "north e1", stalled: 2.2 },
+      Crowd { size: 400, place: "north e2", stalled: 2.0 },
+    ])
     expect ask("why") == """
       last 300s: 800 viewers, 400 affected, stalled 1680 of 8000 s (21.0%)
       rest: 800 viewers, 400 affected, stalled 1680 of 8000 s (21.0%)
@@ -186,10 +176,12 @@ test "a server that's a little worse isn't blamed for an outage that spares nobo
 
 test "a campus with half of its viewers frozen is named, with the counts that show it" {
   with_server(() => {
-    send_crowd(600, "north e1", 0.0)
-    send_crowd(400, "north e1", 0.4)
-    send_crowd(20, "annex e1", 10.0)
-    send_crowd(20, "annex e1", 0.0)
+    send_crowds([
+      Crowd { size: 600, place: "north e1" },
+      Crowd { name: "brief", size: 400, place: "north e1", stalled: 0.4 },
+      Crowd { name: "frozen", size: 20, place: "annex e1", stalled: 10.0 },
+      Crowd { size: 20, place: "annex e1" },
+    ])
     group = """
       1. network=annex: 40 viewers, 20 affected, stalled 200 of 400 s (50.0%)
          compared with: 1000 viewers, 400 affected, stalled 160 of 10000 s (1.6%)
@@ -199,6 +191,11 @@ test "a campus with half of its viewers frozen is named, with the counts that sh
     expect ask("surge").contains("\n{group}\n   earlier: no viewers: can't tell\nrest: ")
   })
 }
+
+const failing_server: List<Crowd> = [
+  Crowd { size: 100, place: "north e1", stalled: 3.0 },
+  Crowd { size: 900, place: "north e2" },
+]
 
 const answer_without_x = """
   last 300s: 1000 viewers, 100 affected, stalled 300 of 10000 s (3.0%)
@@ -212,8 +209,7 @@ const answer_without_x = """
 
 test "one broken player doesn't hide a failing server" {
   with_server(() => {
-    send_crowd(100, "north e1", 3.0)
-    send_crowd(900, "north e2", 0.0)
+    send_crowds(failing_server)
     for i in 0..150 { send("report x {i} north e2 laptop 720p 0 600 0") }
     expect ask("why") == answer_without_x
   })
@@ -221,8 +217,7 @@ test "one broken player doesn't hide a failing server" {
 
 test "a viewer is left out one millisecond past twice the window plus 600 s" {
   with_server(() => {
-    send_crowd(100, "north e1", 3.0)
-    send_crowd(900, "north e2", 0.0)
+    send_crowds(failing_server)
     send("report x 1 north e2 laptop 720p 0 600 0")
     send("report x 2 north e2 laptop 480p 0 600 0")
     send("report x 3 north e2 laptop 720p 0 0 5000")
@@ -296,14 +291,14 @@ test "apart from its note, the answer is as if those with impossible times had s
 
   options = "--window {window_seconds}s"
   with_server(options, () => {
-    send_lecture()
+    send_crowds(lecture)
     send_players(possible, window_seconds)
     expected = ask("why")
     expect not expected.contains("left out")
 
     kill()
     scenarios.start("{addresses} {options}".words().map(word => Text(word)))
-    send_lecture()
+    send_crowds(lecture)
     send_players(players, window_seconds)
     expect ask("why", desk: "later") == "{expected.trim_suffix("end\n")}{note}end\n"
   })
@@ -377,10 +372,10 @@ const malformed_note = "note: some reports were malformed, so viewers may be mis
 
 test "staff are warned for one window when a campus's reports are refused" {
   with_server("--window 3s", () => {
-    send_together(
-      reports(100, "north e1 laptop 720p", 0.0)
-        + reports(100, "Zürich e1 laptop 720p", 5.0, who: "z")
-    )
+    send_crowds([
+      Crowd { size: 100 },
+      Crowd { name: "z", size: 100, place: "Zürich e1", stalled: 5.0 },
+    ])
     counts = "100 viewers, 0 affected, stalled 0 of 1000 s (0.0%)"
     expect ask("why") == "last 3s: {counts}\nrest: {counts}\n{malformed_note}end\n"
     expect ask("surge 1").ends_with("{malformed_note}end\n")
@@ -454,38 +449,19 @@ test "an answer warns exactly when a player's report was refused within the wind
   })
 }
 
-// `size` viewers who each send an earlier report and a recent one, with these seconds of watching,
-// stalling and pausing. `place` is their network and their server.
-data Crowd {
-  size: Int,
-  place: Text = "north e1",
-  earlier: Text = "10 0 0",
-  recent: Text = "10 0 0",
-  recent_quality: Text = "720p",
+// e2 has just failed, mobile is always poor, and e3 has been mended.
+fn send_three_faults() {
+  unchanged: List<Crowd> = [
+    Crowd { size: 700 },
+    Crowd { size: 100, place: "mobile e1", stalled: 1.0 },
+  ]
+  e2 = Crowd { size: 100, place: "north e2" }
+  e3 = Crowd { size: 100, place: "north e3" }
+  send_periods(
+    earlier: unchanged + [e2, Crowd { ..e3, stalled: 2.0 }],
+    recent: unchanged + [Crowd { ..e2, stalled: 3.0 }, e3],
+  )
 }
-
-// The recent reports come `gap` after the earlier ones.
-fn send_periods(crowds: [Crowd], gap: Duration = 3s) {
-  var earlier = List<Text>(), recent = List<Text>()
-  for at, crowd in crowds {
-    for i in 0..crowd.size {
-      earlier.push("report v{at}-{i} 1 {crowd.place} laptop 720p {crowd.earlier}")
-      recent.push("report v{at}-{i} 2 {crowd.place} laptop {crowd.recent_quality} {crowd.recent}")
-    }
-  }
-
-  start = Clock.monotonic()
-  send_together(earlier.map(text => copy text.bytes))
-  wait(start + gap - Clock.monotonic())
-  send_together(recent.map(text => copy text.bytes))
-}
-
-const three_faults: List<Crowd> = [
-  Crowd { size: 700 },
-  Crowd { size: 100, place: "mobile e1", earlier: "9 1 0", recent: "9 1 0" },
-  Crowd { size: 100, place: "north e2", recent: "7 3 0" },
-  Crowd { size: 100, place: "north e3", earlier: "8 2 0" },
-]
 
 const three_faults_answer = """
   last 2s: 1000 viewers, 200 affected, stalled 400 of 10000 s (4.0%)
@@ -507,7 +483,7 @@ const three_faults_answer = """
 
 test "surge tells what has just gone wrong from what was already bad and what is over" {
   with_server(() => {
-    send_periods(three_faults)
+    send_three_faults()
     expect ask("surge 2") == three_faults_answer
   })
 }
@@ -518,7 +494,7 @@ test "surge judges impossible times on the whole window" {
       "report x 1 north e1 laptop 720p 600 0 0",
       "report x 2 north e1 laptop 720p 0.001 0 0",
     ])
-    send_periods(three_faults)
+    send_three_faults()
     send("report x 3 north e1 laptop 720p 600 0 0")
     expect ask("surge 2") == three_faults_answer.replace(
       "end\n",
@@ -529,7 +505,7 @@ test "surge judges impossible times on the whole window" {
 
 test "a surge that hits everyone is called worse, though no group is blamed" {
   with_server(() => {
-    send_periods([Crowd { size: 200, recent: "8 2 0" }])
+    send_periods([Crowd { size: 200 }], [Crowd { size: 200, stalled: 2.0 }])
     expect ask("surge 2") == """
       last 2s: 200 viewers, 200 affected, stalled 400 of 2000 s (20.0%)
          earlier: 200 viewers, stalled 0 of 2000 s (0.0%): worse
@@ -542,19 +518,23 @@ test "a surge that hits everyone is called worse, though no group is blamed" {
   })
 }
 
-// Those who stall drop to 360p. `earlier` is their earlier report.
-fn step_down(earlier: Str) -> List<Crowd> {
-  [
-    Crowd { size: 95 },
-    Crowd { size: 5, earlier, recent: "6 4 0", recent_quality: "360p" },
-    Crowd { size: 50, place: "north e2" },
-    Crowd { size: 50, place: "north e2", earlier, recent: "6 4 0", recent_quality: "360p" },
+// Five viewers on e1 and 50 on e2 start to stall, and drop from 720p to 360p.
+fn send_step_down(were_paused: Bool = false, gap: Duration = 3s) {
+  fine: List<Crowd> = [Crowd { size: 95 }, Crowd { size: 50, place: "north e2" }]
+  stalling: List<Crowd> = [
+    Crowd { name: "few", size: 5 },
+    Crowd { name: "many", size: 50, place: "north e2" },
   ]
+  send_periods(
+    earlier: fine + stalling.map(crowd => Crowd { ..crowd, is_paused: were_paused }),
+    recent: fine + stalling.map(crowd => Crowd { ..crowd, player: "laptop 360p", stalled: 4.0 }),
+    gap,
+  )
 }
 
 test "surge blames the server, and not the quality that its viewers dropped to" {
   with_server(() => {
-    send_periods(step_down("10 0 0"))
+    send_step_down()
     expect list_in(ask("surge 2")) == [
       "1. server=e2: 100 viewers, 50 affected, stalled 200 of 1000 s (20.0%)",
       "   compared with: 100 viewers, 5 affected, stalled 20 of 1000 s (2.0%)",
@@ -573,14 +553,14 @@ const started_low: List<Text> = [
 
 test "a report that's wholly paused doesn't set the starting quality" {
   with_server(() => {
-    send_periods(step_down("0 0 10"))
+    send_step_down(were_paused: true)
     expect list_in(ask("surge 2")) == started_low
   })
 }
 
 test "a report that has left the window doesn't set the starting quality" {
   with_server("--window 10s", () => {
-    send_periods(step_down("10 0 0"), gap: 9s)
+    send_step_down(gap: 9s)
     wait(1.5s)
     expect list_in(ask("surge 2")) == started_low
   })
@@ -605,17 +585,22 @@ test "of two reports that arrive together, the first sets the starting quality" 
   })
 }
 
+// All of e2's viewers stall for half of their time. Then `playing` of them report again with no
+// stall, and the others have only paused.
+fn surge_after_pausing(playing: Int, paused: Int) -> Text {
+  e1 = Crowd { size: 100 }
+  on_e2: List<Crowd> = [
+    Crowd { name: "playing", size: playing, place: "north e2" },
+    Crowd { name: "paused", size: paused, place: "north e2", is_paused: true },
+  ]
+  stalling = on_e2.map(crowd => Crowd { ..crowd, stalled: 5.0, is_paused: false })
+  answer_to("surge 2", () => send_periods([e1] + stalling, [e1] + on_e2))
+}
+
 test "a group isn't called better until the minimum audience has played since" {
   (playing, trend) = each((9, "can't tell"), (10, "better"))
-  with_server(() => {
-    send_periods([
-      Crowd { size: 100 },
-      Crowd { size: playing, place: "north e2", earlier: "5 5 0" },
-      Crowd { size: 11 - playing, place: "north e2", earlier: "5 5 0", recent: "0 0 10" },
-    ])
-    expect list_in(ask("surge 2"))[2]
-      == "   since: {playing} viewers, stalled 0 of {playing * 10} s (0.0%): {trend}"
-  })
+  expect list_in(surge_after_pausing(playing, paused: 11 - playing))[2]
+    == "   since: {playing} viewers, stalled 0 of {playing * 10} s (0.0%): {trend}"
 }
 
 test "a viewer who has only paused since didn't stay" {
@@ -624,42 +609,20 @@ test "a viewer who has only paused since didn't stay" {
     (10, "   since: 10 viewers, stalled 0 of 100 s (0.0%): can't tell"),
     (50, "   since: 50 viewers, stalled 0 of 500 s (0.0%): better"),
   )
-  with_server(() => {
-    send_periods([
-      Crowd { size: 100 },
-      Crowd { size: playing, place: "north e2", earlier: "5 5 0" },
-      Crowd { size: 100 - playing, place: "north e2", earlier: "5 5 0", recent: "0 0 10" },
-    ])
-    expect list_in(ask("surge 2")) == [
-      "1. earlier server=e2: 100 viewers, 100 affected, stalled 500 of 1000 s (50.0%)",
-      "   compared with: 100 viewers, 0 affected, stalled 0 of 1000 s (0.0%)",
-      since,
-    ]
-  })
+  expect list_in(surge_after_pausing(playing, paused: 100 - playing)) == [
+    "1. earlier server=e2: 100 viewers, 100 affected, stalled 500 of 1000 s (50.0%)",
+    "   compared with: 100 viewers, 0 affected, stalled 0 of 1000 s (0.0%)",
+    since,
+  ]
 }
 
 // Half of e2's viewers stall for 80%. Three seconds later, `back` of them report again from
 // `server` with no stall, and so does everyone else.
 fn surge_after_giving_up(back: Int, server: Str) -> Text {
-  on_e2 = "north e2 laptop 720p"
-  var answer = ""
-  with_server(() => {
-    start = Clock.monotonic()
-    send_together(
-      reports(100, "north e1 laptop 720p", 0.0)
-        + reports(50, on_e2, 0.0)
-        + reports(50, on_e2, 8.0, who: "stuck")
-    )
-    wait(start + 3s - Clock.monotonic())
-    send_together(
-      reports(100, "north e1 laptop 720p", 0.0, 2)
-        + reports(50, on_e2, 0.0, 2)
-        + reports(back, "north {server} laptop 720p", 0.0, 2, who: "stuck")
-    )
-    answer = ask("surge 2")
-  })
-
-  answer
+  fine: List<Crowd> = [Crowd { size: 100 }, Crowd { size: 50, place: "north e2" }]
+  stuck = Crowd { name: "stuck", size: 50, place: "north e2", stalled: 8.0 }
+  returned = Crowd { name: "stuck", size: back, place: "north {server}" }
+  answer_to("surge 2", () => send_periods(fine + [stuck], fine + [returned]))
 }
 
 test "nothing is called better when those who stalled have given up" {
@@ -689,30 +652,27 @@ test "a line is better once those who stayed in it have half of its earlier stal
 
 test "the trend goes by the exact shares, and not by the rounded ones" {
   (earlier, recent, trend) = each(
-    ("9.95 0.05 0", "9.9 0.1 0", "worse"),
-    ("9.9 0.1 0", "9.95 0.05 0", "better"),
-    ("9.949 0.051 0", "9.9 0.1 0", "steady"),
-    ("10 0 0", "9.901 0.099 0", "steady"),
-    ("9.901 0.099 0", "10 0 0", "steady"),
+    (0.05, 0.1, "worse"),
+    (0.1, 0.05, "better"),
+    (0.051, 0.1, "steady"),
+    (0.0, 0.099, "steady"),
+    (0.099, 0.0, "steady"),
   )
   with_server(() => {
-    send_periods([Crowd { size: 10, earlier, recent }])
+    send_periods([Crowd { size: 10, stalled: earlier }], [Crowd { size: 10, stalled: recent }])
     expect ask("surge 2").lines()[1].ends_with("%): {trend}")
   })
 }
 
 test "earlier groups get the room that the recent ones leave" {
-  var crowds: List<Crowd> = [
-    Crowd { size: 1000, place: "north e0" },
-    Crowd { size: 100, place: "north e5", earlier: "2 8 0" },
-    Crowd { size: 100, place: "north e6", earlier: "1 9 0" },
-  ]
-  for i in 1..=4 {
-    crowds.push(Crowd { size: 100, place: "north e{i}", recent: "8 2 0" })
-  }
-
+  e0 = Crowd { size: 1000, place: "north e0" }
+  var earlier = List.filled_by(6, at => Crowd { size: 100, place: "north e{at + 1}" })
+  var recent = copy earlier
+  for edit crowd in recent[..4] { crowd.stalled = 2.0 }
+  earlier[4].stalled = 8.0
+  earlier[5].stalled = 9.0
   with_server(() => {
-    send_periods(crowds)
+    send_periods([e0] + earlier, [e0] + recent)
     answer = ask("surge 2")
     for i in 1..=4 { expect answer.contains("\n{i}. server=e{i}: ") }
     expect answer.ends_with("""
@@ -750,49 +710,34 @@ test "surge has why's notes, in the same order" {
 
 test "surge goes by the minimum audience that's set" {
   with_server("--min-audience 101", () => {
-    send_periods([Crowd { size: 100, recent: "8 2 0" }])
+    send_periods([Crowd { size: 100 }], [Crowd { size: 100, stalled: 2.0 }])
     expect ask("surge 2").lines()[1].ends_with(": can't tell")
   })
 }
 
-// `size` viewers who each send one report of 10 s, with these four attributes.
-fn reports(
-  size: Int,
-  attributes: Str,
-  stalled: F64,
-  sequence: Int = 1,
-  who: Str = "",
-) -> List<List<u8>> {
-  name = if who.is_empty() { attributes.replace(" ", "-") } else { Text(who) }
-  times = "{(10.0 - stalled).to_fixed(3)} {stalled.to_fixed(3)} 0"
-  List.filled_by(size, i => "report {name}-{i} {sequence} {attributes} {times}".bytes)
-}
-
 // 600 viewers who never stall, everywhere but on north and e2.
-fn healthy_reports(sequence: Int = 1) -> List<List<u8>> {
-  var datagrams = List<List<u8>>()
-  for place in ["north e1", "south e1", "south e2"] {
-    for player in ["laptop 720p", "laptop 1080p", "tv 720p", "tv 1080p"] {
-      datagrams.append(reports(50, "{place} {player}", 0.0, sequence))
-    }
-  }
-
-  datagrams
+fn healthy() -> List<Crowd> {
+  ["north e1", "south e1", "south e2"].flat_map(place => {
+    ["laptop 720p", "laptop 1080p", "tv 720p", "tv 1080p"].map(player => {
+      Crowd { size: 50, place, player }
+    })
+  })
 }
 
-fn why_beside_healthy(datagrams: [List<u8>], options: Str = "") -> Text {
-  answer_to("why", options, () => send_together(healthy_reports() + datagrams))
+fn why_beside_healthy(crowds: [Crowd], options: Str = "") -> Text {
+  answer_to("why", options, () => send_crowds(healthy() + crowds))
+}
+
+fn surge_beside_healthy(earlier: [Crowd], recent: [Crowd]) -> Text {
+  answer_to("surge 2", () => send_periods(healthy() + earlier, healthy() + recent))
 }
 
 // 100 viewers on north and e2. Those who aren't on TVs are on laptops.
-fn tvs_and_laptops(
-  tvs: Int,
-  tv_stalled: F64,
-  laptop_stalled: F64,
-  sequence: Int = 1,
-) -> List<List<u8>> {
-  reports(tvs, "north e2 tv 720p", tv_stalled, sequence)
-    + reports(100 - tvs, "north e2 laptop 720p", laptop_stalled, sequence)
+fn tvs_and_laptops(tvs: Int, tv_stalled: F64, laptop_stalled: F64) -> List<Crowd> {
+  [
+    Crowd { size: tvs, place: "north e2", player: "tv 720p", stalled: tv_stalled },
+    Crowd { size: 100 - tvs, place: "north e2", player: "laptop 720p", stalled: laptop_stalled },
+  ]
 }
 
 // The lines between the only group's comparison and the rest.
@@ -830,17 +775,18 @@ test "a part is blamed right up to each of its three limits" {
 }
 
 test "of two parts that qualify, the worse is blamed, or on a tie the first in the alphabet" {
-  laptops = reports(40, "north e2 laptop 720p", 0.0)
-  tvs = reports(40, "north e2 tv 1080p", 6.0) + reports(20, "north e2 tv 720p", 3.0)
-  expect added_lines(why_beside_healthy(tvs + laptops))
+  laptops = Crowd { size: 40, place: "north e2" }
+  sharp_tvs = Crowd { size: 40, place: "north e2", player: "tv 1080p", stalled: 6.0 }
+  other_tvs = Crowd { size: 20, place: "north e2", player: "tv 720p", stalled: 3.0 }
+  expect added_lines(why_beside_healthy([sharp_tvs, other_tvs, laptops]))
     == "   mostly quality=1080p: 40 viewers, stalled 240 of 400 s (60.0%)"
-  expect added_lines(why_beside_healthy(reports(60, "north e2 tv 1080p", 4.0) + laptops))
-    == mostly_tv
+  all_tvs = Crowd { ..sharp_tvs, size: 60, stalled: 4.0 }
+  expect added_lines(why_beside_healthy([all_tvs, laptops])) == mostly_tv
 }
 
 test "a part has none of the time that an earlier group took" {
-  phones = ["north e1", "north e2", "south e1", "south e2"].flat_map(place => {
-    reports(100, "{place} phone 720p", 9.0)
+  phones = ["north e1", "north e2", "south e1", "south e2"].map(place => {
+    Crowd { size: 100, place, player: "phone 720p", stalled: 9.0 }
   })
 
   answer = why_beside_healthy(tvs_and_laptops(60, 4.0, 0.0) + phones)
@@ -859,25 +805,11 @@ test "a part needs the minimum audience that's set" {
   expect added_lines(answer) == line
 }
 
-fn surge_beside_healthy(earlier: [List<u8>], recent: [List<u8>]) -> List<Text> {
-  var answer = ""
-  with_server(() => {
-    start = Clock.monotonic()
-    send_together(healthy_reports(1) + earlier)
-    wait(start + 3s - Clock.monotonic())
-    send_together(healthy_reports(2) + recent)
-    answer = ask("surge 2")
-  })
-
-  list_in(answer)
-}
-
 test "surge's part goes by the starting quality" {
-  earlier = reports(60, "north e2 laptop 1080p", 0.0, 1, who: "dropped")
-    + reports(40, "north e2 laptop 720p", 0.0, 1)
-  recent = reports(60, "north e2 laptop 360p", 4.0, 2, who: "dropped")
-    + reports(40, "north e2 laptop 720p", 0.0, 2)
-  expect surge_beside_healthy(earlier, recent) == [
+  fine = Crowd { size: 40, place: "north e2" }
+  starting = Crowd { name: "dropped", size: 60, place: "north e2", player: "laptop 1080p" }
+  dropped = Crowd { ..starting, player: "laptop 360p", stalled: 4.0 }
+  expect list_in(surge_beside_healthy([starting, fine], [dropped, fine])) == [
     "1. network=north server=e2: 100 viewers, 60 affected, stalled 240 of 1000 s (24.0%)",
     "   compared with: 600 viewers, 0 affected, stalled 0 of 6000 s (0.0%)",
     "   mostly quality=1080p: 60 viewers, stalled 240 of 600 s (40.0%)",
@@ -886,9 +818,9 @@ test "surge's part goes by the starting quality" {
 }
 
 test "an earlier group's part is about the earlier time" {
-  earlier = tvs_and_laptops(60, 4.0, 0.0, sequence: 1)
-  recent = tvs_and_laptops(60, 0.0, 0.0, sequence: 2)
-  expect surge_beside_healthy(earlier, recent) == [
+  earlier = tvs_and_laptops(60, 4.0, 0.0)
+  recent = tvs_and_laptops(60, 0.0, 0.0)
+  expect list_in(surge_beside_healthy(earlier, recent)) == [
     "1. earlier network=north server=e2: 100 viewers, 60 affected, stalled 240 of 1000 s (24.0%)",
     "   compared with: 600 viewers, 0 affected, stalled 0 of 6000 s (0.0%)",
     mostly_tv,
@@ -898,19 +830,16 @@ test "an earlier group's part is about the earlier time" {
 
 test "players who count from 1 again after a reload keep their stalls" {
   set_time_limit(120s)
-  on_e2 = "north e2 laptop 720p"
+  reloading = Crowd { name: "reloading", size: 100, place: "north e2" }
   with_server(() => {
-    for sequence in 1..=12 {
-      send_together(reports(100, "north e1 laptop 720p", 0.0, sequence))
-    }
-
+    for sequence in 1..=12 { send_crowds([Crowd { size: 100 }], sequence) }
     for stalled in [0.0, 8.0, 8.0] {
-      for sequence in 1..=6 { send_together(reports(100, on_e2, stalled, sequence)) }
+      for sequence in 1..=6 { send_crowds([Crowd { ..reloading, stalled }], sequence) }
     }
 
     expect ask("status").contains(" accepted=2400 duplicate=600 ")
     for times in ["10 0 0", "2 8 5", "2 8.0004 0"] {
-      send("report north-e2-laptop-720p-0 1 {on_e2} {times}")
+      send("report reloading-0 1 north e2 laptop 720p {times}")
     }
 
     expect ask("status").contains(" accepted=2400 duplicate=603 ")
@@ -975,7 +904,7 @@ test "surge's lines add up to its periods, and those to why's totals" (bursts: B
 
 test "staff can ask surge and why at once, while reports arrive" {
   with_server(() => {
-    send_periods([Crowd { size: 1, earlier: "9 1 0", recent: "7 3 0" }], gap: 100s)
+    send_periods([Crowd { size: 1, stalled: 1.0 }], [Crowd { size: 1, stalled: 3.0 }], gap: 100s)
     udp_connect_to("other", 9000)
     commands = ["surge", "why", "surge 200"]
     before = commands.map(command => ask(command))
@@ -1040,10 +969,9 @@ test "players and staff can act at once, and a report that's sent twice counts o
 
 test "the minimum audience is 10 unless it's set" {
   with_server(() => {
-    for i in 0..30 { send("report fine{i} 1 north edge-1 tv 720p 10 0 0") }
-    for i in 0..9 { send("report stuck{i} 1 annex edge-1 tv 720p 0 10 0") }
+    send_crowds([Crowd { size: 30 }, Crowd { size: 9, place: "annex e1", stalled: 10.0 }])
     expect not ask("why").contains("annex")
-    send("report stuck9 1 annex edge-1 tv 720p 0 10 0")
+    send("report tenth 1 annex e1 laptop 720p 0 10 0")
     expect ask("why").contains("1. network=annex: 10 viewers")
   })
 }

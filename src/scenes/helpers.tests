@@ -39,6 +39,46 @@ pub fn send_together(datagrams: [List<u8>], pause: Duration? = 100us) {
   }
 }
 
+// Viewers who each send the same report of 10 s. `place` is their network and their server, and
+// `player` is their device and their quality. A crowd with no name is named after those, and crowds
+// with the same name are the same viewers.
+pub data Crowd {
+  name: Text? = none,
+  size: Int,
+  place: Text = "north e1",
+  player: Text = "laptop 720p",
+  stalled: F64 = 0.0,
+  is_paused: Bool = false,
+}
+
+fn Crowd.reports(self, sequence: Int) -> List<List<u8>> {
+  attributes = "{@place} {@player}"
+  name = @name else attributes.replace(" ", "-")
+  played = "{(10.0 - @stalled).to_fixed(3)} {@stalled.to_fixed(3)} 0"
+  times = if @is_paused { "0 0 10" } else { played }
+  List.filled_by(@size, i => "report {name}-{i} {sequence} {attributes} {times}".bytes)
+}
+
+pub fn send_crowds(crowds: [Crowd], sequence: Int = 1) {
+  send_together(crowds.flat_map(crowd => crowd.reports(sequence)))
+}
+
+// The recent reports start `gap` after the earlier ones do.
+pub fn send_periods(earlier: [Crowd], recent: [Crowd], gap: Duration = 3s) {
+  start = Clock.monotonic()
+  send_crowds(earlier, sequence: 1)
+  wait(start + gap - Clock.monotonic())
+  send_crowds(recent, sequence: 2)
+}
+
+// 40 viewers on two campuses and two servers. The ten on north and edge-2 are stalling.
+pub const lecture: List<Crowd> = [
+  Crowd { size: 10, place: "north edge-1" },
+  Crowd { size: 10, place: "south edge-1" },
+  Crowd { name: "stuck", size: 10, place: "north edge-2", stalled: 3.5 },
+  Crowd { size: 10, place: "south edge-2" },
+]
+
 pub fn ask(command: Str, desk: Str = "desk") -> Text {
   write_bytes(desk, "{command}\n", 1s).bytes().utf8_lossy()
 }
