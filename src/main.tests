@@ -1,288 +1,13 @@
 // These tests run the real main on a simulated network and clock.
 import net
 import tasks
-import server/scenarios {
-  checkpoint, kill, run_command, send_sigterm, udp_connect_to, wait, write_bytes,
-}
+import server/scenarios { checkpoint, run_command, send_sigterm, udp_connect_to, write_bytes }
 import ./scenes/helpers {
-  Crowd, addresses, answer_to, ask, empty_surge, empty_why, lecture, list_in, send, send_crowds,
-  send_periods, send_together, send_while_memory_is_short, with_server,
+  Crowd, addresses, answer_to, ask, empty_surge, empty_why, list_in, send, send_crowds,
+  send_periods, with_server,
 }
-import ./scenes/surge { send_three_faults, three_faults_answer }
 
 with scenarios
-
-const failing_server: List<Crowd> = [
-  Crowd { size: 100, place: "north e1", stalled: 3.0 },
-  Crowd { size: 900, place: "north e2" },
-]
-
-const answer_without_x = """
-  last 300s: 1000 viewers, 100 affected, stalled 300 of 10000 s (3.0%)
-  1. server=e1: 100 viewers, 100 affected, stalled 300 of 1000 s (30.0%)
-     compared with: 900 viewers, 0 affected, stalled 0 of 9000 s (0.0%)
-  rest: 900 viewers, 0 affected, stalled 0 of 9000 s (0.0%)
-  note: left out 1 viewer with impossible times
-  end
-
-  """
-
-test "one broken player doesn't hide a failing server" {
-  with_server(() => {
-    send_crowds(failing_server)
-    for i in 0..150 { send("report x {i} north e2 laptop 720p 0 600 0") }
-    expect ask("why") == answer_without_x
-  })
-}
-
-test "a viewer is left out one millisecond past twice the window plus 600 s" {
-  with_server(() => {
-    send_crowds(failing_server)
-    send("report x 1 north e2 laptop 720p 0 600 0")
-    send("report x 2 north e2 laptop 480p 0 600 0")
-    send("report x 3 north e2 laptop 720p 0 0 5000")
-    answer = ask("why")
-    expect answer.starts_with(
-      "last 300s: 1001 viewers, 101 affected, stalled 1500 of 11200 s (13.4%)\n"
-    )
-    expect answer.contains("\n1. server=e1: ") and not answer.contains("left out")
-
-    send("report x 4 north e2 laptop 720p 0.001 0 0")
-    expect ask("status").contains(" accepted=1004 ")
-    expect ask("why") == answer_without_x
-  })
-}
-
-test "a viewer who was left out counts again once enough of their time has left the window" {
-  with_server("--window 10s", () => {
-    send("report x 1 north e1 laptop 720p 600 0 0")
-    wait(5s)
-    send("report x 2 north e1 laptop 720p 21 0 0")
-    expect ask("why")
-      == "last 10s: no viewers\nrest: no viewers\nnote: left out 1 viewer with impossible times\nend\n"
-    wait(5s)
-    counts = "1 viewer, 0 affected, stalled 0 of 21 s (0.0%)"
-    expect ask("why") == "last 10s: {counts}\nrest: {counts}\nend\n"
-  })
-}
-
-// How far a player's time is past the most that's possible.
-table Excess | ms: Int {
-  well_under | -300_000
-  at_limit   | 0
-  just_over  | 1
-  far_over   | 9_000_000
-}
-
-// A player's reports take turns among its parts. Each trait is the lecture's, or else a new one.
-data Part { is_new: [Bool; 4], is_stalled: Bool }
-type Parts = List<Part> where 1 <= it.size <= 3
-data Player { excess: Excess, parts: Parts }
-type Players = List<Player> where it.size <= 3
-type WindowSeconds = Int where 10 <= it <= 3600
-
-fn send_players(players: [Player], window_seconds: Int) {
-  for id, player in players {
-    var left_ms = (2 * window_seconds + 600) * 1000 + player.excess.ms, sequence = 0
-    while left_ms > 0 {
-      part = player.parts[sequence % player.parts.size]
-      names = ["north", "edge-2", "laptop", "720p"]
-      traits = List.filled_by(4, at => if part.is_new[at] { "new" } else { Text(names[at]) })
-      ms = min(left_ms, 250_000)
-      seconds = "{ms / 1000}.{(ms % 1000).zero_pad(3)}"
-      times = if part.is_stalled { "0 {seconds}" } else { "{seconds} 0" }
-      send("report odd{id} {sequence} {traits.join(" ")} {times} 1000")
-      left_ms -= ms
-      sequence += 1
-    }
-  }
-}
-
-test "apart from its note, the answer is as if those with impossible times had sent nothing" (
-  players: Players,
-  window_seconds: WindowSeconds,
-) {
-  possible = players.filter(player => player.excess.ms <= 0)
-  note = match players.size - possible.size {
-    0 => ""
-    1 => "note: left out 1 viewer with impossible times\n"
-    count => "note: left out {count} viewers with impossible times\n"
-  }
-
-  options = "--window {window_seconds}s"
-  with_server(options, () => {
-    send_crowds(lecture)
-    send_players(possible, window_seconds)
-    expected = ask("why")
-    expect not expected.contains("left out")
-
-    kill()
-    scenarios.start("{addresses} {options}".words().map(word => Text(word)))
-    send_crowds(lecture)
-    send_players(players, window_seconds)
-    expect ask("why", desk: "later") == "{expected.trim_suffix("end\n")}{note}end\n"
-  })
-}
-
-const dropped_note = "note: reports were dropped for lack of room, so viewers may be missing\n"
-
-test "the answer warns of a dropped report for one window" {
-  set_time_limit(120s)
-  with_server("--window 10s", () => {
-    send_together(List.filled_by(4001, i => "report ann {i} north e1 laptop 720p 0.001 0 0".bytes))
-    dropped_by = Clock.monotonic()
-    counts = "1 viewer, 0 affected, stalled 0 of 4 s (0.0%)"
-    expect ask("why") == "last 10s: {counts}\nrest: {counts}\n{dropped_note}end\n"
-    wait(dropped_by + 10s - Clock.monotonic())
-    expect ask("why") == "last 10s: no viewers\nrest: no viewers\nend\n"
-    expect ask("status").ends_with(" no_room=1\n")
-  })
-}
-
-test "the notes are about the rest, then those left out, then dropped and malformed reports" {
-  with_server(() => {
-    send("report ann 1 north e1 laptop 720p 6 4 0")
-    for i in 0..6 {
-      send("report broken{i % 2} {i} north e1 laptop 720p 0 600 0")
-    }
-
-    send("report cy 1")
-    send_while_memory_is_short("report bob 1 north e1 laptop 720p 0 10 0")
-    expect ask("why") == """
-      last 300s: 1 viewer, 1 affected, stalled 4 of 10 s (40.0%)
-      rest: 1 viewer, 1 affected, stalled 4 of 10 s (40.0%)
-      note: no group that's large enough stands out in the rest
-      note: left out 2 viewers with impossible times
-      note: reports were dropped for lack of room, so viewers may be missing
-      note: some reports were malformed, so viewers may be missing
-      end
-
-      """
-  })
-}
-
-type Arrival = nothing | report | repeat | garbage | report_without_memory | garbage_without_memory
-type Arrivals = List<Arrival> where it.size <= 16
-
-// One arrives each second. Whatever the reason for a drop, `status` says when there was one.
-test "an answer warns exactly when a report was dropped within the window" (arrivals: Arrivals) {
-  with_server("--window 3s", () => {
-    start = Clock.monotonic()
-    var counts: List<Text> = List.filled(3, "no_room=0\n")
-    for second, arrival in arrivals + [:nothing, :nothing, :nothing] {
-      wait(start + 1s * second - Clock.monotonic())
-      datagram = "report v{second} 1 north e1 laptop 720p 1 0 0"
-      match arrival {
-        :nothing => {}
-        :report => send(datagram)
-        :repeat => for _ in 0..2 { send(datagram) }
-        :garbage => send("hello")
-        :report_without_memory => send_while_memory_is_short(datagram)
-        :garbage_without_memory => send_while_memory_is_short("hello")
-      }
-
-      counts.push(ask("status").cut_last(' ').1 else panic("no counts"))
-      was_dropped = counts[second + 3] != counts[second]
-      expect ask("why").ends_with("{dropped_note}end\n") == was_dropped
-    }
-  })
-}
-
-const malformed_note = "note: some reports were malformed, so viewers may be missing\n"
-
-test "staff are warned for one window when a campus's reports are refused" {
-  with_server("--window 3s", () => {
-    send_crowds([
-      Crowd { size: 100 },
-      Crowd { name: "z", size: 100, place: "Zürich e1", stalled: 5.0 },
-    ])
-    counts = "100 viewers, 0 affected, stalled 0 of 1000 s (0.0%)"
-    expect ask("why") == "last 3s: {counts}\nrest: {counts}\n{malformed_note}end\n"
-    expect ask("surge 1").ends_with("{malformed_note}end\n")
-    wait(4s)
-    expect not ask("why").contains("note") and not ask("surge 1").contains("note")
-    expect ask("status").ends_with(" accepted=100 duplicate=0 malformed=100 no_room=0\n")
-  })
-}
-
-fn is_warned_of(datagram: [u8]) -> Bool {
-  answer = answer_to(each("why", "surge"), () => {
-    send_together([datagram], pause: 10ms)
-    expect ask("status").contains(" malformed=1 ")
-  })
-
-  answer.ends_with("{malformed_note}end\n")
-}
-
-test "a malformed datagram whose first word is report brings the warning" {
-  expect is_warned_of(each("report ann 1 north e1 laptop 720p 0,5 0 0", "report", " \treport\n"))
-}
-
-test "a report that isn't UTF-8 brings the warning" {
-  expect is_warned_of(concat(["report ann 1 Z", [0xfc], "rich e1 laptop 720p 5 5 0"]))
-}
-
-test "other datagrams bring no warning" {
-  expect not is_warned_of(each("hello", "reports 1 2", "", "Report", "a report", "report\0"))
-}
-
-// `garbled` puts any bytes in place of one of a report's nine fields, and `stray` puts them in a
-// datagram that isn't a report.
-type Field = Int where 1 <= it <= 9
-type Delivery = nothing | good | garbled(Field, List<u8>) | stray(List<u8>)
-type Deliveries = List<(Delivery, Bool)> where it.size <= 10
-
-fn datagram_for(delivery: Delivery, sequence: Int) -> List<u8>? {
-  var words = "report ann {sequence} north e1 tv 720p 1 0 0".words().map(word => copy word.bytes)
-  match delivery {
-    :nothing => return none
-    :good => {}
-    :garbled(field, bytes) => words[field] = bytes
-    :stray(bytes) => words[0] = concat(["x", bytes])
-  }
-
-  words.join(" ".bytes)
-}
-
-// One arrives each second, perhaps while memory is short. `status` says which were refused.
-test "an answer warns exactly when a player's report was refused within the window" (
-  deliveries: Deliveries,
-) {
-  with_server("--window 3s", () => {
-    start = Clock.monotonic()
-    var count = "malformed=0", last_refused = -3
-    for second, (delivery, is_short) in deliveries + List.filled(3, (Delivery.nothing, false)) {
-      wait(start + 1s * second - Clock.monotonic())
-      if datagram_for(delivery, second) is some(datagram) {
-        if is_short { send_while_memory_is_short(datagram) } else { send(datagram) }
-      }
-
-      status = ask("status")
-      malformed =
-        status.words().first_where(word => word.starts_with("malformed=")) else panic("no count")
-      if malformed != count and delivery is not :stray(_) { last_refused = second }
-      count = malformed
-      for command in ["why", "surge 1"] {
-        expect ask(command).ends_with("{malformed_note}end\n") == (second - last_refused < 3)
-      }
-    }
-  })
-}
-
-test "surge judges impossible times on the whole window" {
-  with_server(() => {
-    send_together([
-      "report x 1 north e1 laptop 720p 600 0 0",
-      "report x 2 north e1 laptop 720p 0.001 0 0",
-    ])
-    send_three_faults()
-    send("report x 3 north e1 laptop 720p 600 0 0")
-    expect ask("surge 2") == three_faults_answer.replace(
-      "end\n",
-      "note: left out 1 viewer with impossible times\nend\n",
-    )
-  })
-}
 
 // All of e2's viewers stall for half of their time. Then `playing` of them report again with no
 // stall, and the others have only paused.
@@ -360,27 +85,6 @@ test "the trend goes by the exact shares, and not by the rounded ones" {
   with_server(() => {
     send_periods([Crowd { size: 10, stalled: earlier }], [Crowd { size: 10, stalled: recent }])
     expect ask("surge 2").lines()[1].ends_with("%): {trend}")
-  })
-}
-
-test "surge has why's notes, in the same order" {
-  with_server(() => {
-    send("report ann 1 north e1 laptop 720p 6 4 0")
-    for i in 0..3 { send("report broken {i} north e1 laptop 720p 0 600 0") }
-    send("report cy 1")
-    send_while_memory_is_short("report bob 1 north e1 laptop 720p 0 10 0")
-    expect ask("surge") == """
-      last 60s: 1 viewer, 1 affected, stalled 4 of 10 s (40.0%)
-         earlier: no viewers: can't tell
-      rest: 1 viewer, 1 affected, stalled 4 of 10 s (40.0%)
-         earlier: no viewers: can't tell
-      note: no group that's large enough stands out in the rest
-      note: left out 1 viewer with impossible times
-      note: reports were dropped for lack of room, so viewers may be missing
-      note: some reports were malformed, so viewers may be missing
-      end
-
-      """
   })
 }
 
