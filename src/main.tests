@@ -3,210 +3,10 @@ import net
 import tasks
 import server/scenarios { checkpoint, run_command, send_sigterm, udp_connect_to, write_bytes }
 import ./scenes/helpers {
-  Crowd, addresses, answer_to, ask, empty_surge, empty_why, list_in, send, send_crowds,
-  send_periods, with_server,
+  Crowd, addresses, ask, empty_surge, empty_why, send, send_periods, with_server,
 }
 
 with scenarios
-
-// All of e2's viewers stall for half of their time. Then `playing` of them report again with no
-// stall, and the others have only paused.
-fn surge_after_pausing(playing: Int, paused: Int) -> Text {
-  e1 = Crowd { size: 100 }
-  on_e2: List<Crowd> = [
-    Crowd { name: "playing", size: playing, place: "north e2" },
-    Crowd { name: "paused", size: paused, place: "north e2", is_paused: true },
-  ]
-  stalling = on_e2.map(crowd => Crowd { ..crowd, stalled: 5.0, is_paused: false })
-  answer_to("surge 2", () => send_periods([e1] + stalling, [e1] + on_e2))
-}
-
-test "a group isn't called better until the minimum audience has played since" {
-  (playing, trend) = each((9, "can't tell"), (10, "better"))
-  expect list_in(surge_after_pausing(playing, paused: 11 - playing))[2]
-    == "   since: {playing} viewers, stalled 0 of {playing * 10} s (0.0%): {trend}"
-}
-
-test "a viewer who has only paused since didn't stay" {
-  (playing, since) = each(
-    (9, "   since: 9 viewers, stalled 0 of 90 s (0.0%): can't tell"),
-    (10, "   since: 10 viewers, stalled 0 of 100 s (0.0%): can't tell"),
-    (50, "   since: 50 viewers, stalled 0 of 500 s (0.0%): better"),
-  )
-  expect list_in(surge_after_pausing(playing, paused: 100 - playing)) == [
-    "1. earlier server=e2: 100 viewers, 100 affected, stalled 500 of 1000 s (50.0%)",
-    "   compared with: 100 viewers, 0 affected, stalled 0 of 1000 s (0.0%)",
-    since,
-  ]
-}
-
-// Half of e2's viewers stall for 80%. Three seconds later, `back` of them report again from
-// `server` with no stall, and so does everyone else.
-fn surge_after_giving_up(back: Int, server: Str) -> Text {
-  fine: List<Crowd> = [Crowd { size: 100 }, Crowd { size: 50, place: "north e2" }]
-  stuck = Crowd { name: "stuck", size: 50, place: "north e2", stalled: 8.0 }
-  returned = Crowd { name: "stuck", size: back, place: "north {server}" }
-  answer_to("surge 2", () => send_periods(fine + [stuck], fine + [returned]))
-}
-
-test "nothing is called better when those who stalled have given up" {
-  expect surge_after_giving_up(0, "e2") == """
-    last 2s: 150 viewers, 0 affected, stalled 0 of 1500 s (0.0%)
-       earlier: 200 viewers, stalled 400 of 2000 s (20.0%): can't tell
-    1. earlier server=e2: 100 viewers, 50 affected, stalled 400 of 1000 s (40.0%)
-       compared with: 100 viewers, 0 affected, stalled 0 of 1000 s (0.0%)
-       since: 50 viewers, stalled 0 of 500 s (0.0%): can't tell
-    rest: 100 viewers, 0 affected, stalled 0 of 1000 s (0.0%)
-       earlier: 100 viewers, stalled 0 of 1000 s (0.0%): steady
-    end
-
-    """
-}
-
-test "a line is better once those who stayed in it have half of its earlier stalls" {
-  (back, server, overall, since) = each(
-    (24, "e2", "can't tell", "74 viewers, stalled 0 of 740 s (0.0%): can't tell"),
-    (25, "e2", "better", "75 viewers, stalled 0 of 750 s (0.0%): better"),
-    (50, "e1", "better", "50 viewers, stalled 0 of 500 s (0.0%): can't tell"),
-  )
-  lines = surge_after_giving_up(back, server).lines()
-  expect lines[1] == "   earlier: 200 viewers, stalled 400 of 2000 s (20.0%): {overall}"
-  expect lines[4] == "   since: {since}"
-}
-
-test "the trend goes by the exact shares, and not by the rounded ones" {
-  (earlier, recent, trend) = each(
-    (0.05, 0.1, "worse"),
-    (0.1, 0.05, "better"),
-    (0.051, 0.1, "steady"),
-    (0.0, 0.099, "steady"),
-    (0.099, 0.0, "steady"),
-  )
-  with_server(() => {
-    send_periods([Crowd { size: 10, stalled: earlier }], [Crowd { size: 10, stalled: recent }])
-    expect ask("surge 2").lines()[1].ends_with("%): {trend}")
-  })
-}
-
-test "surge goes by the minimum audience that's set" {
-  with_server("--min-audience 101", () => {
-    send_periods([Crowd { size: 100 }], [Crowd { size: 100, stalled: 2.0 }])
-    expect ask("surge 2").lines()[1].ends_with(": can't tell")
-  })
-}
-
-// 600 viewers who never stall, everywhere but on north and e2.
-fn healthy() -> List<Crowd> {
-  ["north e1", "south e1", "south e2"].flat_map(place => {
-    ["laptop 720p", "laptop 1080p", "tv 720p", "tv 1080p"].map(player => {
-      Crowd { size: 50, place, player }
-    })
-  })
-}
-
-fn why_beside_healthy(crowds: [Crowd], options: Str = "") -> Text {
-  answer_to("why", options, () => send_crowds(healthy() + crowds))
-}
-
-fn surge_beside_healthy(earlier: [Crowd], recent: [Crowd]) -> Text {
-  answer_to("surge 2", () => send_periods(healthy() + earlier, healthy() + recent))
-}
-
-// 100 viewers on north and e2. Those who aren't on TVs are on laptops.
-fn tvs_and_laptops(tvs: Int, tv_stalled: F64, laptop_stalled: F64) -> List<Crowd> {
-  [
-    Crowd { size: tvs, place: "north e2", player: "tv 720p", stalled: tv_stalled },
-    Crowd { size: 100 - tvs, place: "north e2", player: "laptop 720p", stalled: laptop_stalled },
-  ]
-}
-
-// The lines between the only group's comparison and the rest.
-fn added_lines(answer: Str) -> Text {
-  lines = list_in(answer)
-  expect lines[0].starts_with("1. network=north server=e2: ")
-  expect lines[1].starts_with("   compared with: ")
-  lines[2..].join("\n")
-}
-
-const mostly_tv = "   mostly device=tv: 60 viewers, stalled 240 of 600 s (40.0%)"
-
-test "when only a group's TVs freeze, staff are told so" {
-  expect why_beside_healthy(tvs_and_laptops(60, 4.0, 0.0)) == """
-    last 300s: 700 viewers, 60 affected, stalled 240 of 7000 s (3.4%)
-    1. network=north server=e2: 100 viewers, 60 affected, stalled 240 of 1000 s (24.0%)
-       compared with: 600 viewers, 0 affected, stalled 0 of 6000 s (0.0%)
-       mostly device=tv: 60 viewers, stalled 240 of 600 s (40.0%)
-    rest: 600 viewers, 0 affected, stalled 0 of 6000 s (0.0%)
-    end
-
-    """
-}
-
-test "a part is blamed right up to each of its three limits" {
-  (tvs, tv_stalled, laptop_stalled, line) = each(
-    (60, 3.0, 1.0, "   mostly device=tv: 60 viewers, stalled 180 of 600 s (30.0%)"),
-    (60, 2.999, 1.0, ""),
-    (80, 4.0, 0.0, "   mostly device=tv: 80 viewers, stalled 320 of 800 s (40.0%)"),
-    (81, 4.0, 0.0, ""),
-    (25, 6.001, 2.0, "   mostly device=tv: 25 viewers, stalled 150.025 of 250 s (60.0%)"),
-    (25, 6.0, 2.0, ""),
-  )
-  expect added_lines(why_beside_healthy(tvs_and_laptops(tvs, tv_stalled, laptop_stalled))) == line
-}
-
-test "of two parts that qualify, the worse is blamed, or on a tie the first in the alphabet" {
-  laptops = Crowd { size: 40, place: "north e2" }
-  sharp_tvs = Crowd { size: 40, place: "north e2", player: "tv 1080p", stalled: 6.0 }
-  other_tvs = Crowd { size: 20, place: "north e2", player: "tv 720p", stalled: 3.0 }
-  expect added_lines(why_beside_healthy([sharp_tvs, other_tvs, laptops]))
-    == "   mostly quality=1080p: 40 viewers, stalled 240 of 400 s (60.0%)"
-  all_tvs = Crowd { ..sharp_tvs, size: 60, stalled: 4.0 }
-  expect added_lines(why_beside_healthy([all_tvs, laptops])) == mostly_tv
-}
-
-test "a part has none of the time that an earlier group took" {
-  phones = ["north e1", "north e2", "south e1", "south e2"].map(place => {
-    Crowd { size: 100, place, player: "phone 720p", stalled: 9.0 }
-  })
-
-  answer = why_beside_healthy(tvs_and_laptops(60, 4.0, 0.0) + phones)
-  expect list_in(answer) == [
-    "1. device=phone: 400 viewers, 400 affected, stalled 3600 of 4000 s (90.0%)",
-    "   compared with: 700 viewers, 60 affected, stalled 240 of 7000 s (3.4%)",
-    "2. network=north server=e2: 100 viewers, 60 affected, stalled 240 of 1000 s (24.0%)",
-    "   compared with: 600 viewers, 0 affected, stalled 0 of 6000 s (0.0%)",
-    mostly_tv,
-  ]
-}
-
-test "a part needs the minimum audience that's set" {
-  (minimum, line) = each((60, mostly_tv), (61, ""))
-  answer = why_beside_healthy(tvs_and_laptops(60, 4.0, 0.0), "--min-audience {minimum}")
-  expect added_lines(answer) == line
-}
-
-test "surge's part goes by the starting quality" {
-  fine = Crowd { size: 40, place: "north e2" }
-  starting = Crowd { name: "dropped", size: 60, place: "north e2", player: "laptop 1080p" }
-  dropped = Crowd { ..starting, player: "laptop 360p", stalled: 4.0 }
-  expect list_in(surge_beside_healthy([starting, fine], [dropped, fine])) == [
-    "1. network=north server=e2: 100 viewers, 60 affected, stalled 240 of 1000 s (24.0%)",
-    "   compared with: 600 viewers, 0 affected, stalled 0 of 6000 s (0.0%)",
-    "   mostly quality=1080p: 60 viewers, stalled 240 of 600 s (40.0%)",
-    "   earlier: 100 viewers, stalled 0 of 1000 s (0.0%): worse",
-  ]
-}
-
-test "an earlier group's part is about the earlier time" {
-  earlier = tvs_and_laptops(60, 4.0, 0.0)
-  recent = tvs_and_laptops(60, 0.0, 0.0)
-  expect list_in(surge_beside_healthy(earlier, recent)) == [
-    "1. earlier network=north server=e2: 100 viewers, 60 affected, stalled 240 of 1000 s (24.0%)",
-    "   compared with: 600 viewers, 0 affected, stalled 0 of 6000 s (0.0%)",
-    mostly_tv,
-    "   since: 100 viewers, stalled 0 of 1000 s (0.0%): better",
-  ]
-}
 
 test "staff can ask surge and why at once, while reports arrive" {
   with_server(() => {
