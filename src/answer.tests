@@ -10,7 +10,7 @@ fn answer_for(viewers: [Viewer]) -> Text {
 }
 
 test "an outage that hits everyone isn't passed over in silence" {
-  expect answer_for(List.filled(40, Viewer { streams: [stream("north e1 tv 720p", 7, 3)] })) == """
+  expect answer_for(crowd(40, "north e1 tv 720p", 3s, total: 10s)) == """
     last 300s: 40 viewers, 40 affected, stalled 120 of 400 s (30.0%)
     rest: 40 viewers, 40 affected, stalled 120 of 400 s (30.0%)
     note: no group that's large enough stands out in the rest
@@ -22,7 +22,11 @@ test "an outage that hits everyone isn't passed over in silence" {
 test "staff are told when the list is full, even if the rest is large and mostly healthy" {
   viewers = List.filled_by(2000, i => Viewer {
     streams: [
-      if i < 120 { stream("n{i % 6} e1 tv 720p", 5, 5) } else { stream("ok e1 tv 720p", 10, 0) },
+      if i < 120 {
+        stream("n{i % 6} e1 tv 720p", 5s, 5s)
+      } else {
+        stream("ok e1 tv 720p", 10s, 0s)
+      },
     ],
   })
 
@@ -31,8 +35,8 @@ test "staff are told when the list is full, even if the rest is large and mostly
 }
 
 test "a campus that has a server to itself isn't blamed without naming the server too" {
-  viewers = List.filled(20, Viewer { streams: [stream("annex e2 tv 720p", 5, 5)] })
-    + List.filled(80, Viewer { streams: [stream("north e1 tv 720p", 10, 0)] })
+  viewers =
+    crowd(20, "annex e2 tv 720p", 5s, total: 10s) + crowd(80, "north e1 tv 720p", 0s, total: 10s)
   expect answer_for(viewers) == """
     last 300s: 100 viewers, 20 affected, stalled 100 of 1000 s (10.0%)
     1. network=annex: 20 viewers, 20 affected, stalled 100 of 200 s (50.0%)
@@ -45,11 +49,11 @@ test "a campus that has a server to itself isn't blamed without naming the serve
 }
 
 test "the spared viewers are shown before the groups that look alike" {
-  viewers = crowd(400, "north e1 tv 720p", 30)
-    + crowd(400, "south e2 tv 720p", 30)
-    + crowd(1, "north e1 tv 720p", 0)
-    + crowd(1, "south e2 tv 720p", 0)
-    + crowd(89, "home e2 tv 720p", 0)
+  viewers = crowd(400, "north e1 tv 720p", 30s)
+    + crowd(400, "south e2 tv 720p", 30s)
+    + crowd(1, "north e1 tv 720p", 0s)
+    + crowd(1, "south e2 tv 720p", 0s)
+    + crowd(89, "home e2 tv 720p", 0s)
   expect answer_for(viewers).lines()[2..5] == [
     "   compared with: 490 viewers, 400 affected, stalled 12000 of 49000 s (24.5%)",
     "   spared: 1 of these viewers, 90 of the others",
@@ -58,9 +62,9 @@ test "the spared viewers are shown before the groups that look alike" {
 }
 
 test "findings are numbered, and each is compared with what the earlier ones left" {
-  viewers = crowd(20, "annex e2 pc 720p", 50)
-    + crowd(10, "south e1 tv 720p", 20)
-    + crowd(70, "north e1 tv 720p", 0)
+  viewers = crowd(20, "annex e2 pc 720p", 50s)
+    + crowd(10, "south e1 tv 720p", 20s)
+    + crowd(70, "north e1 tv 720p", 0s)
   expect answer_for(viewers) == """
     last 300s: 100 viewers, 30 affected, stalled 1200 of 10000 s (12.0%)
     1. device=pc: 20 viewers, 20 affected, stalled 1000 of 2000 s (50.0%)
@@ -77,8 +81,8 @@ test "findings are numbered, and each is compared with what the earlier ones lef
 
 // The note after this many failing campuses, if one of the 50 other viewers stalled for `stalled`.
 fn note_after(campuses: Int, stalled: Int) -> Text {
-  var viewers = crowd(49, "north e1 tv 720p", 0) + crowd(1, "north e1 tv 720p", stalled)
-  for i in 0..campuses { viewers.append(crowd(20, "n{i} e1 tv 720p", 90)) }
+  var viewers = crowd(49, "north e1 tv 720p", 0s) + crowd(1, "north e1 tv 720p", 1s * stalled)
+  for i in 0..campuses { viewers.append(crowd(20, "n{i} e1 tv 720p", 90s)) }
   answer_for(viewers).lines().filter_map(line => line.strip_prefix("note: ")).join("\n")
 }
 
@@ -99,10 +103,10 @@ fn surge_for(recent: [Viewer], earlier: [Viewer]) -> Text {
 }
 
 test "the trend comes after all of a group's usual lines" {
-  earlier = crowd(400, "north e1 tv 720p", 30)
-    + crowd(400, "south e2 tv 720p", 30)
-    + crowd(90, "home e2 tv 720p", 0)
-  expect surge_for(crowd(1, "north e1 tv 720p", 0), earlier).lines()[2..7] == [
+  earlier = crowd(400, "north e1 tv 720p", 30s)
+    + crowd(400, "south e2 tv 720p", 30s)
+    + crowd(90, "home e2 tv 720p", 0s)
+  expect surge_for(crowd(1, "north e1 tv 720p", 0s), earlier).lines()[2..7] == [
     "1. earlier network=north: 400 viewers, 400 affected, stalled 12000 of 40000 s (30.0%)",
     "   compared with: 490 viewers, 400 affected, stalled 12000 of 49000 s (24.5%)",
     "   spared: 0 of these viewers, 90 of the others",
@@ -112,9 +116,9 @@ test "the trend comes after all of a group's usual lines" {
 }
 
 test "the part comes after the spared viewers and the groups that look alike" {
-  viewers = crowd(1, "annex e2 tv 720p", 90)
-    + crowd(19, "annex e2 pc 720p", 0)
-    + crowd(80, "north e1 pc 720p", 0)
+  viewers = crowd(1, "annex e2 tv 720p", 90s)
+    + crowd(19, "annex e2 pc 720p", 0s)
+    + crowd(80, "north e1 pc 720p", 0s)
   group = groups.Group { first: groups.Trait { kind: :network, name: "annex" } }
   comparison = survey.compare_groups(viewers)[group]
   finding = Finding {
@@ -135,10 +139,10 @@ test "the part comes after the spared viewers and the groups that look alike" {
 // The note after this many campuses that failed earlier, if one of the 50 other viewers stalled for
 // these seconds in each period.
 fn surge_note_after(campuses: Int, earlier_stalled: Int, recent_stalled: Int) -> Text {
-  healthy = crowd(49, "north e1 tv 720p", 0)
-  var earlier = healthy + crowd(1, "north e1 tv 720p", earlier_stalled)
-  for i in 0..campuses { earlier.append(crowd(20, "n{i} e1 tv 720p", 90)) }
-  answer = surge_for(healthy + crowd(1, "north e1 tv 720p", recent_stalled), earlier)
+  healthy = crowd(49, "north e1 tv 720p", 0s)
+  var earlier = healthy + crowd(1, "north e1 tv 720p", 1s * earlier_stalled)
+  for i in 0..campuses { earlier.append(crowd(20, "n{i} e1 tv 720p", 90s)) }
+  answer = surge_for(healthy + crowd(1, "north e1 tv 720p", 1s * recent_stalled), earlier)
   answer.lines().filter_map(line => line.strip_prefix("note: ")).join("\n")
 }
 

@@ -134,7 +134,9 @@ test "on the third look, the gap has to be doubly clear of the noise" {
 }
 
 test "the noise goes by each stream, and not by a viewer's whole time" {
-  viewer = Viewer { streams: [stream("north e1 tv 720p", 0, 2), stream("north e2 tv 720p", 6, 0)] }
+  viewer = Viewer {
+    streams: [stream("north e1 tv 720p", 0s, 2s), stream("north e2 tv 720p", 6s, 0s)],
+  }
 
   // At a quarter, each stream is 1,500 ms from the average.
   expect luck_among([viewer], 1).noise == 2.0 * 1500.0 * 1500.0 / 8000.0

@@ -16,8 +16,8 @@ fn lecture(seed: u64, fault: fn(Attributes) -> Int) -> List<Viewer> {
   for _ in 0..1000 {
     words = "n{rng.below(8)} s{rng.below(4)} d{rng.below(3)} q{rng.below(3)}"
     wifi = if rng.below(20) == 0 { rng.below(30) } else { 0 }
-    stalled = wifi + fault(stream(words, 0, 0).attributes) * (50 + rng.below(100)) / 100
-    viewers.append(crowd(1, words, stalled))
+    stalled = wifi + fault(stream(words, 0s, 0s).attributes) * (50 + rng.below(100)) / 100
+    viewers.append(crowd(1, words, 1s * stalled))
   }
 
   viewers
@@ -57,9 +57,9 @@ test "however many servers fail beside a healthy one, the list has them and noth
   size: ServerSize,
   failing: Failing,
 ) {
-  var viewers = crowd(size, "north healthy tv 720p", 0)
+  var viewers = crowd(size, "north healthy tv 720p", 0s)
   for at, stalled in failing {
-    viewers.append(crowd(size, "north failing-{at} tv 720p", stalled))
+    viewers.append(crowd(size, "north failing-{at} tv 720p", 1s * stalled))
   }
 
   findings = explain(viewers, 10).findings
@@ -76,68 +76,68 @@ test "an outage that hits everyone is no group's fault" {
 }
 
 test "an outage is missed if it spares too few viewers to rule out luck" {
-  campuses = crowd(400, "north e1 tv 720p", 30) + crowd(400, "south e1 tv 720p", 30)
-  expect blamed(campuses + crowd(10, "home e1 tv 720p", 0)) == ""
-  expect blamed(campuses + crowd(11, "home e1 tv 720p", 0)) == "network=north, network=south"
+  campuses = crowd(400, "north e1 tv 720p", 30s) + crowd(400, "south e1 tv 720p", 30s)
+  expect blamed(campuses + crowd(10, "home e1 tv 720p", 0s)) == ""
+  expect blamed(campuses + crowd(11, "home e1 tv 720p", 0s)) == "network=north, network=south"
 }
 
 test "a server isn't blamed if frozen viewers make everyone else's share as large as its own" {
-  servers = crowd(100, "north e1 tv 720p", 10) + crowd(90, "north e2 tv 720p", 0)
-  expect blamed(servers + crowd(9, "north e2 tv 720p", 100)) == "server=e1"
-  expect blamed(servers + crowd(10, "north e2 tv 720p", 100)) == ""
+  servers = crowd(100, "north e1 tv 720p", 10s) + crowd(90, "north e2 tv 720p", 0s)
+  expect blamed(servers + crowd(9, "north e2 tv 720p", 100s)) == "server=e1"
+  expect blamed(servers + crowd(10, "north e2 tv 720p", 100s)) == ""
 }
 
 expect blamed([]) == ""
-expect blamed(crowd(50, "north e1 tv 720p", 100)) == ""
+expect blamed(crowd(50, "north e1 tv 720p", 100s)) == ""
 
 test "the minimum audience is exact, and a smaller group's stalls aren't put on its server" {
-  others = crowd(100, "north e1 tv 720p", 0) + crowd(900, "north e2 tv 720p", 0)
-  expect blamed(others + crowd(9, "annex e1 tv 720p", 90)) == ""
-  expect blamed(others + crowd(10, "annex e1 tv 720p", 90)) == "network=annex"
-  expect blamed(others + crowd(10, "annex e1 tv 720p", 90), min_audience: 11) == ""
+  others = crowd(100, "north e1 tv 720p", 0s) + crowd(900, "north e2 tv 720p", 0s)
+  expect blamed(others + crowd(9, "annex e1 tv 720p", 90s)) == ""
+  expect blamed(others + crowd(10, "annex e1 tv 720p", 90s)) == "network=annex"
+  expect blamed(others + crowd(10, "annex e1 tv 720p", 90s), min_audience: 11) == ""
 }
 
 test "viewers whom an earlier finding took don't make up a later audience" {
-  viewers = crowd(500, "north e1 tv 720p", 0)
-    + crowd(100, "north e2 tv 720p", 50)
-    + crowd(20, "annex e2 tv 720p", 50)
-  expect blamed(viewers + crowd(9, "annex e1 tv 720p", 50)) == "server=e2"
-  expect blamed(viewers + crowd(10, "annex e1 tv 720p", 50)) == "server=e2, network=annex"
+  viewers = crowd(500, "north e1 tv 720p", 0s)
+    + crowd(100, "north e2 tv 720p", 50s)
+    + crowd(20, "annex e2 tv 720p", 50s)
+  expect blamed(viewers + crowd(9, "annex e1 tv 720p", 50s)) == "server=e2"
+  expect blamed(viewers + crowd(10, "annex e1 tv 720p", 50s)) == "server=e2, network=annex"
 }
 
 test "one viewer with many streams isn't an audience" {
-  restless = Viewer { streams: List.filled_by(50, i => stream("annex e1 tv q{i}", 0, 100)) }
-  expect blamed(crowd(500, "north e1 tv 720p", 0) + [restless]) == ""
+  restless = Viewer { streams: List.filled_by(50, i => stream("annex e1 tv q{i}", 0s, 100s)) }
+  expect blamed(crowd(500, "north e1 tv 720p", 0s) + [restless]) == ""
 }
 
 test "a quality is blamed even if every viewer has since dropped to a lower one" {
   viewer = Viewer {
-    streams: [stream("north e1 tv 1080p", 10, 10), stream("north e1 tv 480p", 80, 0)],
+    streams: [stream("north e1 tv 1080p", 10s, 10s), stream("north e1 tv 480p", 80s, 0s)],
   }
 
   expect blamed(List.filled(30, viewer)) == "quality=1080p"
 }
 
 test "a single attribute is preferred to a pair that's barely stronger" {
-  viewers = crowd(500, "north e1 tv 720p", 0)
-    + crowd(500, "south e1 pc 720p", 0)
-    + crowd(100, "north e2 tv 720p", 30)
-  expect blamed(viewers + crowd(2, "south e2 pc 720p", 0)) == "server=e2"
+  viewers = crowd(500, "north e1 tv 720p", 0s)
+    + crowd(500, "south e1 pc 720p", 0s)
+    + crowd(100, "north e2 tv 720p", 30s)
+  expect blamed(viewers + crowd(2, "south e2 pc 720p", 0s)) == "server=e2"
 }
 
 test "a pair is preferred once it's a tenth stronger" {
   // The pair is 1.0998 times as strong as its server with 9 viewers outside it, and 1.111 with 10.
-  viewers = crowd(100, "north e2 tv 720p", 30)
-    + crowd(500, "north e1 tv 720p", 0)
-    + crowd(500, "south e1 tv 720p", 0)
-  expect blamed(viewers + crowd(9, "south e2 tv 720p", 0)) == "server=e2"
-  expect blamed(viewers + crowd(10, "south e2 tv 720p", 0)) == "network=north server=e2"
+  viewers = crowd(100, "north e2 tv 720p", 30s)
+    + crowd(500, "north e1 tv 720p", 0s)
+    + crowd(500, "south e1 tv 720p", 0s)
+  expect blamed(viewers + crowd(9, "south e2 tv 720p", 0s)) == "server=e2"
+  expect blamed(viewers + crowd(10, "south e2 tv 720p", 0s)) == "network=north server=e2"
 }
 
 test "a pair is named with the other pairs that cover the same playback" {
-  viewers = crowd(50, "north e2 tv 720p", 30)
-    + crowd(200, "north e1 pc 720p", 0)
-    + crowd(200, "south e2 tv 720p", 0)
+  viewers = crowd(50, "north e2 tv 720p", 30s)
+    + crowd(200, "north e1 pc 720p", 0s)
+    + crowd(200, "south e2 tv 720p", 0s)
   [finding] = explain(viewers, 10).findings[..] else panic("one finding")
   expect finding.group.label() == "network=north device=tv"
   expect finding.lookalikes.map(group => group.label()) == ["network=north server=e2"]
@@ -145,20 +145,20 @@ test "a pair is named with the other pairs that cover the same playback" {
 
 test "groups of equal strength are listed alphabetically, however their shares would round" {
   (small, large) = each(("annex", "south"), ("south", "annex"))
-  viewers = crowd(10, "{small} e1 tv 720p", 40)
-    + crowd(20, "{large} e1 tv 720p", 30)
-    + crowd(70, "north e1 tv 720p", 0)
+  viewers = crowd(10, "{small} e1 tv 720p", 40s)
+    + crowd(20, "{large} e1 tv 720p", 30s)
+    + crowd(70, "north e1 tv 720p", 0s)
   expect blamed(viewers) == "network=annex, network=south"
 }
 
 test "stalls too rare to notice aren't a surge" {
-  rare = Viewer { streams: [stream("north e2 tv 720p", 200, 1)] }
-  expect blamed(crowd(500, "north e1 tv 720p", 0) + List.filled(500, rare)) == ""
+  rare = Viewer { streams: [stream("north e2 tv 720p", 200s, 1s)] }
+  expect blamed(crowd(500, "north e1 tv 720p", 0s) + List.filled(500, rare)) == ""
 }
 
 test "the list is short, and what it leaves out stays in the rest" {
-  var viewers = crowd(500, "north e1 tv 720p", 0)
-  for i in 0..7 { viewers.append(crowd(20, "n{i} e1 tv 720p", 50)) }
+  var viewers = crowd(500, "north e1 tv 720p", 0s)
+  for i in 0..7 { viewers.append(crowd(20, "n{i} e1 tv 720p", 50s)) }
   expect blamed(viewers) == "network=n0, network=n1, network=n2, network=n3, network=n4"
   expect explain(viewers, 10).rest.time.stalled_ms == 2 * 20 * 50_000
 }

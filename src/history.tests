@@ -3,7 +3,7 @@ import ./samples { stream }
 // The times are watched seconds.
 fn split(words: Str, first_report: Int, earlier: Int, recent: Int) -> SplitStream {
   SplitStream {
-    attributes: stream(words, 0, 0).attributes,
+    attributes: stream(words, 0s, 0s).attributes,
     recent: Playtime { watched_ms: recent * 1000 },
     earlier: Playtime { watched_ms: earlier * 1000 },
     first_report,
@@ -20,9 +20,9 @@ test "all of a viewer's time is under their starting quality, and the rest is as
   }
 
   expect history.during(:earlier).streams
-    == [stream("south e2 pc 720p", 3, 0), stream("north e1 tv 720p", 7, 0)]
+    == [stream("south e2 pc 720p", 3s, 0s), stream("north e1 tv 720p", 7s, 0s)]
   expect history.during(:recent).streams
-    == [stream("south e2 pc 720p", 4, 0), stream("north e1 tv 720p", 6, 0)]
+    == [stream("south e2 pc 720p", 4s, 0s), stream("north e1 tv 720p", 6s, 0s)]
 }
 
 test "the limit on a viewer's time is for both periods and all of their streams together" {

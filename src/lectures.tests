@@ -5,7 +5,7 @@ import ./answer
 import ./explain { explain }
 import ./history { History, SplitStream, viewers_during }
 import ./report { Playtime }
-import ./samples { stream }
+import ./samples { crowd, stream }
 import ./state { Losses }
 import ./surge { explain_surge }
 import ./viewers { Stream, Viewer }
@@ -35,26 +35,16 @@ fn listed(command: Command, viewers: [Viewer]) -> List<Text> {
   ).listings.map(listing => listing.finding.group.label())
 }
 
-// `stalled_ms` is for all of the reports together.
-fn played(words: Str, reports: Int, stalled_ms: Int) -> Stream {
-  time = Playtime { watched_ms: reports * 10_000 - stalled_ms, stalled_ms }
-  Stream { ..stream(words, 0, 0), time }
-}
-
-fn alike(size: Int, words: Str, reports: Int, stalled_ms: Int) -> List<Viewer> {
-  List.filled(size, Viewer { streams: [played(words, reports, stalled_ms)] })
-}
-
 // Each report has one chance in `one_in` of a stall this long.
 data Stalls { one_in: Int, ms: Int }
 
 fn Stalls.draw(self, edit rng: random.Rng, words: Str, reports: Int) -> Stream {
-  var stalled_ms = 0
+  var stalled = 0s
   for _ in 0..reports {
-    if rng.below(@one_in) == 0 { stalled_ms += @ms }
+    if rng.below(@one_in) == 0 { stalled += 1ms * @ms }
   }
 
-  played(words, reports, stalled_ms)
+  stream(words, 10s * reports - stalled, stalled)
 }
 
 fn Stalls.crowd(self, edit rng: random.Rng, size: Int, words: Str, reports: Int) -> List<Viewer> {
@@ -72,36 +62,36 @@ fn count_lectures(total: Int, is_counted: fn(edit random.Rng) -> Bool) -> Int {
 }
 
 test "a campus with half of its viewers frozen is named among many brief stalls" {
-  (hundreds, brief_ms) = each((10, 400), (100, 150))
-  viewers = alike(60 * hundreds, north, 1, 0)
-    + alike(40 * hundreds, north, 1, brief_ms)
-    + alike(20, annex, 1, 10_000)
-    + alike(20, annex, 1, 0)
+  (hundreds, brief) = each((10, 400ms), (100, 150ms))
+  viewers = crowd(60 * hundreds, north, 0s, total: 10s)
+    + crowd(40 * hundreds, north, brief, total: 10s)
+    + crowd(20, annex, 10s, total: 10s)
+    + crowd(20, annex, 0s, total: 10s)
   expect listed(each(Command.all), viewers) == ["network=annex"]
 }
 
 test "three frozen viewers don't get their campus blamed" {
-  viewers = alike(600, north, 1, 0)
-    + alike(400, north, 1, 400)
-    + alike(3, annex, 1, 10_000)
-    + alike(37, annex, 1, 0)
+  viewers = crowd(600, north, 0s, total: 10s)
+    + crowd(400, north, 400ms, total: 10s)
+    + crowd(3, annex, 10s, total: 10s)
+    + crowd(37, annex, 0s, total: 10s)
   expect listed(each(Command.all), viewers).is_empty()
 }
 
 test "a campus is missed if no bar sets enough of its viewers apart, as README.md says" {
-  (ordinary_ms, bad, bad_ms) = each((400, 20, 900), (2500, 20, 4500), (400, 9, 10_000))
-  viewers = alike(600, north, 1, 0)
-    + alike(400, north, 1, ordinary_ms)
-    + alike(bad, annex, 1, bad_ms)
-    + alike(40 - bad, annex, 1, 0)
+  (ordinary, bad, bad_stall) = each((400ms, 20, 900ms), (2.5s, 20, 4.5s), (400ms, 9, 10s))
+  viewers = crowd(600, north, 0s, total: 10s)
+    + crowd(400, north, ordinary, total: 10s)
+    + crowd(bad, annex, bad_stall, total: 10s)
+    + crowd(40 - bad, annex, 0s, total: 10s)
   expect listed(:why, viewers).is_empty()
 }
 
 test "a campus that stalls badly is named though it has only just joined" {
-  viewers = alike(500, north, 30, 6000)
-    + alike(500, north, 30, 0)
-    + alike(120, south, 1, 8000)
-    + alike(180, south, 1, 0)
+  viewers = crowd(500, north, 6s, total: 300s)
+    + crowd(500, north, 0s, total: 300s)
+    + crowd(120, south, 8s, total: 10s)
+    + crowd(180, south, 0s, total: 10s)
   expect listed(each(Command.all), viewers) == ["network=south"]
 }
 
@@ -111,7 +101,7 @@ test "a campus with 15 frozen viewers of 100 comes first among ordinary stalls" 
   named = count_lectures(20, rng => {
     viewers = ordinary.crowd(edit rng, 1000, north, 30)
       + ordinary.crowd(edit rng, 85, annex, 30)
-      + alike(15, annex, 30, 300_000)
+      + crowd(15, annex, 300s, total: 300s)
     listed(command, viewers).first_items(1) == ["network=annex"]
   })
 
@@ -133,7 +123,7 @@ fn lecture_with_bad_annex(edit rng: random.Rng) -> List<Viewer> {
   others = bad * 100 / (15 + rng.below(46)) - bad
   ordinary.crowd(edit rng, north_size, north, north_reports)
     + ordinary.crowd(edit rng, others, annex, annex_reports)
-    + alike(bad, annex, annex_reports, annex_reports * bad_ms)
+    + crowd(bad, annex, 1ms * bad_ms * annex_reports, total: 10s * annex_reports)
 }
 
 test "a campus with many viewers far worse off than the rest is named, whatever else stalls" {
@@ -149,7 +139,9 @@ test "a campus with many viewers far worse off than the rest is named, whatever 
 const usual = Stalls { one_in: 10, ms: 3000 }
 
 test "a campus isn't blamed for having watched longer" {
-  viewers = alike(200, north, 30, 9000) + alike(10, south, 1, 3000) + alike(91, south, 1, 0)
+  viewers = crowd(200, north, 9s, total: 300s)
+    + crowd(10, south, 3s, total: 10s)
+    + crowd(91, south, 0s, total: 10s)
   expect answer.write(explain(viewers, 10), 5m, left_out: 0, losses: Losses {}) == """
     last 300s: 301 viewers, 210 affected, stalled 1830 of 61010 s (3.0%)
     rest: 301 viewers, 210 affected, stalled 1830 of 61010 s (3.0%)
@@ -162,13 +154,17 @@ test "a campus isn't blamed for having watched longer" {
 
 // The player is at `first` until its first stall, and then at `then`.
 fn Stalls.switching(self, edit rng: random.Rng, first: Str, then: Str, reports: Int) -> Viewer {
+  stall = 1ms * @ms
   for sent in 1..reports {
     if rng.below(@one_in) == 0 {
-      return Viewer { streams: [played(first, sent, @ms), @draw(edit rng, then, reports - sent)] }
+      return Viewer {
+        streams: [stream(first, 10s * sent - stall, stall), @draw(edit rng, then, reports - sent)],
+      }
     }
   }
 
-  Viewer { streams: [played(first, reports, @draw(edit rng, first, 1).time.stalled_ms)] }
+  stalled = if rng.below(@one_in) == 0 { stall } else { 0s }
+  Viewer { streams: [stream(first, 10s * reports - stalled, stalled)] }
 }
 
 // Each report has one chance in ten of coming from e2.
@@ -223,7 +219,9 @@ test "a server that stalls five times as often is the only group, though it has 
 
 test "nine frozen viewers don't hide a failing server from either command" {
   e2 = "north e2 laptop 720p"
-  viewers = alike(100, north, 1, 1000) + alike(100, e2, 1, 0) + alike(9, e2, 1, 10_000)
+  viewers = crowd(100, north, 1s, total: 10s)
+    + crowd(100, e2, 0s, total: 10s)
+    + crowd(9, e2, 10s, total: 10s)
   expect listed(each(Command.all), viewers) == ["server=e1"]
 }
 

@@ -7,17 +7,17 @@ import ./survey { Tally }
 import ./viewers { Stream, Viewer }
 
 // `words` has the network, the server, the device and the quality.
-pub fn stream(words: Str, watched: Int, stalled: Int) -> Stream {
+pub fn stream(words: Str, watched: Duration, stalled: Duration) -> Stream {
   [network, server, device, quality] = words.words().list()[..] else panic("four words")
   Stream {
     attributes: Attributes { network, server, device, quality },
-    time: Playtime { watched_ms: watched * 1000, stalled_ms: stalled * 1000 },
+    time: Playtime { watched_ms: watched.ms(), stalled_ms: stalled.ms() },
   }
 }
 
-// Viewers who each stalled for `stalled` of 100 seconds.
-pub fn crowd(size: Int, words: Str, stalled: Int) -> List<Viewer> {
-  List.filled(size, Viewer { streams: [stream(words, 100 - stalled, stalled)] })
+// Viewers with one stream each, who stalled for `stalled` out of `total`.
+pub fn crowd(size: Int, words: Str, stalled: Duration, total: Duration = 100s) -> List<Viewer> {
+  List.filled(size, Viewer { streams: [stream(words, total - stalled, stalled)] })
 }
 
 // Fills a period's list up to `size`, with viewers who have no time in it.
@@ -31,7 +31,7 @@ pub data Drawn { traits: [Bool; 4], watched: u8, stalled: u8 }
 pub fn viewers_from(drawn: [List<Drawn>]) -> List<Viewer> {
   drawn.map(streams => Viewer {
     streams: streams.map(one => {
-      stream(one.traits.map(bit => "{Int(bit)}").join(" "), one.watched, one.stalled)
+      stream(one.traits.map(bit => "{Int(bit)}").join(" "), 1s * one.watched, 1s * one.stalled)
     }),
   })
 }
@@ -60,12 +60,8 @@ pub fn draw_cohorts(edit rng: random.Rng) -> List<plain.Cohort> {
 }
 
 pub fn stream_of(play: plain.Play) -> Stream {
-  [network, server, device, quality] =
-    play.traits.map(word => Text(word.cut('=').1 else ""))[..] else panic("four traits")
-  Stream {
-    attributes: Attributes { network, server, device, quality },
-    time: Playtime { watched_ms: play.watched, stalled_ms: play.stalled },
-  }
+  names = play.traits.map(word => Text(word.cut('=').1 else ""))
+  stream(names.join(" "), 1ms * play.watched, 1ms * play.stalled)
 }
 
 pub fn plain_counts(tally: Tally) -> plain.Counts {

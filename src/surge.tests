@@ -6,11 +6,11 @@ import ./samples { crowd, draw_cohorts, padded, plain_blame, plain_counts, strea
 
 test "the recent time isn't searched again after an earlier group is set aside" {
   // Ten frozen viewers hide the failing server, until the five in the annex are set aside.
-  recent = crowd(100, "north e1 tv 720p", 10)
-    + crowd(90, "north e2 tv 720p", 0)
-    + crowd(5, "annex e2 tv 720p", 100)
-    + crowd(5, "north e2 tv 720p", 100)
-  earlier = crowd(195, "north e2 tv 720p", 0) + crowd(10, "annex e2 tv 720p", 50)
+  recent = crowd(100, "north e1 tv 720p", 10s)
+    + crowd(90, "north e2 tv 720p", 0s)
+    + crowd(5, "annex e2 tv 720p", 100s)
+    + crowd(5, "north e2 tv 720p", 100s)
+  earlier = crowd(195, "north e2 tv 720p", 0s) + crowd(10, "annex e2 tv 720p", 50s)
   [listing] = explain_surge(padded(recent, 205), earlier, 10).listings[..] else panic("one listing")
   expect listing.period == :earlier and listing.finding.group.label() == "network=annex"
   expect strongest(without(recent, listing.finding.group), 10)?.group.label() == "server=e1"

@@ -1,4 +1,4 @@
-import ./samples { Drawn, stream, viewers_from }
+import ./samples { Drawn, crowd, stream, viewers_from }
 import ./viewers { Stream }
 
 fn by_label(viewers: [Viewer]) -> Map<Text, Comparison> {
@@ -24,8 +24,10 @@ fn tally(
 
 test "a viewer who changed quality is one viewer of the network, and on both sides for quality" {
   groups = by_label([
-    Viewer { streams: [stream("north e1 tv 1080p", 10, 10), stream("north e1 tv 480p", 80, 0)] },
-    Viewer { streams: [stream("south e1 tv 480p", 99, 1)] },
+    Viewer {
+      streams: [stream("north e1 tv 1080p", 10s, 10s), stream("north e1 tv 480p", 80s, 0s)],
+    },
+    Viewer { streams: [stream("south e1 tv 480p", 99s, 1s)] },
   ])
   expect groups["network=north"] == Comparison {
     inside: tally(1, 1, 0, [0, 0, 1], 90, 10),
@@ -42,18 +44,12 @@ test "a viewer who changed quality is one viewer of the network, and on both sid
 }
 
 test "a viewer is spared below half of the average share, and not at it" {
-  viewers = [9, 10, 41].map(stalled => Viewer {
-    streams: [stream("north e1 tv 720p", 100 - stalled, stalled)],
-  })
-
+  viewers = [9, 10, 41].flat_map(stalled => crowd(1, "north e1 tv 720p", 1s * stalled))
   expect tally_all(viewers) == tally(3, 1, 1, [0, 1, 2], 240, 60)
 }
 
 test "a viewer is badly hit at each bar, and not just under it" {
-  viewers = [9, 10, 24, 25, 49, 50].map(stalled => Viewer {
-    streams: [stream("north e1 tv 720p", 100 - stalled, stalled)],
-  })
-
+  viewers = [9, 10, 24, 25, 49, 50].flat_map(stalled => crowd(1, "north e1 tv 720p", 1s * stalled))
   expect Bar.all.map(bar => tally_all(viewers).badly_hit(bar)) == [1, 3, 5]
 }
 

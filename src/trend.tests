@@ -26,8 +26,8 @@ test trend_from {
 
 test "shares are compared, and not seconds" {
   change = compare_periods(
-    padded(crowd(10, "north e1 tv 720p", 5), 90),
-    crowd(90, "north e1 tv 720p", 5),
+    padded(crowd(10, "north e1 tv 720p", 5s), 90),
+    crowd(90, "north e1 tv 720p", 5s),
     10,
   )
   expect change.trend == :steady
@@ -36,8 +36,8 @@ test "shares are compared, and not seconds" {
 test "a trend needs the minimum audience in both periods" {
   (recent, earlier) = (each(0, 10, 11), each(0, 10, 11))
   change = compare_periods(
-    padded(crowd(recent, "north e1 tv 720p", 50), 11),
-    padded(crowd(earlier, "north e1 tv 720p", 0), 11),
+    padded(crowd(recent, "north e1 tv 720p", 50s), 11),
+    padded(crowd(earlier, "north e1 tv 720p", 0s), 11),
     11,
   )
   expect change.trend == if recent == 11 and earlier == 11 { Trend.worse } else { Trend.unknown }
@@ -46,7 +46,8 @@ test "a trend needs the minimum audience in both periods" {
 test "staying goes by stalled seconds and not by viewers, and changes only a trend that's better" {
   (gone, now, trend) =
     each((100, 0, Trend.better), (101, 0, :unknown), (101, 15, :steady), (101, 50, :worse))
-  earlier =
-    crowd(10, "north e1 tv 720p", 10) + [Viewer { streams: [stream("north e1 tv 720p", 0, gone)] }]
-  expect compare_periods(padded(crowd(10, "north e1 tv 720p", now), 11), earlier, 10).trend == trend
+  earlier = crowd(10, "north e1 tv 720p", 10s)
+    + [Viewer { streams: [stream("north e1 tv 720p", 0s, 1s * gone)] }]
+  expect compare_periods(padded(crowd(10, "north e1 tv 720p", 1s * now), 11), earlier, 10).trend
+    == trend
 }
