@@ -1,7 +1,7 @@
 // Starting and stopping the server, and its options. The other scenes are in scenes/, by subject.
 import net
 import server/scenarios { checkpoint, run_command, send_sigterm, udp_connect_to }
-import ./scenes/helpers { addresses, ask, send, with_server }
+import ./scenes/helpers { Crowd, addresses, ask, send, send_crowds, with_server }
 
 with scenarios
 
@@ -9,6 +9,13 @@ test "the window can be from a second to an hour" {
   (window, shown) = each(("1s", "1s"), ("1h", "3600s"))
   with_server("--window {window}", () => {
     expect ask("why") == "last {shown}: no viewers\nrest: no viewers\nend\n"
+  })
+}
+
+test "a window needn't be whole seconds, and a share of 28.75% is rounded up" {
+  with_server("--window 90500ms", () => {
+    send_crowds([Crowd { size: 8, stalled: 2.875 }])
+    expect ask("why").lines()[0] == "last 90.5s: 8 viewers, 8 affected, stalled 23 of 80 s (28.8%)"
   })
 }
 

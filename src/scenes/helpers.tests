@@ -79,6 +79,12 @@ pub const lecture: List<Crowd> = [
   Crowd { size: 10, place: "south edge-2" },
 ]
 
+// So many of these have a brief stall that only the third look can find a half-frozen campus.
+pub const usual_crowd: List<Crowd> = [
+  Crowd { size: 600 },
+  Crowd { name: "brief", size: 400, stalled: 0.4 },
+]
+
 pub fn ask(command: Str, desk: Str = "desk") -> Text {
   write_bytes(desk, "{command}\n", 1s).bytes().utf8_lossy()
 }

@@ -9,6 +9,14 @@ test "a command can have spaces around it, and end in CR LF" {
   with_server(() => { expect ask(" status \r").starts_with("streams=0 ") })
 }
 
+test "a line may have 256 bytes before its line feed" {
+  (size, reply) = each(
+    (256, "streams=0 accepted=0 duplicate=0 malformed=0 no_room=0\n"),
+    (257, "error: the line is too long\n"),
+  )
+  with_server(() => { expect ask("status".pad_end(size)) == reply })
+}
+
 test "a line that isn't a command closes the connection" {
   with_server(() => {
     reply = write_bytes("desk", "{each("hello", "x".repeat(300))}\nstatus\n", 1s)

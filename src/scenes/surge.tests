@@ -1,6 +1,8 @@
 // How `surge` lists the groups of its two periods, and the starting quality that it goes by.
 import server/scenarios { wait }
-import ./helpers { Crowd, ask, list_in, send, send_periods, send_together, with_server }
+import ./helpers {
+  Crowd, ask, list_in, send, send_periods, send_together, usual_crowd, with_server,
+}
 
 with scenarios
 
@@ -78,6 +80,27 @@ test "earlier groups get the room that the recent ones leave" {
       end
 
       """)
+  })
+}
+
+test "an earlier group has the lines of the look that found it, before its trend" {
+  fine = Crowd { size: 20, place: "annex e2" }
+  earlier = usual_crowd + [Crowd { ..fine, name: "frozen", stalled: 10.0 }, fine]
+  with_server(() => {
+    send_periods(earlier, recent: earlier.map(crowd => Crowd { ..crowd, stalled: 0.0 }))
+    expect ask("surge 2") == """
+      last 2s: 1040 viewers, 0 affected, stalled 0 of 10400 s (0.0%)
+         earlier: 1040 viewers, stalled 360 of 10400 s (3.5%): better
+      1. earlier network=annex: 40 viewers, 20 affected, stalled 200 of 400 s (50.0%)
+         compared with: 1000 viewers, 400 affected, stalled 160 of 10000 s (1.6%)
+         stalling for 50% or more: 20 of these viewers, 0 of the others
+         can't be told apart from: server=e2
+         since: 40 viewers, stalled 0 of 400 s (0.0%): better
+      rest: 1000 viewers, 0 affected, stalled 0 of 10000 s (0.0%)
+         earlier: 1000 viewers, stalled 160 of 10000 s (1.6%): better
+      end
+
+      """
   })
 }
 

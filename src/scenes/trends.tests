@@ -1,6 +1,6 @@
 // When `surge` calls a line worse, better or steady, and when it can't tell.
-import server/scenarios
-import ./helpers { Crowd, answer_to, ask, list_in, send_periods, with_server }
+import server/scenarios { wait }
+import ./helpers { Crowd, answer_to, ask, list_in, send_crowds, send_periods, with_server }
 
 with scenarios
 
@@ -88,4 +88,18 @@ test "a line is better once those who stayed in it have half of its earlier stal
   lines = surge_after_giving_up(back, server).lines()
   expect lines[1] == "   earlier: 200 viewers, stalled 400 of 2000 s (20.0%): {overall}"
   expect lines[4] == "   since: {since}"
+}
+
+test "a viewer who gave up during the recent period counts as having stayed" {
+  fine = Crowd { size: 20 }
+  stuck = Crowd { name: "stuck", size: 20, stalled: 8.0 }
+  with_server(() => {
+    send_periods([fine, stuck], [fine, Crowd { ..stuck, stalled: 1.0 }])
+    wait(3s)
+    send_crowds([fine], sequence: 3)
+    expect ask("surge 5").lines()[1]
+      == "   earlier: 40 viewers, stalled 160 of 400 s (40.0%): better"
+    expect ask("surge 2").lines()[1]
+      == "   earlier: 40 viewers, stalled 180 of 800 s (22.5%): can't tell"
+  })
 }

@@ -129,6 +129,21 @@ test "an answer warns exactly when a player's report was refused within the wind
   })
 }
 
+test "a left-out viewer's malformed report still brings the warning" {
+  with_server(() => {
+    for sequence in 1..=3 { send("report x {sequence} north e1 laptop 720p 600 0 0") }
+    send("report x 4")
+    expect ask("why") == """
+      last 300s: no viewers
+      rest: no viewers
+      note: left out 1 viewer with impossible times
+      note: some reports were malformed, so viewers may be missing
+      end
+
+      """
+  })
+}
+
 test "the notes are about the rest, then those left out, then dropped and malformed reports" {
   with_server(() => {
     send("report ann 1 north e1 laptop 720p 6 4 0")

@@ -1,6 +1,8 @@
 // Which groups `why` blames, on each of its looks, and the minimum audience.
 import server/scenarios
-import ./helpers { Crowd, ask, lecture, send, send_crowds, with_server }
+import ./helpers {
+  Crowd, answer_to, ask, lecture, list_in, send, send_crowds, usual_crowd, with_server,
+}
 
 with scenarios
 
@@ -116,14 +118,15 @@ test "a server that's a little worse isn't blamed for an outage that spares nobo
   })
 }
 
+// Half of the annex's 40 viewers stall.
+fn annex(stalled: F64) -> List<Crowd> {
+  fine = Crowd { size: 20, place: "annex e1" }
+  [Crowd { ..fine, name: "stuck", stalled }, fine]
+}
+
 test "a campus with half of its viewers frozen is named, with the counts that show it" {
   with_server(() => {
-    send_crowds([
-      Crowd { size: 600, place: "north e1" },
-      Crowd { name: "brief", size: 400, place: "north e1", stalled: 0.4 },
-      Crowd { name: "frozen", size: 20, place: "annex e1", stalled: 10.0 },
-      Crowd { size: 20, place: "annex e1" },
-    ])
+    send_crowds(usual_crowd + annex(10.0))
     group = """
       1. network=annex: 40 viewers, 20 affected, stalled 200 of 400 s (50.0%)
          compared with: 1000 viewers, 400 affected, stalled 160 of 10000 s (1.6%)
@@ -132,4 +135,40 @@ test "a campus with half of its viewers frozen is named, with the counts that sh
     expect ask("why").contains("\n{group}\nrest: ")
     expect ask("surge").contains("\n{group}\n   earlier: no viewers: can't tell\nrest: ")
   })
+}
+
+test "the third look lowers its bar for viewers who are just under it" {
+  (stalled, counts, bar) =
+    each((4.999, "99.98 of 400 s (25.0%)", 25), (2.499, "49.98 of 400 s (12.5%)", 10))
+  expect list_in(answer_to("why", () => send_crowds(usual_crowd + annex(stalled)))) == [
+    "1. network=annex: 40 viewers, 20 affected, stalled {counts}",
+    "   compared with: 1000 viewers, 400 affected, stalled 160 of 10000 s (1.6%)",
+    "   stalling for {bar}% or more: 20 of these viewers, 0 of the others",
+  ]
+}
+
+test "a weaker group is listed first if it's found on a look before the stronger one's" {
+  south = Crowd { size: 40, place: "south e1", stalled: 1.0 }
+  expect answer_to("why", () => send_crowds(usual_crowd + annex(10.0) + [south])) == """
+    last 300s: 1080 viewers, 460 affected, stalled 400 of 10800 s (3.7%)
+    1. network=south: 40 viewers, 40 affected, stalled 40 of 400 s (10.0%)
+       compared with: 1040 viewers, 420 affected, stalled 360 of 10400 s (3.5%)
+    2. network=annex: 40 viewers, 20 affected, stalled 200 of 400 s (50.0%)
+       compared with: 1000 viewers, 400 affected, stalled 160 of 10000 s (1.6%)
+       stalling for 50% or more: 20 of these viewers, 0 of the others
+    rest: 1000 viewers, 400 affected, stalled 160 of 10000 s (1.6%)
+    note: no group that's large enough stands out in the rest
+    end
+
+    """
+}
+
+test "capitals come first in a tie" {
+  crowds: List<Crowd> = [
+    Crowd { size: 100 },
+    Crowd { size: 10, place: "annex e1", stalled: 5.0 },
+    Crowd { size: 10, place: "West e1", stalled: 5.0 },
+  ]
+  groups = list_in(answer_to("why", () => send_crowds(crowds))).filter(line => line[0] != ' ')
+  expect groups.map(line => line.cut(':').0) == ["1. network=West", "2. network=annex"]
 }
