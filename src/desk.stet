@@ -100,13 +100,13 @@ fn search_surge(span: Duration, min_audience: Audience) -> Text? {
   // As for `why`, just those with impossible times are kept from the search.
   claim before viewers_during(searched, _) {
     any State.histories(state, _, _) returned everyone {
-      searched == everyone.filter(one => history.is_possible(one, state.window))
+      searched == everyone.filter(one => is_possible(one, state.window))
     }
   }
 
   claim before answer.write_surge(_, _, count, _) {
     any State.histories(state, _, _) returned everyone {
-      count == everyone.count(one => not history.is_possible(one, state.window))
+      count == everyone.count(one => not is_possible(one, state.window))
     }
   }
 
@@ -115,7 +115,7 @@ fn search_surge(span: Duration, min_audience: Audience) -> Text? {
     (state.histories(now, span), state.window, state.losses(now))
   })
 
-  left_out = history.leave_out_impossible(edit histories, window)
+  left_out = leave_out_impossible(edit histories, window)
   cores.compute(() => {
     recent = viewers_during(histories, :recent)
     earlier = viewers_during(histories, :earlier)

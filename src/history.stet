@@ -1,6 +1,6 @@
 // What each viewer played in the two periods that `surge` splits the window into.
 import ./report { Attributes, Playtime }
-import ./viewers { Stream, Viewer, max_possible_ms }
+import ./viewers { Stream, Timed, Viewer }
 
 pub type Period = recent | earlier
 
@@ -20,7 +20,23 @@ fn SplitStream.time_in(self, period: Period) -> Playtime {
   }
 }
 
+// `why` has Viewers in place of these, since a SplitStream would cost it more memory than a Stream.
 pub data History { streams: List<SplitStream> = [] }
+
+pub History is Timed {
+  fn window_ms(self) -> Int {
+    @streams.sum(stream => stream.recent.total_ms() + stream.earlier.total_ms())
+  }
+
+  spec fn exact_window_ms(self) -> Int {
+    @streams.sum(stream => {
+      stream.recent.watched_ms
+        + stream.recent.stalled_ms
+        + stream.earlier.watched_ms
+        + stream.earlier.stalled_ms
+    })
+  }
+}
 
 spec fn time_during(stream: SplitStream, period: Period) -> Playtime {
   if period is :recent { stream.recent } else { stream.earlier }
@@ -60,30 +76,4 @@ pub fn viewers_during(histories: [History], period: Period) -> List<Viewer> {
   claim every at, history in histories { is_part_of(result[at], history, period) }
 
   histories.map(history => history.during(period))
-}
-
-// README.md's limit on a viewer's time, as `viewers.is_possible` has it.
-pub spec fn is_possible(history: History, window: Duration) -> Bool {
-  whole_ms = history.streams.sum(stream => {
-    stream.recent.watched_ms
-      + stream.recent.stalled_ms
-      + stream.earlier.watched_ms
-      + stream.earlier.stalled_ms
-  })
-
-  1000 * whole_ms <= 2 * window.micros() + 600_000_000
-}
-
-// Removes those whose time in the whole window is impossible, and returns how many they were.
-pub fn leave_out_impossible(edit histories: List<History>, window: Duration) -> Size {
-  claim histories == (old histories).filter(history => is_possible(history, window))
-  claim result == (old histories).count(history => not is_possible(history, window))
-
-  max_ms = max_possible_ms(window)
-  reported = histories.size
-  histories.retain(history => {
-    history.streams.sum(stream => stream.recent.total_ms() + stream.earlier.total_ms()) <= max_ms
-  })
-
-  reported - histories.size
 }

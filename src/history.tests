@@ -1,4 +1,5 @@
 import ./samples { stream }
+import ./viewers { leave_out_impossible }
 
 // The times are watched seconds.
 fn split(words: Str, first_report: Int, earlier: Int, recent: Int) -> SplitStream {

@@ -77,25 +77,40 @@ pub fn total_time(viewers: [Viewer]) -> Playtime {
   }
 }
 
+// A Viewer or a History, which have the same limit on their time.
+pub trait Timed: Copy + Equal {
+  // The time that was watched or stalled in the whole window.
+  window_ms(self) -> Int
+    claim result == @exact_window_ms()
+
+  spec exact_window_ms(self) -> Int
+}
+
+pub Viewer is Timed {
+  fn window_ms(self) -> Int { @time().total_ms() }
+
+  spec fn exact_window_ms(self) -> Int { watched_by(self) + stalled_by(self) }
+}
+
 // README.md's limit on a viewer's time, in microseconds since a window needn't be whole
 // milliseconds.
-pub spec fn is_possible(viewer: Viewer, window: Duration) -> Bool {
-  1000 * (watched_by(viewer) + stalled_by(viewer)) <= 2 * window.micros() + 600_000_000
+pub spec fn is_possible<V: Timed>(viewer: V, window: Duration) -> Bool {
+  1000 * viewer.exact_window_ms() <= 2 * window.micros() + 600_000_000
 }
 
 // A report counts whole, so the limit allows for one that's mostly from before the window.
-pub fn max_possible_ms(window: Duration) -> Int {
+fn max_possible_ms(window: Duration) -> Int {
   (2 * window.micros()).floor_div(1000) + max_report_ms
 }
 
 // Removes those who report more time than anyone could have played, and returns how many they were.
-pub fn leave_out_impossible(edit viewers: List<Viewer>, window: Duration) -> Size {
+pub fn leave_out_impossible<V: Timed>(edit viewers: List<V>, window: Duration) -> Size {
   claim viewers == (old viewers).filter(viewer => is_possible(viewer, window))
   claim result == (old viewers).count(viewer => not is_possible(viewer, window))
 
   max_ms = max_possible_ms(window)
   reported = viewers.size
-  viewers.retain(viewer => viewer.time().total_ms() <= max_ms)
+  viewers.retain(viewer => viewer.window_ms() <= max_ms)
   reported - viewers.size
 }
 
