@@ -159,61 +159,110 @@ fn recent_time(entries: [Entry], now: MonotonicTime, window: Duration) -> Playti
   time
 }
 
-// Whether `stream` has some time, and exactly the time of this person's reports in the window.
-spec fn State.is_stream_of(self, name: Name, stream: Stream, now: MonotonicTime) -> Bool {
-  stream.time.watched_ms + stream.time.stalled_ms > 0
-    and is_total_of(
-      stream.time,
-      @in_window(StreamKey { viewer: name, attributes: stream.attributes }, now),
-    )
+inline spec fn has_time(entries: [Entry]) -> Bool {
+  entries.any(entry => entry.time.watched_ms + entry.time.stalled_ms > 0)
 }
 
-// Whether `viewers` are the people in `names`, each listed once, and with all of their streams.
-spec fn State.is_audience(self, viewers: [Viewer], names: [Name], now: MonotonicTime) -> Bool {
-  viewers.size == names.size
+spec fn first_with_time(entries: [Entry]) -> Entry? {
+  entries.first_where(entry => entry.time.watched_ms + entry.time.stalled_ms > 0)
+}
+
+// The number of the first report in the window that has any time.
+fn first_report_in(entries: [Entry], now: MonotonicTime, window: Duration) -> Int? {
+  spec counted = entries.filter(entry => now - entry.arrived < window)
+  claim (result is not none) == has_time(counted)
+  claim result == first_with_time(counted)?.number
+
+  entries.first_where(entry => entry.is_recent(now, window) and entry.time.total_ms() > 0)?.number
+}
+
+// Whether `audience` has the streams of the people in `names`, each listed once, and has just the
+// streams with time in the window. `is_true_of` judges a stream against its reports there.
+spec fn State.is_audience<S>(
+  self,
+  audience: [List<S>],
+  names: [Name],
+  now: MonotonicTime,
+  attributes_of: fn(S) -> Attributes,
+  is_true_of: fn(S, [Entry]) -> Bool,
+) -> Bool {
+  audience.size == names.size
     and (every name in names { names.count_of(name) == 1 })
-    and (every at, viewer in viewers {
-      viewer.streams.size > 0
-        and every stream in viewer.streams { @is_stream_of(names[at], stream, now) }
+    and (every at, streams in audience {
+      streams.size > 0 and every stream in streams {
+        counted =
+          @in_window(StreamKey { viewer: names[at], attributes: attributes_of(stream) }, now)
+        has_time(counted) and is_true_of(stream, counted)
+      }
     })
     and every key: StreamKey {
-      if @in_window(key, now).any(entry => entry.time.watched_ms + entry.time.stalled_ms > 0) {
-        any at, viewer in viewers {
-          names[at] == key.viewer
-            and viewer.streams.any(stream => stream.attributes == key.attributes)
+      if has_time(@in_window(key, now)) {
+        any at, streams in audience {
+          names[at] == key.viewer and streams.any(stream => attributes_of(stream) == key.attributes)
         }
       }
     }
 }
 
-// Everyone who has watched or stalled within the window, in no particular order.
-pub fn State.viewers(self, now: MonotonicTime) -> List<Viewer> {
-  // This doesn't say that a stream is listed only once. That's so because `each` visits a row once,
-  // which Table makes no claim of, so it's left to the tests.
-  claim any names: List<Name> { @is_audience(result, names, now) }
-
-  var viewers = Map<Name, Viewer>()
+// Decides who counts, for both commands: everyone who has watched or stalled within the window, and
+// just the streams in which they did. `summarize` is given each of those, with the number of its
+// first report in the window that has any time.
+fn State.audience<S: Copy + Owned>(
+  self,
+  now: MonotonicTime,
+  summarize: fn(Attributes, [Entry], Int) -> S,
+) -> Map<Name, List<S>> {
+  var audience = Map<Name, List<S>>()
   @streams.each((key, entries) => {
-    time = recent_time(entries, now, @window)
-    if time.total_ms() > 0 {
-      edit viewer = viewers.get_or_insert(key.viewer, Viewer {})
-      viewer.streams.push(Stream { attributes: key.attributes, time })
+    if first_report_in(entries, now, @window) is some(first_report) {
+      edit streams = audience.get_or_insert(key.viewer, [])
+      streams.push(summarize(key.attributes, entries, first_report))
     }
   })
 
-  prove every name, viewer in viewers {
-    viewer.streams.size > 0 and every stream in viewer.streams { @is_stream_of(name, stream, now) }
+  audience
+}
+
+// The audience for `why`, in no particular order.
+pub fn State.viewers(self, now: MonotonicTime) -> List<Viewer> {
+  // This doesn't say that a stream is listed only once. That's so because `each` visits a row once,
+  // which Table makes no claim of, so it's left to the tests.
+  claim any names: List<Name> {
+    @is_audience(
+      result.map(viewer => viewer.streams),
+      names,
+      now,
+      stream => stream.attributes,
+      (stream, counted) => is_total_of(stream.time, counted),
+    )
   }
 
-  prove every key: StreamKey {
-    if @in_window(key, now).any(entry => entry.time.watched_ms + entry.time.stalled_ms > 0) {
-      viewers.get(key.viewer) is some(viewer)
-        and viewer.streams.any(stream => stream.attributes == key.attributes)
+  audience = @audience(now, (attributes, entries, _) => {
+    Stream { attributes, time: recent_time(entries, now, @window) }
+  })
+
+  prove every name, streams in audience {
+    streams.size > 0 and every stream in streams {
+      counted = @in_window(StreamKey { viewer: name, attributes: stream.attributes }, now)
+      has_time(counted) and is_total_of(stream.time, counted)
     }
   }
 
-  prove @is_audience(viewers.values(), viewers.keys(), now)
-  viewers.values()
+  prove every key: StreamKey {
+    if has_time(@in_window(key, now)) {
+      audience.get(key.viewer) is some(streams)
+        and streams.any(stream => stream.attributes == key.attributes)
+    }
+  }
+
+  prove @is_audience(
+    audience.values(),
+    audience.keys(),
+    now,
+    stream => stream.attributes,
+    (stream, counted) => is_total_of(stream.time, counted),
+  )
+  audience.map((_, streams) => Viewer { streams })
 }
 
 // Whether `stream` has exactly the time of these reports in each period, and the number of the
@@ -224,53 +273,30 @@ spec fn is_split(
   now: MonotonicTime,
   span: Duration,
 ) -> Bool {
-  first = entries.first_where(entry => entry.time.watched_ms + entry.time.stalled_ms > 0)
-  first?.number == stream.first_report
+  first_with_time(entries)?.number == stream.first_report
     and is_total_of(stream.recent, entries.filter(entry => now - entry.arrived < span))
     and is_total_of(stream.earlier, entries.filter(entry => now - entry.arrived >= span))
 }
 
-spec fn State.is_split_of(
-  self,
-  name: Name,
-  stream: SplitStream,
-  now: MonotonicTime,
-  span: Duration,
-) -> Bool {
-  is_split(
-    stream,
-    @in_window(StreamKey { viewer: name, attributes: stream.attributes }, now),
-    now,
-    span,
-  )
-}
-
-// Returns none if there's no time in the window.
-fn split_stream(
-  attributes: Attributes,
+// The recent and the earlier time of the reports in the window.
+fn split_time(
   entries: [Entry],
   now: MonotonicTime,
   window: Duration,
   span: Duration,
-) -> SplitStream? {
+) -> (Playtime, Playtime) {
   spec counted = entries.filter(entry => now - entry.arrived < window)
-  claim if result is some(stream) {
-    stream.attributes == attributes and is_split(stream, counted, now, span)
-  } else {
-    not counted.any(entry => entry.time.watched_ms + entry.time.stalled_ms > 0)
-  }
+  claim is_total_of(result.0, counted.filter(entry => now - entry.arrived < span))
+  claim is_total_of(result.1, counted.filter(entry => now - entry.arrived >= span))
 
-  var recent = Playtime {}, earlier = Playtime {}, first: Int? = none
+  var recent = Playtime {}, earlier = Playtime {}
   for at, entry in entries {
     spec done = entries[..at].filter(one => now - one.arrived < window)
 
-    invariant first
-      == done.first_where(one => one.time.watched_ms + one.time.stalled_ms > 0)?.number
     invariant is_total_of(recent, done.filter(one => now - one.arrived < span))
     invariant is_total_of(earlier, done.filter(one => now - one.arrived >= span))
 
     if not entry.is_recent(now, window) { continue }
-    if first is none and entry.time.total_ms() > 0 { first = entry.number }
     if entry.is_recent(now, span) {
       recent = recent.plus(entry.time)
     } else {
@@ -278,61 +304,48 @@ fn split_stream(
     }
   }
 
-  first_report = try first
-  SplitStream { attributes, recent, earlier, first_report }
+  (recent, earlier)
 }
 
-// Whether `histories` are of the people in `names`, each listed once, and with all of their
-// streams.
-spec fn State.are_histories(
-  self,
-  histories: [History],
-  names: [Name],
-  now: MonotonicTime,
-  span: Duration,
-) -> Bool {
-  histories.size == names.size
-    and (every name in names { names.count_of(name) == 1 })
-    and (every at, history in histories {
-      history.streams.size > 0
-        and every stream in history.streams { @is_split_of(names[at], stream, now, span) }
-    })
-    and every key: StreamKey {
-      if @in_window(key, now).any(entry => entry.time.watched_ms + entry.time.stalled_ms > 0) {
-        any at, history in histories {
-          names[at] == key.viewer
-            and history.streams.any(stream => stream.attributes == key.attributes)
-        }
-      }
-    }
-}
-
-// The same people as `viewers`, with the reports that arrived less than `span` ago counted apart.
+// The audience for `surge`, with the reports that arrived less than `span` ago counted apart.
 pub fn State.histories(self, now: MonotonicTime, span: Duration) -> List<History> {
-  claim any names: List<Name> { @are_histories(result, names, now, span) }
+  claim any names: List<Name> {
+    @is_audience(
+      result.map(history => history.streams),
+      names,
+      now,
+      stream => stream.attributes,
+      (stream, counted) => is_split(stream, counted, now, span),
+    )
+  }
 
-  var histories = Map<Name, History>()
-  @streams.each((key, entries) => {
-    if split_stream(key.attributes, entries, now, @window, span) is some(stream) {
-      edit history = histories.get_or_insert(key.viewer, History {})
-      history.streams.push(stream)
-    }
+  audience = @audience(now, (attributes, entries, first_report) => {
+    (recent, earlier) = split_time(entries, now, @window, span)
+    SplitStream { attributes, recent, earlier, first_report }
   })
 
-  prove every name, history in histories {
-    history.streams.size > 0
-      and every stream in history.streams { @is_split_of(name, stream, now, span) }
+  prove every name, streams in audience {
+    streams.size > 0 and every stream in streams {
+      counted = @in_window(StreamKey { viewer: name, attributes: stream.attributes }, now)
+      has_time(counted) and is_split(stream, counted, now, span)
+    }
   }
 
   prove every key: StreamKey {
-    if @in_window(key, now).any(entry => entry.time.watched_ms + entry.time.stalled_ms > 0) {
-      histories.get(key.viewer) is some(history)
-        and history.streams.any(stream => stream.attributes == key.attributes)
+    if has_time(@in_window(key, now)) {
+      audience.get(key.viewer) is some(streams)
+        and streams.any(stream => stream.attributes == key.attributes)
     }
   }
 
-  prove @are_histories(histories.values(), histories.keys(), now, span)
-  histories.values()
+  prove @is_audience(
+    audience.values(),
+    audience.keys(),
+    now,
+    stream => stream.attributes,
+    (stream, counted) => is_split(stream, counted, now, span),
+  )
+  audience.map((_, streams) => History { streams })
 }
 
 pub fn State.note(edit self, outcome: Outcome, now: MonotonicTime) {
