@@ -2,10 +2,14 @@
 import ./explain { Explanation, Finding, max_findings }
 import ./history { Period }
 import ./report { Playtime }
-import ./state { Losses }
+import ./state { Loss }
 import ./surge { Surge }
 import ./survey { Comparison, Tally, is_noticeable }
 import ./trend { Change }
+
+// What an answer doesn't cover, which its last notes tell of. `left_out` is the number of viewers
+// with impossible times.
+pub data Omissions { left_out: Size = 0, losses: List<Loss> = [] }
 
 // Seconds are shown exactly, so that the lines add up.
 fn seconds(ms: Int) -> Text {
@@ -65,29 +69,31 @@ fn remark(listed: Size, rest: Tally) -> Text? {
   }
 }
 
-fn with_notes(take lines: List<Text>, on_rest: Text?, left_out: Size, losses: Losses) -> Text {
+table warning(loss: Loss) -> Str {
+  :dropped   => "reports were dropped for lack of room"
+  :malformed => "some reports were malformed"
+}
+
+fn with_notes(take lines: List<Text>, on_rest: Text?, omissions: Omissions) -> Text {
+  Omissions { left_out, losses } = omissions
   if on_rest is some(text) { lines.push("note: {text}") }
   if left_out > 0 {
     lines.push("note: left out {viewer_count(left_out)} with impossible times")
   }
 
-  if losses.has_dropped {
-    lines.push("note: reports were dropped for lack of room, so viewers may be missing")
-  }
-
-  if losses.has_malformed {
-    lines.push("note: some reports were malformed, so viewers may be missing")
+  for loss in losses {
+    lines.push("note: {warning(loss)}, so viewers may be missing")
   }
 
   "{lines.join("\n")}\nend\n"
 }
 
-pub fn write(explanation: Explanation, window: Duration, left_out: Size, losses: Losses) -> Text {
+pub fn write(explanation: Explanation, window: Duration, omissions: Omissions) -> Text {
   Explanation { everyone, findings, rest } = explanation
   var lines: List<Text> = ["last {window}: {counts(everyone)}"]
   for at, finding in findings { lines.append(finding_lines("{at + 1}.", finding)) }
   lines.push("rest: {counts(rest)}")
-  with_notes(lines, remark(findings.size, rest), left_out, losses)
+  with_notes(lines, remark(findings.size, rest), omissions)
 }
 
 // The line about the other period, which follows those about `shown`.
@@ -101,7 +107,7 @@ fn trend_line(change: Change, shown: Period) -> Text {
   "   {word}: {viewer_count(other.viewers)}, {stalls(other.time)}: {change.trend.label}"
 }
 
-pub fn write_surge(surge: Surge, span: Duration, left_out: Size, losses: Losses) -> Text {
+pub fn write_surge(surge: Surge, span: Duration, omissions: Omissions) -> Text {
   Surge { everyone, listings, rest } = surge
   var lines: List<Text> = ["last {span}: {counts(everyone.recent)}", trend_line(everyone, :recent)]
   for at, listing in listings {
@@ -112,5 +118,5 @@ pub fn write_surge(surge: Surge, span: Duration, left_out: Size, losses: Losses)
 
   lines.push("rest: {counts(rest.recent)}")
   lines.push(trend_line(rest, :recent))
-  with_notes(lines, remark(listings.size, rest.recent), left_out, losses)
+  with_notes(lines, remark(listings.size, rest.recent), omissions)
 }

@@ -5,9 +5,7 @@ import ./viewers { Viewer }
 
 expect [0, 5, 50, 1000, 1250, 10_000].map(ms => seconds(ms)).join(" ") == "0 0.005 0.05 1 1.25 10"
 
-fn answer_for(viewers: [Viewer]) -> Text {
-  write(explain.explain(viewers, 10), 5m, left_out: 0, losses: Losses {})
-}
+fn answer_for(viewers: [Viewer]) -> Text { write(explain.explain(viewers, 10), 5m, Omissions {}) }
 
 test "an outage that hits everyone isn't passed over in silence" {
   expect answer_for(crowd(40, "north e1 tv 720p", 3s, total: 10s)) == """
@@ -94,12 +92,7 @@ test note_after {
 }
 
 fn surge_for(recent: [Viewer], earlier: [Viewer]) -> Text {
-  write_surge(
-    surge.explain_surge(padded(recent, earlier.size), copy earlier, 10),
-    1m,
-    left_out: 0,
-    losses: Losses {},
-  )
+  write_surge(surge.explain_surge(padded(recent, earlier.size), copy earlier, 10), 1m, Omissions {})
 }
 
 test "the trend comes after all of a group's usual lines" {

@@ -5,7 +5,7 @@ import shared_state
 import tasks
 import server/listener
 import server/slots
-import ./answer
+import ./answer { Omissions }
 import ./evidence { Audience }
 import ./explain { explain }
 import ./history { viewers_during }
@@ -83,17 +83,17 @@ fn search(min_audience: Audience) -> Text? {
     }
   }
 
-  claim before answer.write(_, _, count, _) {
+  claim before answer.write(_, _, omitted) {
     any State.viewers(state, _) returned everyone {
-      count == everyone.count(viewer => not is_possible(viewer, state.window))
+      omitted.left_out == everyone.count(viewer => not is_possible(viewer, state.window))
     }
   }
 
   now = Clock.monotonic()
   var (viewers, window, losses) =
     shared_state.read(Shared, state => (state.viewers(now), state.window, state.losses(now)))
-  left_out = leave_out_impossible(edit viewers, window)
-  cores.compute(() => answer.write(explain(viewers, min_audience), window, left_out, losses))
+  omissions = Omissions { left_out: leave_out_impossible(edit viewers, window), losses }
+  cores.compute(() => answer.write(explain(viewers, min_audience), window, omissions))
 }
 
 fn search_surge(span: Duration, min_audience: Audience) -> Text? {
@@ -104,9 +104,9 @@ fn search_surge(span: Duration, min_audience: Audience) -> Text? {
     }
   }
 
-  claim before answer.write_surge(_, _, count, _) {
+  claim before answer.write_surge(_, _, omitted) {
     any State.histories(state, _, _) returned everyone {
-      count == everyone.count(one => not is_possible(one, state.window))
+      omitted.left_out == everyone.count(one => not is_possible(one, state.window))
     }
   }
 
@@ -115,11 +115,11 @@ fn search_surge(span: Duration, min_audience: Audience) -> Text? {
     (state.histories(now, span), state.window, state.losses(now))
   })
 
-  left_out = leave_out_impossible(edit histories, window)
+  omissions = Omissions { left_out: leave_out_impossible(edit histories, window), losses }
   cores.compute(() => {
     recent = viewers_during(histories, :recent)
     earlier = viewers_during(histories, :earlier)
-    answer.write_surge(explain_surge(recent, earlier, min_audience), span, left_out, losses)
+    answer.write_surge(explain_surge(recent, earlier, min_audience), span, omissions)
   })
 }
 

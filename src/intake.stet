@@ -5,7 +5,7 @@ import shared_state
 import tasks
 import server/config
 import ./report
-import ./state { Outcome, Shared, State, StreamKey }
+import ./state { Loss, Outcome, Shared, State, StreamKey }
 
 // The most that UDP can carry, so that an oversized report is counted and doesn't just vanish.
 const max_datagram_size = 65_535
@@ -16,6 +16,15 @@ const max_sweep_batches = 32
 // a shortened stream takes new memory before its old memory can be reused, and past 80% it's
 // refused.
 fn spare_memory() -> Int { (runtime.read(:memory_limit) else 0) / 5 }
+
+// Staff are warned of a player's report that was lost, and not of a repeat or a stray datagram.
+fn loss_of(datagram: [u8], outcome: Outcome) -> Loss? {
+  match outcome {
+    :no_room => :dropped
+    :malformed => if report.begins_as_report(datagram) { :malformed } else { none }
+    :accepted | :duplicate => none
+  }
+}
 
 fn handle_datagram(datagram: [u8]) {
   // Only what this datagram says is recorded, and only while there's memory for it.
@@ -30,21 +39,22 @@ fn handle_datagram(datagram: [u8]) {
     report.parse(datagram) is none or State.record called
   }
 
-  // Every datagram is noted, and as dropped just when it's a report that found no room.
-  claim State.note called
-  claim before State.note(_, noted, _) {
-    (noted is :no_room)
+  // Every datagram is counted, and as dropped just when it's a report that found no room.
+  claim State.count_outcome called
+  claim before State.count_outcome(_, counted) {
+    (counted is :no_room)
       == (report.parse(datagram) is not none
         and (last config.has_memory_for_growth returned false
           or last State.record returned :no_room))
   }
 
-  // Staff are warned of each report that can't be read, and of no other datagram.
-  claim (State.note_malformed_report called)
+  // Staff are warned of each report that's dropped or can't be read, and of no other datagram.
+  claim (State.remember_loss(loss: :dropped) called)
+    == (State.count_outcome(outcome: :no_room) called)
+  claim (State.remember_loss(loss: :malformed) called)
     == (report.parse(datagram) is none and report.begins_as_report(datagram))
 
   parsed = report.parse(datagram)
-  is_malformed_report = parsed is none and report.begins_as_report(datagram)
   has_memory = config.has_memory_for_growth(spare_memory())
   now = Clock.monotonic()
   shared_state.change(Shared, (state, _) => {
@@ -53,8 +63,8 @@ fn handle_datagram(datagram: [u8]) {
       some(report) => if has_memory { state.record(report, now) } else { :no_room }
     }
 
-    state.note(outcome, now)
-    if is_malformed_report { state.note_malformed_report(now) }
+    state.count_outcome(outcome)
+    if loss_of(datagram, outcome) is some(loss) { state.remember_loss(loss, now) }
   })
 }
 

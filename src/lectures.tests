@@ -6,7 +6,6 @@ import ./explain { explain }
 import ./history { History, SplitStream, viewers_during }
 import ./report { Playtime }
 import ./samples { crowd, stream }
-import ./state { Losses }
 import ./surge { explain_surge }
 import ./viewers { Stream, Viewer }
 
@@ -142,7 +141,7 @@ test "a campus isn't blamed for having watched longer" {
   viewers = crowd(200, north, 9s, total: 300s)
     + crowd(10, south, 3s, total: 10s)
     + crowd(91, south, 0s, total: 10s)
-  expect answer.write(explain(viewers, 10), 5m, left_out: 0, losses: Losses {}) == """
+  expect answer.write(explain(viewers, 10), 5m, answer.Omissions {}) == """
     last 300s: 301 viewers, 210 affected, stalled 1830 of 61010 s (3.0%)
     rest: 301 viewers, 210 affected, stalled 1830 of 61010 s (3.0%)
     note: no group that's large enough stands out in the rest

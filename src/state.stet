@@ -18,19 +18,17 @@ data Entry { arrived: MonotonicTime, number: Int, sequence: u64, time: Playtime 
 // What became of a datagram.
 pub type Outcome = accepted | duplicate | malformed | no_room
 
-// The reasons why viewers may be missing from an answer.
-pub data Losses { has_dropped: Bool = false, has_malformed: Bool = false }
+// The ways to lose a report that an answer warns of, in the order of their notes.
+pub type Loss = dropped | malformed
 
 pub type State {
   pub readonly window: Duration,
   streams: Table<StreamKey, List<Entry>> = Table(),  // in order of arrival, and never empty
   next_number: Int = 0,
-  outcomes: [Int; 4] = [0; 4],
-  last_dropped: MonotonicTime? = none,
-  last_malformed: MonotonicTime? = none,
+  outcomes: [Int; Outcome.all.size] = [0; Outcome.all.size],
+  last_lost: [MonotonicTime?; Loss.all.size] = [none; Loss.all.size],
 }
-  claim every method except [note] { @last_dropped == old @last_dropped }
-  claim every method except [note_malformed_report] { @last_malformed == old @last_malformed }
+  claim every method except [remember_loss] { @last_lost == old @last_lost }
   claim every method except [record] { @next_number == old @next_number }
 
 fn State.visit_tables(edit self, edit visitor: Visitor) { @streams.visit(edit visitor) }
@@ -348,34 +346,22 @@ pub fn State.histories(self, now: MonotonicTime, span: Duration) -> List<History
   audience.map((_, streams) => History { streams })
 }
 
-pub fn State.note(edit self, outcome: Outcome, now: MonotonicTime) {
-  // A drop is warned of for one window, and no other outcome starts or ends a warning.
-  claim every later: MonotonicTime {
-    @has_dropped(later)
-      == if outcome is :no_room { later - now < @window } else { (old self).has_dropped(later) }
+pub fn State.remember_loss(edit self, loss: Loss, now: MonotonicTime) {
+  // It's warned of for one window, and no other warning starts or ends.
+  claim every later: MonotonicTime, kind: Loss {
+    @losses(later).has(kind)
+      == if kind == loss { later - now < @window } else { (old self).losses(later).has(kind) }
   }
 
-  @outcomes[Int(outcome)] += 1
-  if outcome is :no_room { @last_dropped = now }
+  @last_lost[Int(loss)] = now
 }
 
-// Whether a report was dropped for lack of room within the window.
-fn State.has_dropped(self, now: MonotonicTime) -> Bool {
-  @last_dropped is some(dropped) and now - dropped < @window
+// The ways in which a report was lost within the window.
+pub fn State.losses(self, now: MonotonicTime) -> List<Loss> {
+  Loss.all.filter(loss => @last_lost[Int(loss)] is some(lost) and now - lost < @window)
 }
 
-pub fn State.note_malformed_report(edit self, now: MonotonicTime) {
-  claim every later: MonotonicTime { @losses(later).has_malformed == (later - now < @window) }
-
-  @last_malformed = now
-}
-
-pub fn State.losses(self, now: MonotonicTime) -> Losses {
-  Losses {
-    has_dropped: @has_dropped(now),
-    has_malformed: @last_malformed is some(arrived) and now - arrived < @window,
-  }
-}
+pub fn State.count_outcome(edit self, outcome: Outcome) { @outcomes[Int(outcome)] += 1 }
 
 pub fn State.count_of(self, outcome: Outcome) -> Int { @outcomes[Int(outcome)] }
 

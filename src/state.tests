@@ -65,21 +65,14 @@ test "a report isn't lost if it arrives while its stream is being swept" {
   expect state.times(61) == [(9000, 1000)]
 }
 
-test "a drop is remembered for exactly one window from the latest" {
+test "each loss is remembered for exactly one window from the latest" {
+  loss = each(Loss.all)
   var state = State { window: 60s }
-  expect not state.has_dropped(at(0))
-  state.note(:no_room, at(0))
-  state.note(:no_room, at(10))
-  state.note(:accepted, at(20))
-  expect state.has_dropped(at(70) - 1us)
-  expect not state.has_dropped(at(70))
-}
-
-test "a malformed report is remembered for exactly one window from the latest" {
-  var state = State { window: 60s }
-  for second in [0, 10] { state.note_malformed_report(at(second)) }
-  expect state.losses(at(70) - 1us) == Losses { has_malformed: true }
-  expect state.losses(at(70)) == Losses {}
+  expect state.losses(at(0)).is_empty()
+  for second in [0, 10] { state.remember_loss(loss, at(second)) }
+  state.count_outcome(:accepted)
+  expect state.losses(at(70) - 1us) == [loss]
+  expect state.losses(at(70)).is_empty()
 }
 
 test "a report is recent until exactly the span has passed, and then earlier until it leaves" {
