@@ -11,7 +11,7 @@ import ./explain { explain }
 import ./history { viewers_during }
 import ./state { Outcome, Shared, State }
 import ./surge { explain_surge }
-import ./viewers { is_possible, leave_out_impossible }
+import ./viewers { Timed, is_possible, leave_out_impossible }
 
 const max_line_size = 256
 const max_wait_for_turn = 20s
@@ -30,7 +30,7 @@ pub fn handle_connection(edit connection: listener.Connection, min_audience: Aud
     line = connection.read_line(max_line_size).utf8_lossy()
     words = line.words().list()
     match words[..] {
-      ["why"] => answer_in_turn(edit connection, () => search(min_audience))
+      ["why"] => answer_in_turn(edit connection, () => search_why(window, min_audience))
       ["surge", ..] => match parse_span(words[1..], window) {
         some(span) => answer_in_turn(edit connection, () => search_surge(span, min_audience))
         none => connection.send(span_error)
@@ -74,8 +74,22 @@ fn take_turn(work: fn() -> Text?) -> Text? {
   })
 }
 
-// The search runs on another thread, so that reports keep coming in.
-fn search(min_audience: Audience) -> Text? {
+// Has `search` write an answer from a copy of the audience, without those who have impossible
+// times. It runs on another thread, so that reports keep coming in.
+fn search_audience<V: Owned + Timed>(
+  audience_at: fn(State, MonotonicTime) -> List<V>,
+  search: fn([V], Omissions) -> Text,
+) -> Text? {
+  now = Clock.monotonic()
+  var (audience, window, losses) =
+    shared_state.read(Shared, state => (audience_at(state, now), state.window, state.losses(now)))
+  omissions = Omissions { left_out: leave_out_impossible(edit audience, window), losses }
+  cores.compute(() => search(audience, omissions))
+}
+
+// `why` has a copy and a search of its own, since it needs neither the two periods nor the starting
+// quality, which cost `surge` time and memory.
+fn search_why(window: Duration, min_audience: Audience) -> Text? {
   // Just those with impossible times are kept from the search, and the note has their number.
   claim before explain(searched, _) {
     any State.viewers(state, _) returned everyone {
@@ -89,11 +103,10 @@ fn search(min_audience: Audience) -> Text? {
     }
   }
 
-  now = Clock.monotonic()
-  var (viewers, window, losses) =
-    shared_state.read(Shared, state => (state.viewers(now), state.window, state.losses(now)))
-  omissions = Omissions { left_out: leave_out_impossible(edit viewers, window), losses }
-  cores.compute(() => answer.write(explain(viewers, min_audience), window, omissions))
+  search_audience(
+    (state, now) => state.viewers(now),
+    (viewers, omissions) => answer.write(explain(viewers, min_audience), window, omissions),
+  )
 }
 
 fn search_surge(span: Duration, min_audience: Audience) -> Text? {
@@ -110,17 +123,14 @@ fn search_surge(span: Duration, min_audience: Audience) -> Text? {
     }
   }
 
-  now = Clock.monotonic()
-  var (histories, window, losses) = shared_state.read(Shared, state => {
-    (state.histories(now, span), state.window, state.losses(now))
-  })
-
-  omissions = Omissions { left_out: leave_out_impossible(edit histories, window), losses }
-  cores.compute(() => {
-    recent = viewers_during(histories, :recent)
-    earlier = viewers_during(histories, :earlier)
-    answer.write_surge(explain_surge(recent, earlier, min_audience), span, omissions)
-  })
+  search_audience(
+    (state, now) => state.histories(now, span),
+    (histories, omissions) => {
+      recent = viewers_during(histories, :recent)
+      earlier = viewers_during(histories, :earlier)
+      answer.write_surge(explain_surge(recent, earlier, min_audience), span, omissions)
+    },
+  )
 }
 
 fn status() -> Text {
