@@ -1,4 +1,5 @@
-// When a group may be blamed, and how strong an explanation it is.
+// When a group may be blamed, and how strong an explanation it is. Each look has a function that
+// lists its conditions, under README.md's names for them.
 import big { Integer }
 import ./groups { Group }
 import ./report { Playtime }
@@ -43,7 +44,7 @@ pub fn luck_among(viewers: [Viewer], group_count: Size) -> Luck {
   Luck { group_count, noise: squares / F64(total.total_ms()) }
 }
 
-// The log of the odds that evidence has to reach.
+// README.md's `ln(100 × groups)`, which is the log of the odds that evidence has to reach.
 fn Luck.threshold(self) -> F64 { (luck_odds * F64(@group_count)).ln() }
 
 // Whether `a` is stalled for a larger share of its time than `b` is.
@@ -68,28 +69,100 @@ pub spec fn stands_out(comparison: Comparison, look: Look, min_audience: Int) ->
   }
 }
 
+// How many viewers on each side count as evidence of a fault. Each look has its own measure.
+data Hit { inside: Int, others: Int }
+
+fn affected(comparison: Comparison) -> Hit {
+  Hit { inside: comparison.inside.affected, others: comparison.others.affected }
+}
+
+fn not_spared(comparison: Comparison) -> Hit {
+  Comparison { inside, others } = comparison
+  Hit { inside: inside.viewers - inside.spared, others: others.viewers - others.spared }
+}
+
+fn badly_hit(comparison: Comparison, bar: Bar) -> Hit {
+  Hit { inside: comparison.inside.badly_hit(bar), others: comparison.others.badly_hit(bar) }
+}
+
+pub fn may_blame(comparison: Comparison, look: Look, min_audience: Audience, luck: Luck) -> Bool {
+  claim if result { comparison.inside.viewers >= min_audience }
+  claim if result { is_worse(comparison.inside.time, comparison.others.time) }
+  claim if result { stands_out(comparison, look, min_audience) }
+
+  // Only luck, unequal times or the noise can excuse a group that meets those conditions.
+  claim if comparison.inside.viewers >= min_audience
+      and is_worse(comparison.inside.time, comparison.others.time)
+      and stands_out(comparison, look, min_audience) {
+    result == match look {
+      :first => is_beyond_luck(affected(comparison), comparison, luck)
+        and is_beyond_unequal_times(affected(comparison), comparison, luck)
+      :second => is_beyond_luck(not_spared(comparison), comparison, luck)
+        and is_beyond_unequal_times(not_spared(comparison), comparison, luck)
+      :third(bar) => is_beyond_luck(badly_hit(comparison, bar), comparison, luck)
+        and is_doubly_clear(comparison, luck)
+    }
+  }
+
+  match look {
+    :first => passes_first_look(comparison, min_audience, luck)
+    :second => passes_second_look(comparison, min_audience, luck)
+    :third(bar) => passes_third_look(comparison, bar, min_audience, luck)
+  }
+}
+
+fn passes_first_look(comparison: Comparison, min_audience: Audience, luck: Luck) -> Bool {
+  Comparison { inside, others } = comparison
+  hit = affected(comparison)
+  is_large_enough(inside, min_audience)
+    and is_noticeable(inside.time)
+    and stalls_much_more(inside.time, others.time)
+    and is_widely_hit(hit, inside, min_audience)
+    and is_beyond_luck(hit, comparison, luck)
+    and is_beyond_unequal_times(hit, comparison, luck)
+}
+
+fn passes_second_look(comparison: Comparison, min_audience: Audience, luck: Luck) -> Bool {
+  Comparison { inside, others } = comparison
+  hit = not_spared(comparison)
+  is_large_enough(inside, min_audience)
+    and is_noticeable(inside.time)
+    and stalls_more(inside.time, others.time)
+    and is_half_hit(hit, inside)
+    and is_beyond_luck(hit, comparison, luck)
+    and is_beyond_unequal_times(hit, comparison, luck)
+}
+
+fn passes_third_look(comparison: Comparison, bar: Bar, min_audience: Audience, luck: Luck) -> Bool {
+  Comparison { inside, others } = comparison
+  hit = badly_hit(comparison, bar)
+  is_large_enough(inside, min_audience)
+    and is_noticeable(inside.time)
+    and stalls_much_more(inside.time, others.time)
+    and is_widely_hit(hit, inside, min_audience)
+    and is_beyond_luck(hit, comparison, luck)
+    and is_doubly_clear(comparison, luck)
+}
+
+fn is_large_enough(inside: Tally, min_audience: Audience) -> Bool { inside.viewers >= min_audience }
+
+// This is false if either side has no time.
 pub fn stalls_more(inside: Playtime, others: Playtime) -> Bool {
   i128(inside.stalled_ms) * others.total_ms() > i128(others.stalled_ms) * inside.total_ms()
 }
 
 fn stalls_much_more(inside: Playtime, others: Playtime) -> Bool {
-  i128(inside.stalled_ms) * others.total_ms() * 100
-    >= i128(others.stalled_ms) * inside.total_ms() * min_excess_percent
+  stalls_more(inside, others)
+    and i128(inside.stalled_ms) * others.total_ms() * 100
+      >= i128(others.stalled_ms) * inside.total_ms() * min_excess_percent
 }
+
+fn is_half_hit(hit: Hit, inside: Tally) -> Bool { hit.inside * 2 >= inside.viewers }
 
 // Without this, a handful of viewers who are too few to be blamed themselves would get their whole
 // server or device type blamed.
-fn is_shared(inside: Tally, look: Look, min_audience: Audience) -> Bool {
-  hit(inside, look) >= min_audience or hit(inside, look) * 2 >= inside.viewers
-}
-
-// The viewers who count as evidence of a fault.
-fn hit(side: Tally, look: Look) -> Int {
-  match look {
-    :first => side.affected
-    :second => side.viewers - side.spared
-    :third(bar) => side.badly_hit(bar)
-  }
+fn is_widely_hit(hit: Hit, inside: Tally, min_audience: Audience) -> Bool {
+  is_half_hit(hit, inside) or hit.inside >= min_audience
 }
 
 // The log of how likely it is that just these viewers are hit, if each has the same chance.
@@ -101,69 +174,46 @@ fn log_likelihood(hit_count: Int, viewers: Int) -> F64 {
 
 // A likelihood-ratio test. It counts viewers and not seconds, since one viewer's bad Wi-Fi makes
 // many stalled seconds and is still one piece of evidence.
-fn are_too_many(hit_inside: Int, comparison: Comparison, look: Look, luck: Luck) -> Bool {
+fn is_beyond_luck(hit: Hit, comparison: Comparison, luck: Luck) -> Bool {
   Comparison { inside, others } = comparison
-  hit_others = hit(others, look)
-  apart = log_likelihood(hit_inside, inside.viewers) + log_likelihood(hit_others, others.viewers)
-  alike = log_likelihood(hit_inside + hit_others, inside.viewers + others.viewers)
-  hit_inside * others.viewers > hit_others * inside.viewers and apart - alike >= luck.threshold()
+  apart = log_likelihood(hit.inside, inside.viewers) + log_likelihood(hit.others, others.viewers)
+  alike = log_likelihood(hit.inside + hit.others, inside.viewers + others.viewers)
+  hit.inside * others.viewers > hit.others * inside.viewers and apart - alike >= luck.threshold()
 }
 
-// Whether the gap between the two sides' shares is at least `sqrt(threshold)` standard errors. How
-// long a viewer has watched changes their chance of being hit, but it favors neither side's share.
-fn has_clear_gap(comparison: Comparison, noise: F64, threshold: F64) -> Bool {
+// Counting viewers supposes that they all had the same chance of being hit, so the gap has to be
+// clear too. But a few frozen viewers elsewhere can blur it, and then the counts have to decide.
+fn is_beyond_unequal_times(hit: Hit, comparison: Comparison, luck: Luck) -> Bool {
+  clearness(comparison, luck.noise) >= luck.threshold()
+    or is_beyond_luck(discounted(hit, comparison), comparison, luck)
+}
+
+// The counts can't decide on the third look, since one ordinary stall is enough for someone who has
+// just joined to be badly hit.
+fn is_doubly_clear(comparison: Comparison, luck: Luck) -> Bool {
+  clearness(comparison, luck.noise) >= 2.0 * luck.threshold()
+}
+
+// The square of the gap between the two sides' shares, in standard errors. How long a viewer has
+// watched changes their chance of being hit, but it favors neither side's share. This is `strength`
+// without a pair's handicap, over the noise, but floats will do here since no tie depends on it.
+fn clearness(comparison: Comparison, noise: F64) -> F64 {
+  if noise == 0.0 { return F64.infinity() }
   (inside, others) = (comparison.inside.time, comparison.others.time)
-  variance = noise * (1.0 / F64(inside.total_ms()) + 1.0 / F64(others.total_ms()))
-  (inside.share() - others.share()).powi(2) >= threshold * variance
+  (a, b) = (F64(inside.total_ms()), F64(others.total_ms()))
+  (inside.share() - others.share()).powi(2) * a * b / (a + b) / noise
 }
 
-// How many of the group's hit viewers count as evidence, after allowing for unequal times.
-// Watching twice as long can double a viewer's chance. The count is also halved, since two sides
-// with the same average time may have it spread differently.
-fn discounted_hit(comparison: Comparison, look: Look) -> Int {
+// The group's hit viewers, divided by `2 × longer`. Watching twice as long can double a viewer's
+// chance. The count is also halved, since two sides with the same average time may have it spread
+// differently.
+fn discounted(hit: Hit, comparison: Comparison) -> Hit {
   Comparison { inside, others } = comparison
 
   // Each side's average time, multiplied by both audiences.
   own_time = i128(inside.time.total_ms()) * others.viewers
   other_time = i128(others.time.total_ms()) * inside.viewers
-  Int(hit(inside, look) * min(own_time, other_time) / (2 * own_time))
-}
-
-// Counting viewers supposes that they all had the same chance of being hit, so it isn't enough.
-fn is_beyond_luck(comparison: Comparison, look: Look, luck: Luck) -> Bool {
-  are_too_many(hit(comparison.inside, look), comparison, look, luck) and match look {
-    // A few frozen viewers elsewhere can blur the gap, and then the counts have to decide.
-    :first | :second => has_clear_gap(comparison, luck.noise, luck.threshold())
-      or are_too_many(discounted_hit(comparison, look), comparison, look, luck)
-    // One ordinary stall is enough for someone who has just joined to be badly hit.
-    :third(_) => has_clear_gap(comparison, luck.noise, 2.0 * luck.threshold())
-  }
-}
-
-pub fn may_blame(comparison: Comparison, look: Look, min_audience: Audience, luck: Luck) -> Bool {
-  claim if result { comparison.inside.viewers >= min_audience }
-  claim if result { is_worse(comparison.inside.time, comparison.others.time) }
-  claim if result { stands_out(comparison, look, min_audience) }
-
-  // Only luck can excuse a group that meets those conditions.
-  claim if comparison.inside.viewers >= min_audience
-      and is_worse(comparison.inside.time, comparison.others.time)
-      and stands_out(comparison, look, min_audience) {
-    result == is_beyond_luck(comparison, look, luck)
-  }
-
-  Comparison { inside, others } = comparison
-  fits_look = match look {
-    :first | :third(_) =>
-      stalls_much_more(inside.time, others.time) and is_shared(inside, look, min_audience)
-    :second => inside.spared * 2 <= inside.viewers
-  }
-
-  inside.viewers >= min_audience
-    and is_noticeable(inside.time)
-    and stalls_more(inside.time, others.time)
-    and fits_look
-    and is_beyond_luck(comparison, look, luck)
+  Hit { ..hit, inside: Int(hit.inside * min(own_time, other_time) / (2 * own_time)) }
 }
 
 // How much of the variation in stalling is accounted for by setting this group apart (the sum of
