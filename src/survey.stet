@@ -94,31 +94,32 @@ pub data Tally {
   viewers: Int = 0,
   affected: Int = 0,
   spared: Int = 0,
-  by_bar: [Int; 3] = [0; 3],
+  by_bar: [Int; Bar.all.size] = [0; Bar.all.size],
   time: Playtime = Playtime {},
 }
 
 pub fn Tally.badly_hit(self, bar: Bar) -> Int { @by_bar[Int(bar)] }
 
-// Adds one viewer, unless they have no time here.
+// Counts one viewer in, or out again if `sign` is -1. One with no time here changes nothing.
+inline fn Tally.count(edit self, time: Playtime, average: Playtime, sign: Int) {
+  @viewers += sign * Int(time.total_ms() > 0)
+  @affected += sign * Int(is_affected(time, average))
+  @spared += sign * Int(is_spared(time, average))
+  for bar in Bar.all { @by_bar[Int(bar)] += sign * Int(is_badly_hit(time, bar)) }
+  @time.watched_ms += sign * time.watched_ms
+  @time.stalled_ms += sign * time.stalled_ms
+}
+
 fn Tally.add(edit self, time: Playtime, average: Playtime) {
   claim has_gained(self, old self, exact(time), exact(average))
 
-  @viewers += Int(time.total_ms() > 0)
-  @affected += Int(is_affected(time, average))
-  @spared += Int(is_spared(time, average))
-  for bar in Bar.all { @by_bar[Int(bar)] += Int(is_badly_hit(time, bar)) }
-  @time = @time.plus(time)
+  @count(time, average, sign: 1)
 }
 
 fn Tally.remove(edit self, time: Playtime, average: Playtime) {
   claim has_gained(old self, self, exact(time), exact(average))
 
-  @viewers -= Int(time.total_ms() > 0)
-  @affected -= Int(is_affected(time, average))
-  @spared -= Int(is_spared(time, average))
-  for bar in Bar.all { @by_bar[Int(bar)] -= Int(is_badly_hit(time, bar)) }
-  @time = @time.minus(time)
+  @count(time, average, sign: -1)
 }
 
 // Whether `tally` has the true counts and times of all these viewers.
