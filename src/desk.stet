@@ -14,6 +14,7 @@ import ./surge { explain_surge }
 import ./viewers { Timed, is_possible, leave_out_impossible }
 
 const max_line_size = 256
+const answer_queue = "answers"  // `why` and `surge` take turns in it.
 const max_wait_for_turn = 20s
 const default_span = 60s
 const span_error = "error: the span must be whole seconds, at least 1 and less than the window\n"
@@ -61,7 +62,7 @@ fn answer_in_turn(edit connection: listener.Connection, work: fn() -> Text?) {
 // Each answer works on its own copy of the audience, so they take turns to bound the memory.
 // Returns none if it got no turn.
 fn take_turn(work: fn() -> Text?) -> Text? {
-  try slots.run_when_free("why", () => 1, max_wait_for_turn, () => {
+  try slots.run_when_free(answer_queue, () => 1, max_wait_for_turn, () => {
     // If the copy doesn't fit, this ends only the answer, and not the connection.
     tasks.isolated(() => work()) catch stop {
       Log.line("an answer was stopped: {stop}")

@@ -1,5 +1,5 @@
-// An answer takes no simulated time, so these tests stand in for a slow one by holding the turn at
-// `why`. They serve the desk themselves, since main's slots are out of a test's reach.
+// An answer takes no simulated time, so these tests stand in for a slow one by holding the turn in
+// the queue. They serve the desk themselves, since main's slots are out of a test's reach.
 import sim
 import tasks
 import server/scenarios { wait, write_bytes }
@@ -28,7 +28,7 @@ fn serve_with_turn_taken(
       connection => handle_connection(edit connection, 10),
       send_goodbye,
       background: () => {
-        _ = slots.run_when_free("why", () => 1, 1s, () => tasks.sleep(time))
+        _ = slots.run_when_free(answer_queue, () => 1, 1s, () => tasks.sleep(time))
         _ = tasks.sleep(forever)
       },
     )

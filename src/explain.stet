@@ -184,15 +184,15 @@ pub fn explain(viewers: [Viewer], min_audience: Audience) -> Explanation {
   var remainder = copy viewers, findings = List<Finding>()
   while findings.size < max_findings {
     invariant remainder == left_by(findings, viewers)
-    invariant every at, earlier in findings {
-      is_fair(earlier, left_by(findings[..at], viewers), min_audience)
+    invariant every at, listed in findings {
+      is_fair(listed, left_by(findings[..at], viewers), min_audience)
     }
 
-    invariant every at, earlier in findings {
-      strongest(left_by(findings[..at], viewers), min_audience) == earlier
+    invariant every at, listed in findings {
+      strongest(left_by(findings[..at], viewers), min_audience) == listed
     }
 
-    invariant findings.sum(earlier => earlier.comparison.inside.time.stalled_ms)
+    invariant findings.sum(listed => listed.comparison.inside.time.stalled_ms)
         + all_stalled(remainder)
       == all_stalled(viewers)
 

@@ -44,7 +44,7 @@ spec fn time_during(stream: SplitStream, period: Period) -> Playtime {
 
 // Whether `viewer` has just the streams with time in the period, each with that time, and as they
 // were reported apart from having the quality of the one that came first.
-spec fn is_part_of(viewer: Viewer, history: History, period: Period) -> Bool {
+spec fn is_viewer_during(viewer: Viewer, history: History, period: Period) -> Bool {
   played = history.streams.filter(stream => {
     time_during(stream, period).watched_ms + time_during(stream, period).stalled_ms > 0
   })
@@ -60,7 +60,7 @@ spec fn is_part_of(viewer: Viewer, history: History, period: Period) -> Bool {
 // Players lower their quality after a stall, so all of the time counts under the starting quality.
 // A stream with no time in the period is left out, or its groups would count in the test for luck.
 fn History.during(self, period: Period) -> Viewer {
-  claim is_part_of(result, self, period)
+  claim is_viewer_during(result, self, period)
 
   first = @streams.min_by(stream => stream.first_report) else return Viewer {}
   Viewer {
@@ -73,7 +73,7 @@ fn History.during(self, period: Period) -> Viewer {
 
 pub fn viewers_during(histories: [History], period: Period) -> List<Viewer> {
   claim result.size == histories.size
-  claim every at, history in histories { is_part_of(result[at], history, period) }
+  claim every at, history in histories { is_viewer_during(result[at], history, period) }
 
   histories.map(history => history.during(period))
 }

@@ -290,9 +290,9 @@ pub fn surge(pasts: [Past], min_audience: Int) -> SurgeAnswer {
   for is_earlier in [false, true] {
     for blame in search(if is_earlier { earlier } else { recent }, min_audience).blames {
       if blames.size == 5 { break }
-      recent_part = set_aside(edit recent, blame.label)
-      earlier_part = set_aside(edit earlier, blame.label)
-      shift = shift_of(recent_part, earlier_part, min_audience)
+      recent_taken = set_aside(edit recent, blame.label)
+      earlier_taken = set_aside(edit earlier, blame.label)
+      shift = shift_of(recent_taken, earlier_taken, min_audience)
       blames.push(SurgeBlame { is_earlier, blame, shift })
     }
   }

@@ -25,8 +25,11 @@ pub fn Playtime.plus(self, other: Playtime) -> Playtime {
   }
 }
 
-pub fn Playtime.minus(self, part: Playtime) -> Playtime {
-  Playtime { watched_ms: @watched_ms - part.watched_ms, stalled_ms: @stalled_ms - part.stalled_ms }
+pub fn Playtime.minus(self, other: Playtime) -> Playtime {
+  Playtime {
+    watched_ms: @watched_ms - other.watched_ms,
+    stalled_ms: @stalled_ms - other.stalled_ms,
+  }
 }
 
 pub data Report { viewer: Name, sequence: u64, attributes: Attributes, time: Playtime }

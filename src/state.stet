@@ -1,4 +1,4 @@
-// The recent reports, which the collector and the staff's connections share.
+// The reports in the window, which the collector and the staff's connections share.
 import shared_state { SharedState, Table, Visitor }
 import ./history { History, SplitStream }
 import ./report { Attributes, Name, Playtime, Report }
@@ -37,7 +37,12 @@ pub fn new(window: Duration) -> SharedState<State> {
   shared_state.new(State { window }, State.visit_tables)
 }
 
-fn Entry.is_recent(self, now: MonotonicTime, window: Duration) -> Bool { now - @arrived < window }
+fn Entry.is_in_window(self, now: MonotonicTime, window: Duration) -> Bool {
+  now - @arrived < window
+}
+
+// Whether it's in `surge`'s recent period.
+fn Entry.is_recent(self, now: MonotonicTime, span: Duration) -> Bool { now - @arrived < span }
 
 // The stream's reports that count at `now`.
 spec fn State.in_window(self, key: StreamKey, now: MonotonicTime) -> [Entry] {
@@ -47,11 +52,11 @@ spec fn State.in_window(self, key: StreamKey, now: MonotonicTime) -> [Entry] {
 
 pub fn State.record(edit self, report: Report, now: MonotonicTime) -> Outcome {
   spec own = StreamKey { viewer: report.viewer, attributes: report.attributes }
-  spec earlier = (old self).in_window(own, now)
+  spec counted = (old self).in_window(own, now)
 
   // A repeat is always recognized, and any other report is accepted unless a limit was reached.
   // A player may use a sequence again, so a report with other times is never a repeat.
-  claim (result == :duplicate) == earlier.any(entry => {
+  claim (result == :duplicate) == counted.any(entry => {
     entry.sequence == report.sequence
       and entry.time.watched_ms == report.time.watched_ms
       and entry.time.stalled_ms == report.time.stalled_ms
@@ -60,7 +65,7 @@ pub fn State.record(edit self, report: Report, now: MonotonicTime) -> Outcome {
   claim result == :accepted
     or result == :duplicate
     or result == :no_room
-      and (earlier.size >= 4000 or (old @streams).size() >= 200_000 and not (old @streams).has(own))
+      and (counted.size >= 4000 or (old @streams).size() >= 200_000 and not (old @streams).has(own))
 
   // An accepted report is added once, with its own times, and nothing else that counts is changed.
   claim if result == :accepted {
@@ -71,9 +76,9 @@ pub fn State.record(edit self, report: Report, now: MonotonicTime) -> Outcome {
       time: report.time,
     }
 
-    @streams.get(own) is some(kept) and kept == earlier + [added]
+    @streams.get(own) is some(kept) and kept == counted + [added]
   } else {
-    @in_window(own, now) == earlier
+    @in_window(own, now) == counted
   }
 
   claim every other: StreamKey {
@@ -90,7 +95,7 @@ pub fn State.record(edit self, report: Report, now: MonotonicTime) -> Outcome {
   window = @window
   number = @next_number
   edit entries = @streams.get_or_insert(key, [])
-  entries.retain(entry => entry.is_recent(now, window))
+  entries.retain(entry => entry.is_in_window(now, window))
   if entries.any(entry => entry.sequence == report.sequence and entry.time == report.time) {
     return :duplicate
   }
@@ -112,7 +117,7 @@ pub fn State.stale_streams(self, now: MonotonicTime, limit: Int) -> List<StreamK
 
   var keys = List<StreamKey>()
   @streams.each((key, entries) => {
-    if keys.size < limit and not entries[0].is_recent(now, @window) { keys.push(key) }
+    if keys.size < limit and not entries[0].is_in_window(now, @window) { keys.push(key) }
   })
 
   keys
@@ -137,8 +142,8 @@ pub fn State.forget_old(edit self, key: StreamKey, now: MonotonicTime) {
   claim @window == old @window
 
   entries = @streams.get(key) else return
-  recent = entries.filter(entry => entry.is_recent(now, @window))
-  if recent.is_empty() { @streams.remove(key) } else { @streams.put(key, recent) }
+  in_window = entries.filter(entry => entry.is_in_window(now, @window))
+  if in_window.is_empty() { @streams.remove(key) } else { @streams.put(key, in_window) }
 }
 
 spec fn is_total_of(time: Playtime, entries: [Entry]) -> Bool {
@@ -146,12 +151,12 @@ spec fn is_total_of(time: Playtime, entries: [Entry]) -> Bool {
     and time.stalled_ms == entries.sum(entry => entry.time.stalled_ms)
 }
 
-fn recent_time(entries: [Entry], now: MonotonicTime, window: Duration) -> Playtime {
+fn time_in_window(entries: [Entry], now: MonotonicTime, window: Duration) -> Playtime {
   claim is_total_of(result, entries.filter(entry => now - entry.arrived < window))
 
   var time = Playtime {}
   for entry in entries {
-    if entry.is_recent(now, window) { time = time.plus(entry.time) }
+    if entry.is_in_window(now, window) { time = time.plus(entry.time) }
   }
 
   time
@@ -171,7 +176,9 @@ fn first_report_in(entries: [Entry], now: MonotonicTime, window: Duration) -> In
   claim (result is not none) == has_time(counted)
   claim result == first_with_time(counted)?.number
 
-  entries.first_where(entry => entry.is_recent(now, window) and entry.time.total_ms() > 0)?.number
+  entries.first_where(
+    entry => entry.is_in_window(now, window) and entry.time.total_ms() > 0
+  )?.number
 }
 
 // Whether `audience` has the streams of the people in `names`, each listed once, and has just the
@@ -236,7 +243,7 @@ pub fn State.viewers(self, now: MonotonicTime) -> List<Viewer> {
   }
 
   audience = @audience(now, (attributes, entries, _) => {
-    Stream { attributes, time: recent_time(entries, now, @window) }
+    Stream { attributes, time: time_in_window(entries, now, @window) }
   })
 
   prove every name, streams in audience {
@@ -294,7 +301,7 @@ fn split_time(
     invariant is_total_of(recent, done.filter(one => now - one.arrived < span))
     invariant is_total_of(earlier, done.filter(one => now - one.arrived >= span))
 
-    if not entry.is_recent(now, window) { continue }
+    if not entry.is_in_window(now, window) { continue }
     if entry.is_recent(now, span) {
       recent = recent.plus(entry.time)
     } else {

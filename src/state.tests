@@ -168,7 +168,7 @@ fn compare_with_plain_log(steps: [Step]) {
     match step {
       :send(sent) => {
         Sent { viewer, setup, sequence, watched, stalled, paused } = sent
-        is_new = not log.any(((_, earlier)) => Sent { ..earlier, paused } == sent)
+        is_new = not log.any(((_, logged)) => Sent { ..logged, paused } == sent)
         words = "{viewer} {sequence} {setup.words} {watched} {stalled} {paused}"
         expect state.hear(now, words) == if is_new { Outcome.accepted } else { Outcome.duplicate }
         if is_new { log.push((now, sent)) }

@@ -63,13 +63,13 @@ spec fn is_change_of_all(
 
 // Whether the time that's set aside in one period and the time that's left add up to the whole.
 spec fn adds_up(
-  parts: [Playtime],
+  set_aside: [Playtime],
   watched_left: Int,
   stalled_left: Int,
   viewers: [Viewer],
 ) -> Bool {
-  parts.sum(part => part.watched_ms) + watched_left == all_watched(viewers)
-    and parts.sum(part => part.stalled_ms) + stalled_left == all_stalled(viewers)
+  set_aside.sum(time => time.watched_ms) + watched_left == all_watched(viewers)
+    and set_aside.sum(time => time.stalled_ms) + stalled_left == all_stalled(viewers)
 }
 
 // Both lists have the same viewers in the same order, as `history.viewers_during` gives them.

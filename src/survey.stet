@@ -195,14 +195,14 @@ fn move_inside(edit comparisons: Map<Group, Comparison>, viewer: Viewer, everyon
   }
 
   whole = viewer.time()
-  parts = viewer.time_by_group()
-  for group, part in parts {
+  times = viewer.time_by_group()
+  for group, inside in times {
     invariant every _, sides in comparisons {
       sides.adds_up_to(everyone.time.watched_ms, everyone.time.stalled_ms)
     }
 
     invariant every any_group: Group {
-      moved = if _rest.has(any_group) { Playtime {} } else { parts.get(any_group) else Playtime {} }
+      moved = if _rest.has(any_group) { Playtime {} } else { times.get(any_group) else Playtime {} }
       has_gained(
         inside_of(comparisons, any_group),
         inside_of(old comparisons, any_group),
@@ -212,7 +212,7 @@ fn move_inside(edit comparisons: Map<Group, Comparison>, viewer: Viewer, everyon
     }
 
     invariant every any_group: Group {
-      moved = if _rest.has(any_group) { Playtime {} } else { parts.get(any_group) else Playtime {} }
+      moved = if _rest.has(any_group) { Playtime {} } else { times.get(any_group) else Playtime {} }
       has_lost(
         others_of(comparisons, any_group, everyone),
         others_of(old comparisons, any_group, everyone),
@@ -224,9 +224,9 @@ fn move_inside(edit comparisons: Map<Group, Comparison>, viewer: Viewer, everyon
 
     edit comparison =
       comparisons.get_or_insert(group, Comparison { inside: Tally {}, others: everyone })
-    comparison.inside.add(part, everyone.time)
+    comparison.inside.add(inside, everyone.time)
     comparison.others.remove(whole, everyone.time)
-    comparison.others.add(whole.minus(part), everyone.time)
+    comparison.others.add(whole.minus(inside), everyone.time)
   }
 }
 

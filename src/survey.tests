@@ -68,8 +68,8 @@ fn plain_tally(viewers: [Viewer], is_chosen: fn(Stream) -> Bool) -> Tally {
     counts.viewers += 1
     if stalled * 100 >= time and stalled * all_time >= all_stalled * time { counts.affected += 1 }
     if 2 * stalled * all_time < all_stalled * time { counts.spared += 1 }
-    for at, parts in [2, 4, 10] {
-      if stalled * parts >= time { counts.by_bar[at] += 1 }
+    for at, one_in in [2, 4, 10] {
+      if stalled * one_in >= time { counts.by_bar[at] += 1 }
     }
 
     counts.time.watched_ms += watched

@@ -1,4 +1,4 @@
-// What each viewer has played lately.
+// What each viewer has played in the window, or in one period of it.
 import ./groups { Group, groups_of }
 import ./report { Attributes, Playtime, max_report_ms }
 

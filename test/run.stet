@@ -20,10 +20,10 @@ fn Desk.status(edit self) -> Text {
   @read_line()
 }
 
-fn Desk.wait_for_status(edit self, part: Str) {
+fn Desk.wait_for_status(edit self, wanted: Str) {
   deadline = Clock.monotonic() + 30s
-  while not @status().contains(part) {
-    if Clock.monotonic() > deadline { panic("the status never had {part}") }
+  while not @status().contains(wanted) {
+    if Clock.monotonic() > deadline { panic("the status never had {wanted}") }
   }
 }
 

@@ -20,9 +20,9 @@ spec fn has_gained(after: Tally, before: Tally, time: Time, average: Time) -> Bo
     }
 }
 
-// Whether a viewer who was counted by their `whole` time is now counted without `part` of it.
-spec fn has_lost(after: Tally, before: Tally, whole: Time, part: Time, average: Time) -> Bool {
-  left = Time { watched: whole.watched - part.watched, stalled: whole.stalled - part.stalled }
+// Whether a viewer who was counted by their `whole` time is now counted without the `moved` time.
+spec fn has_lost(after: Tally, before: Tally, whole: Time, moved: Time, average: Time) -> Bool {
+  left = Time { watched: whole.watched - moved.watched, stalled: whole.stalled - moved.stalled }
   after.viewers == before.viewers - Int(whole.is_some()) + Int(left.is_some())
     and after.affected
       == before.affected - Int(whole.is_affected(average)) + Int(left.is_affected(average))

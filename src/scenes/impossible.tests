@@ -82,10 +82,10 @@ table Excess | ms: Int {
   far_over   | 9_000_000
 }
 
-// A player's reports take turns among its parts. Each trait is the lecture's, or else a new one.
-data Part { is_new: [Bool; 4], is_stalled: Bool }
-type Parts = List<Part> where 1 <= it.size <= 3
-data Player { excess: Excess, parts: Parts }
+// A player's reports take turns among its setups. Each trait is the lecture's, or else a new one.
+data Setup { is_new: [Bool; 4], is_stalled: Bool }
+type Setups = List<Setup> where 1 <= it.size <= 3
+data Player { excess: Excess, setups: Setups }
 type Players = List<Player> where it.size <= 3
 type WindowSeconds = Int where 10 <= it <= 3600
 
@@ -93,12 +93,12 @@ fn send_players(players: [Player], window_seconds: Int) {
   for id, player in players {
     var left_ms = (2 * window_seconds + 600) * 1000 + player.excess.ms, sequence = 0
     while left_ms > 0 {
-      part = player.parts[sequence % player.parts.size]
+      setup = player.setups[sequence % player.setups.size]
       names = ["north", "edge-2", "laptop", "720p"]
-      traits = List.filled_by(4, at => if part.is_new[at] { "new" } else { Text(names[at]) })
+      traits = List.filled_by(4, at => if setup.is_new[at] { "new" } else { Text(names[at]) })
       ms = min(left_ms, 250_000)
       seconds = "{ms / 1000}.{(ms % 1000).zero_pad(3)}"
-      times = if part.is_stalled { "0 {seconds}" } else { "{seconds} 0" }
+      times = if setup.is_stalled { "0 {seconds}" } else { "{seconds} 0" }
       send("report odd{id} {sequence} {traits.join(" ")} {times} 1000")
       left_ms -= ms
       sequence += 1
