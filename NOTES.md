@@ -25,7 +25,6 @@
     stalled time.
 
 ## Other rules that a user would notice
-- Anyone who can reach an address may use it, so reports can be forged.
 - A collector serves one lecture. Reports don't name one, so all of its viewers are one audience.
 - `why` compares groups within the window only. So a group that has always been bad is listed too,
   and an outage that hits everyone alike is blamed on no group, except by rare luck.
@@ -35,27 +34,13 @@
   starting quality. Their sequence numbers play no part in that.
 - `surge`'s N may have leading zeros, and any spaces or tabs before it. A bad N is refused at once,
   without waiting for a turn.
-- One viewer's streams have no limit of their own, so a broken player can take all 200,000.
 - A viewer who changed an attribute is in several groups, with the time spent in each. So the
   answer's seconds add up, but its viewers may not.
-- When a group is too small to blame, a wider one that contains it can still be blamed on its own
-  counts, such as a campus where half of the viewers are affected. So nine viewers in an annex and
-  one with bad Wi-Fi can get their server blamed, though its other 99 viewers are fine.
-- A group that only a later look finds is listed after weaker ones that an earlier look finds, and
-  five of those leave it no room.
+- Percentages are rounded to a tenth, so 28.75% is shown as 28.8%. Seconds are shown exactly.
 - Groups of equal strength are listed in the alphabetical order of their descriptions, with capitals
   first.
-- A `mostly` line has no test for luck, and the group's time outside the part needs no minimum
-  audience.
-- The answer has a note if the list is full while others are still affected, or if the rest
-  stalls for 1% of its time and no group accounts for that. In `surge`, that goes by the rest's
-  recent time, after every listed group has been set aside.
 - A new stream is dropped while there are 200,000, and a report is dropped if its stream has 4,000
-  in the window or half of the memory limit is in use. `status` counts those as `no_room`, since the
-  server started. Old reports are swept out every 5 s.
-- When memory is tight, reports come before answers. The search can need several times what they
-  take, so with 256 MB, 200,000 streams with long names are accepted and `why` and `surge`
-  are refused.
+  in the window or half of the memory limit is in use. Old reports are swept out every 5 s.
 - Staff take turns at `why` and `surge`, in one queue, and one who has waited 20 s is told to try
   again.
 - `why` and `surge` answer with one line of error if there's no memory for the search, or if the
